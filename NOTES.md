@@ -1,0 +1,15 @@
+# Notes
+
+## Open questions
+- **May a fractional track be smaller than its content?** SPEC.md calls it "a share of what remains", but says only of fixed tracks that they never stretch. Here it may not, as with `1fr` in CSS: it keeps its content's size, and the others share the rest. So a grid can come out larger than the space that it was given.
+- **Does a named area with no item in it keep its cells?** Here it doesn't, as in CSS, so cards flow into it. An empty item placed there keeps them out.
+- **May items that are placed by name or position overlap each other?** SPEC.md forbids that only for automatic ones. Here they may, so that a badge can lie on a picture.
+
+## Rules that must always hold
+1. An item that I place by name or position is exactly where I put it.
+2. An automatically placed item never shares a cell with any other item, and never leaves my columns.
+3. Automatically placed items keep their reading order, unless I ask for dense filling.
+4. An item's size is exactly its tracks plus the gaps between them, and it starts on its grid line.
+5. A fixed track is the size that I declared, whatever is in it.
+6. An item gets at least its content's size, unless all of its tracks are fixed.
+7. Fractional tracks use all the space that remains. Rounding neither loses a unit nor adds one.
