@@ -1,0 +1,152 @@
+// Sizes the tracks of one axis. Columns and rows are sized separately, by the same rules.
+
+import ./sharing { Length, Slot }
+
+pub type Weight = Int where it >= 1
+
+// How a column or a row is sized.
+pub type Track =
+  | fixed(Length)     // Exactly this size, whatever is in it.
+  | fit               // As large as its content needs.
+  | fraction(Weight)  // A share of the space that remains, but no less than its content needs.
+
+// The tracks in `start..end`, with the gaps between them, have to hold content of this length.
+pub data Demand { start: Size, end: Size, length: Length } where start < end
+
+// Returns each track's size. With no `space` to fill, the fractions are sized by their content.
+pub fn size_tracks(
+  tracks: [Track],
+  gap: Length,
+  space: Length?,
+  demands: [Demand],
+) -> List<Length> {
+  proved require every demand in demands { demand.end <= tracks.size }
+  claim if succeeds { keeps_fixed(tracks, result) }
+  claim if succeeds {
+    every demand in demands { is_met(tracks, result, gap, demand) }
+  }
+
+  // Fractions fill the space exactly, unless the content alone needs more.
+  claim if space is some(length) and tracks.any(track => track is :fraction(_)) {
+    succeeds
+      and result.sum()
+        == max(length - gap * (tracks.size - 1), content_sizes(tracks, gap, demands).sum())
+  }
+
+  var sizes = content_sizes(tracks, gap, demands)
+  if not tracks.any(track => track is :fraction(_)) { return sizes }
+
+  if space is some(length) {
+    meet(tracks, edit sizes, gap, Demand { start: 0, end: tracks.size, length })
+  } else {
+    restore_proportions(tracks, edit sizes)
+  }
+
+  sizes
+}
+
+fn content_sizes(tracks: [Track], gap: Length, demands: [Demand]) -> List<Length> {
+  proved require every demand in demands { demand.end <= tracks.size }
+  claim keeps_fixed(tracks, result)
+  claim every demand in demands { is_met(tracks, result, gap, demand) }
+
+  // Narrow spans go first, so that a wide one adds only what's still missing. Those that cross a
+  // fraction go last, since it takes what the fitted tracks leave. The rest of the key keeps the
+  // order of the items from affecting the sizes.
+  ordered = demands.sorted_by(demand => {
+    (crosses_fraction(tracks, demand), demand.end - demand.start, demand.start, demand.length)
+  })
+
+  var sizes: List<Length> = tracks.map(track => if track is :fixed(size) { size } else { 0 })
+  for i, demand in ordered {
+    invariant keeps_fixed(tracks, sizes)
+    invariant every j in 0..i { is_met(tracks, sizes, gap, ordered[j]) }
+
+    meet(tracks, edit sizes, gap, demand)
+  }
+
+  sizes
+}
+
+// Grows a span's fractions until its content fits, or its fitted tracks if it has no fraction.
+fn meet(tracks: [Track], edit sizes: List<Length>, gap: Length, demand: Demand) {
+  proved require demand.end <= tracks.size and keeps_fixed(tracks, sizes)
+  claim keeps_fixed(tracks, sizes) and none_shrank(old sizes, sizes)
+  claim is_met(tracks, sizes, gap, demand)
+  claim if crosses_fraction(tracks, demand) {
+    span_length(sizes, gap, demand.start, demand.end)
+      == max(demand.length, span_length(old sizes, gap, demand.start, demand.end))
+  }
+
+  count = demand.end - demand.start
+  needed = demand.length - i128(gap) * (count - 1)
+  if needed <= 0 { return }
+
+  has_fraction = crosses_fraction(tracks, demand)
+  slots = List.filled_by(count, i => {
+    at = demand.start + i
+    Slot { size: sizes[at], weight: growth_weight(tracks[at], has_fraction) }
+  })
+
+  sizes[demand.start..demand.end].copy_from(sharing.grow_to(slots, Int(needed)))
+}
+
+fn growth_weight(track: Track, span_has_fraction: Bool) -> Int {
+  match track {
+    :fixed(_) => 0
+    :fit => if span_has_fraction { 0 } else { 1 }
+    :fraction(weight) => weight
+  }
+}
+
+fn crosses_fraction(tracks: [Track], demand: Demand) -> Bool {
+  tracks[demand.start..demand.end].any(track => track is :fraction(_))
+}
+
+// A size or a position doesn't fit in an Int.
+pub data Overflow {}
+
+// Grows the fractions to match the one that's largest for its weight.
+fn restore_proportions(tracks: [Track], edit sizes: List<Length>) {
+  proved require keeps_fixed(tracks, sizes)
+  claim keeps_fixed(tracks, sizes) and none_shrank(old sizes, sizes)
+
+  var fullest = Slot { size: 0, weight: 1 }
+  for i, track in tracks {
+    if track is :fraction(weight)
+        and i128(sizes[i]) * fullest.weight > i128(fullest.size) * weight {
+      fullest = Slot { size: sizes[i], weight }
+    }
+  }
+
+  for i, track in tracks {
+    invariant keeps_fixed(tracks, sizes) and none_shrank(old sizes, sizes)
+
+    :fraction(weight) = track else continue
+    share = fullest.size.mul_div(weight, fullest.weight, :floor) else fail Overflow {}
+    sizes[i] = max(sizes[i], share)
+  }
+}
+
+// The tracks in `start..end`, plus the gaps between them.
+pub spec fn span_length(sizes: [Length], gap: Int, start: Int, end: Int) -> Int {
+  if 0 <= start < end <= sizes.size { sizes[start..end].sum() + gap * (end - start - 1) } else { 0 }
+}
+
+// Every track has a size, and that of a fixed one is as declared.
+pub spec fn keeps_fixed(tracks: [Track], sizes: [Length]) -> Bool {
+  sizes.size == tracks.size and every i, track in tracks {
+    if track is :fixed(size) { sizes[i] == size }
+  }
+}
+
+// The content fits in its span, unless all of that is fixed.
+pub spec fn is_met(tracks: [Track], sizes: [Length], gap: Int, demand: Demand) -> Bool {
+  demand.end <= tracks.size
+    and ((every i in demand.start..demand.end { tracks[i] is :fixed(_) })
+      or span_length(sizes, gap, demand.start, demand.end) >= demand.length)
+}
+
+spec fn none_shrank(before: [Length], after: [Length]) -> Bool {
+  after.size == before.size and every i, size in before { after[i] >= size }
+}
