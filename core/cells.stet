@@ -1,0 +1,42 @@
+// Blocks of cells. Rows and columns count from 0, at the top left.
+
+pub type Count = Size where it >= 1
+
+pub data Cell { row: Size, column: Size }
+
+// How many tracks an item spans.
+pub data Span { rows: Count = 1, columns: Count = 1 }
+
+// A block of cells, by its top left cell and how many tracks it spans.
+pub data Area { row: Size, column: Size, rows: Count = 1, columns: Count = 1 }
+
+// The line below the area's last row.
+pub fn Area.end_row(self) -> Int { @row + @rows }
+
+// The line after the area's last column.
+pub fn Area.end_column(self) -> Int { @column + @columns }
+
+pub fn Area.overlaps(self, other: Area) -> Bool {
+  claim result == any row: Int {
+    any column: Int { @has(row, column) and other.has(row, column) }
+  }
+
+  // If two areas share any cell, they share this one.
+  spec top = max(@row, other.row)
+  spec left = max(@column, other.column)
+  overlaps = @row < other.end_row()
+    and other.row < @end_row()
+    and @column < other.end_column()
+    and other.column < @end_column()
+  prove if overlaps { @has(top, left) and other.has(top, left) }
+  overlaps
+}
+
+pub spec fn Area.has(self, row: Int, column: Int) -> Bool {
+  @row <= row < @row + @rows and @column <= column < @column + @columns
+}
+
+// Whether this area's first cell is read before the other's.
+pub spec fn Area.starts_before(self, other: Area) -> Bool {
+  @row < other.row or (@row == other.row and @column < other.column)
+}

@@ -1,0 +1,120 @@
+// Keeps track of which cells are taken, and finds free ones. There's no last row.
+
+import ./cells { Area, Cell, Span }
+
+pub type Occupancy { columns: List<Column> }
+
+// `taken` has a flag for each row, down to the last one that's taken.
+type Column { taken: List<Bool> = [] }
+
+pub fn Occupancy.new(column_count: Size) -> Occupancy {
+  claim result.column_count() == column_count
+
+  Occupancy { columns: List.filled(column_count, Column {}) }
+}
+
+pub fn Occupancy.mark(edit self, area: Area) {
+  proved require area.end_column() <= @column_count()
+  claim @column_count() == (old self).column_count() and @covers(area)
+  claim every other: Area {
+    if (old self).covers(other) { @covers(other) }
+  }
+
+  for at in area.column..area.end_column() {
+    invariant @columns.size == old @columns.size
+    invariant every c in 0..@columns.size {
+      every row: Int {
+        @columns[c].has(row) == ((old self).columns[c].has(row) or (c < at and area.has(row, c)))
+      }
+    }
+
+    @columns[at].mark(area.row, area.end_row())
+  }
+}
+
+// Returns the first free area of this span, in reading order, that starts at or after `from`.
+pub fn Occupancy.first_free(self, from: Cell, span: Span) -> Area? {
+  claim if result is some(area) {
+    area.rows == span.rows
+      and area.columns == span.columns
+      and @is_free(area)
+      and (area.row > from.row or (area.row == from.row and area.column >= from.column))
+  }
+
+  var row: Int = from.row, first: Int = from.column
+  loop {
+    invariant first >= 0 and (row > from.row or (row == from.row and first == from.column))
+
+    // If nothing fits in a whole row, nothing will until one of its blocked columns clears.
+    var next_row: Int? = if first > 0 { row + 1 } else { none }
+    var start = first
+    for at in first..@columns.size {
+      invariant first <= start <= at and at - start < span.columns
+      invariant if next_row is some(next) { next > row }
+      invariant every c in start..at { @columns[c].is_free(row, row + span.rows) }
+
+      clear_row = @columns[at].skip_taken(row, row + span.rows)
+      if clear_row > row {
+        start = at + 1
+        next_row = min(clear_row, next_row else clear_row)
+      } else if at + 1 - start == span.columns {
+        return Area { row, column: start, rows: span.rows, columns: span.columns }
+      }
+    }
+
+    row = try next_row
+    first = 0
+  }
+}
+
+fn Column.mark(edit self, start: Size, end: Int) {
+  require start < end
+  claim every row: Int { @has(row) == ((old self).has(row) or start <= row < end) }
+
+  if @taken.size < end { @taken.grow_to(end, false) }
+  @taken[start..end].fill(true)
+}
+
+// Returns the row after the last taken one in `start..end`, or `start` if they're all free.
+fn Column.skip_taken(self, start: Size, end: Int) -> Int {
+  claim result >= start
+  claim (result == start) == @is_free(start, end)
+
+  for row in reverse start..min(end, @taken.size) {
+    if @taken[row] { return row + 1 }
+  }
+
+  start
+}
+
+pub spec fn Occupancy.column_count(self) -> Int { @columns.size }
+
+// Every cell of the area is taken.
+pub spec fn Occupancy.covers(self, area: Area) -> Bool {
+  area.end_column() <= @columns.size and every at in area.column..area.end_column() {
+    every row in area.row..area.end_row() { @columns[at].has(row) }
+  }
+}
+
+// The area is inside the columns, and none of its cells is taken.
+pub spec fn Occupancy.is_free(self, area: Area) -> Bool {
+  area.end_column() <= @columns.size and every at in area.column..area.end_column() {
+    @columns[at].is_free(area.row, area.end_row())
+  }
+}
+
+spec fn Column.has(self, row: Int) -> Bool { 0 <= row < @taken.size and @taken[row] }
+
+spec fn Column.is_free(self, start: Int, end: Int) -> Bool {
+  every row in start..end { not @has(row) }
+}
+
+pub proof fn free_avoids_taken(occupancy: Occupancy, free: Area, taken: Area) {
+  require occupancy.is_free(free), occupancy.covers(taken)
+  claim not free.overlaps(taken) and not taken.overlaps(free)
+
+  top = max(free.row, taken.row)
+  left = max(free.column, taken.column)
+  prove if taken.has(top, left) { occupancy.columns[left].has(top) }
+  prove if free.has(top, left) { not occupancy.columns[left].has(top) }
+}

@@ -1,0 +1,37 @@
+const origin = Cell { row: 0, column: 0 }
+
+// Each # in the picture is a taken cell.
+fn drawn(rows: [Str]) -> Occupancy {
+  var occupancy = Occupancy(rows[0].size)
+  for row, line in rows {
+    for column, byte in line.bytes {
+      if byte == '#' { occupancy.mark(Area { row, column }) }
+    }
+  }
+
+  occupancy
+}
+
+test "the first free area is found in reading order" {
+  occupancy = drawn(["#.#", "..#", "#.."])
+  expect occupancy.first_free(origin, Span {}) is some(Area { row: 0, column: 1, .. })
+  expect occupancy.first_free(origin, Span { columns: 2 }) is some(Area { row: 1, column: 0, .. })
+  expect occupancy.first_free(origin, Span { rows: 2, columns: 2 })
+    is some(Area { row: 2, column: 1, .. })
+}
+
+test "a search from the middle of a row tries the start of the next" {
+  occupancy = drawn([".#", ".#", ".#"])
+  expect occupancy.first_free(Cell { row: 0, column: 1 }, Span {}) == Area { row: 1, column: 0 }
+}
+
+test "a tall area passes over a hole that's too short" {
+  occupancy = drawn([".", "#", ".", ".", "#"])
+  expect occupancy.first_free(origin, Span { rows: 2 })?.row == 2
+  expect occupancy.first_free(origin, Span { rows: 3 })?.row == 5
+}
+
+test "there's no room for an area that's wider than the columns" {
+  expect drawn(["#."]).first_free(origin, Span { columns: 3 }) is none
+  expect Occupancy(0).first_free(origin, Span {}) is none
+}
