@@ -1,0 +1,11 @@
+// Why a layout was refused. An item is identified by its index.
+pub type Problem = outside_columns(item: Size) | no_room(item: Size)
+
+Problem is Shown {
+  fn text(self) -> Text {
+    match self {
+      :outside_columns(item) => "item {item} reaches past the last column"
+      :no_room(item) => "no row has enough free columns for item {item}"
+    }
+  }
+}
