@@ -1,0 +1,49 @@
+// Turns the sizes of tracks into the positions of their lines.
+
+import ./sharing { Length }
+import ./sizing { Overflow, span_length }
+
+// The columns or the rows of a finished layout. Track i starts at `lines[i]` and is `sizes[i]`
+// long. There's one more line, at the grid's far edge, where the last track ends.
+pub data Axis { lines: List<Length>, sizes: List<Length> }
+
+// The distance from the first line to the last.
+pub fn Axis.length(self) -> Length { @lines[@sizes.size] }
+
+pub fn line_up(take sizes: List<Length>, gap: Length) -> Axis {
+  claim if succeeds { result.sizes == old sizes and is_lined_up(result, gap) }
+
+  var lines: List<Length> = [0]
+  for i, size in sizes {
+    invariant lines.size == i + 1
+    invariant every j in 0..=i { lines[j] == line_position(sizes, gap, j) }
+
+    gap_after = if i + 1 < sizes.size { gap } else { 0 }
+    lines.push(Int.of(i128(lines[i]) + size + gap_after) else fail Overflow {})
+  }
+
+  Axis { lines, sizes }
+}
+
+// The distance from the start of track `start` to the end of the track before `end`.
+pub fn measure(axis: Axis, start: Size, end: Int) -> Length {
+  require start < end <= axis.sizes.size
+
+  axis.lines[end - 1] - axis.lines[start] + axis.sizes[end - 1]
+}
+
+pub spec fn is_lined_up(axis: Axis, gap: Int) -> Bool {
+  axis.lines.size == axis.sizes.size + 1
+    and every i, line in axis.lines { line == line_position(axis.sizes, gap, i) }
+}
+
+// A line comes after all the tracks before it, and a gap follows each track but the last.
+spec fn line_position(sizes: [Length], gap: Int, line: Int) -> Int {
+  if 0 < line <= sizes.size { sizes[..line].sum() + gap * min(line, sizes.size - 1) } else { 0 }
+}
+
+pub proof fn lines_measure_spans(axis: Axis, gap: Int, start: Int, end: Int) {
+  require is_lined_up(axis, gap), 0 <= start < end <= axis.sizes.size
+  claim axis.lines[end - 1] - axis.lines[start] + axis.sizes[end - 1]
+    == span_length(axis.sizes, gap, start, end)
+}

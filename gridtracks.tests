@@ -1,0 +1,43 @@
+fn rect(x: Length, y: Length, width: Length, height: Length) -> Rect {
+  Rect { x, y, width, height }
+}
+
+test "a spanning item covers its tracks and the gaps between them" {
+  grid = Grid { columns: [:fixed(50), :fraction(1), :fraction(2)], column_gap: 10, row_gap: 4 }
+  items = [
+    Item { place: :auto(Span { columns: 3 }), height: 20 },
+    Item { width: 999, height: 30 },
+    Item { place: :auto(Span { columns: 2 }) },
+  ]
+  layout = grid.lay_out(items, width: 170)
+  expect layout.rects == [rect(0, 0, 170, 20), rect(0, 24, 50, 30), rect(60, 24, 110, 30)]
+  expect layout.columns == Axis { lines: [0, 60, 103, 170], sizes: [50, 33, 67] }
+  expect layout.rows.lines == [0, 24, 54] and layout.rows.length() == 54
+}
+
+test "rows are added as needed, and sized as added_rows says" {
+  grid = Grid { columns: [:fit], rows: [:fit], added_rows: :fixed(8), row_gap: 1 }
+  items = [Item { height: 3 }, Item { place: :at(Area { row: 2, column: 0 }), height: 50 }]
+  expect grid.lay_out(items).rows.sizes == [3, 8, 8]
+  expect Grid { ..grid, added_rows: :fraction(1) }.lay_out(items, height: 205).rows.sizes
+    == [3, 100, 100]
+}
+
+test "declared tracks are kept with no items in them" {
+  layout = Grid { columns: [:fit, :fixed(5)], rows: [:fixed(7)], column_gap: 2 }.lay_out([])
+  expect layout.columns.lines == [0, 2, 7] and layout.rows.lines == [0, 7]
+}
+
+test "a grid with no tracks has one line each way, and room for nothing" {
+  grid = Grid { columns: [], column_gap: 9, row_gap: 9 }
+  layout = grid.lay_out([], width: 100)
+  expect layout.columns.lines == [0] and layout.rows.lines == [0]
+  expect grid.lay_out([Item {}]) fails :no_room(0)
+}
+
+test "a grid may be as large as an Int, and no larger" {
+  grid = Grid { columns: [:fixed(Int.max_value() - 1), :fit], column_gap: 1 }
+  expect grid.lay_out([Item { place: :auto(Span { columns: 2 }) }]).rects[0].width
+    == Int.max_value()
+  expect grid.lay_out([Item {}, Item { width: 1 }]) fails :too_large
+}
