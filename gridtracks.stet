@@ -11,13 +11,12 @@ import ./core/placing
 import ./core/problem
 import ./core/sharing
 import ./core/sizing { Demand, Overflow, span_length }
-
-pub type Count = cells.Count
-
-pub type Weight = sizing.Weight
+import ./core/template
 
 pub type Length = sharing.Length
+pub type Weight = sizing.Weight
 pub type Track = sizing.Track
+pub type Count = cells.Count
 pub type Span = cells.Span
 pub type Area = cells.Area
 pub type Place = placing.Place
@@ -30,6 +29,9 @@ pub data Grid {
   added_rows: Track = :fit,  // Each row that the items need, after those in `rows`.
   column_gap: Length = 0,
   row_gap: Length = 0,
+
+  // A picture of the first rows, with a name or a dot for each cell, as in ["head head", "side ."].
+  areas: List<Text> = [],
 }
 
 // `width` and `height` are what the item's content needs.
@@ -46,7 +48,10 @@ pub fn Grid.lay_out(self, items: [Item], width: Length? = none, height: Length? 
     fails Problem {
   spec asked = items.map(item => item.place)
 
-  claim if succeeds { placing.is_as_asked(asked, result.areas) }
+  claim if succeeds {
+    placing.is_as_asked(asked, template.read_areas(@areas, @columns.size), result.areas)
+  }
+
   claim if succeeds { placing.autos_are_alone(asked, result.areas) }
   claim if succeeds { placing.autos_are_in_order(asked, result.areas) }
   claim if succeeds {
@@ -60,8 +65,9 @@ pub fn Grid.lay_out(self, items: [Item], width: Length? = none, height: Length? 
 
   claim if succeeds { @holds_content(items, result) }
 
-  areas = placing.place_all(items.map(item => item.place), @columns.size)
-  row_count = max(@rows.size, areas.map(area => area.end_row()).max() else 0)
+  names = template.read_areas(@areas, @columns.size)
+  areas = placing.place_all(items.map(item => item.place), names, @columns.size)
+  row_count = max(max(@rows.size, @areas.size), areas.map(area => area.end_row()).max() else 0)
   row_tracks = List.filled_by(row_count, row => @row_track(row))
 
   widths = List.filled_by(items.size, i => Demand {

@@ -41,3 +41,21 @@ test "a grid may be as large as an Int, and no larger" {
     == Int.max_value()
   expect grid.lay_out([Item {}, Item { width: 1 }]) fails :too_large
 }
+
+test "a named item covers its area, and a card may use one that's empty" {
+  grid = Grid {
+    columns: [:fixed(10), :fixed(20)],
+    added_rows: :fixed(5),
+    areas: ["head head", "side .", "foot foot"],
+  }
+
+  layout = grid.lay_out([Item {}, Item { place: :named("head") }])
+  expect layout.rects == [rect(0, 5, 10, 5), rect(0, 0, 30, 5)]
+  expect layout.rows.sizes == [5, 5, 5]
+}
+
+test "a name that isn't in the picture is refused" {
+  name: Text = each("Head", ".", "")
+  grid = Grid { columns: [:fit, :fit], areas: ["head ."] }
+  expect grid.lay_out([Item {}, Item { place: :named(name) }]) fails :unknown_area(1, _)
+}

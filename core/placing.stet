@@ -6,12 +6,15 @@ import ./problem { Problem }
 
 // Where an item goes.
 pub type Place =
-  | auto(Span)  // In the first free cells that can hold it.
-  | at(Area)    // In these cells.
+  | auto(Span)   // In the first free cells that can hold it.
+  | at(Area)     // In these cells.
+  | named(Text)  // In the area with this name.
+
+pub type Names = Map<Text, Area>
 
 // Returns an area for each place, in the same order.
-pub fn place_all(places: [Place], column_count: Size) -> List<Area> {
-  claim if succeeds { is_as_asked(places, result) }
+pub fn place_all(places: [Place], names: Names, column_count: Size) -> List<Area> {
+  claim if succeeds { is_as_asked(places, names, result) }
   claim if succeeds {
     every area in result { area.end_column() <= column_count }
   }
@@ -20,18 +23,18 @@ pub fn place_all(places: [Place], column_count: Size) -> List<Area> {
   claim if succeeds { autos_are_in_order(places, result) }
 
   // Automatic items flow around all the others, even those that come later in the list.
-  var taken = mark_pinned(places, column_count)
+  var taken = mark_pinned(places, names, column_count)
   var areas = List<Area>(), cursor = Cell { row: 0, column: 0 }
   for item, place in places {
-    invariant taken.column_count() == column_count and covers_pinned(taken, places)
-    invariant is_as_asked(places[..item], areas)
+    invariant taken.column_count() == column_count and covers_pinned(taken, places, names)
+    invariant is_as_asked(places[..item], names, areas)
     invariant every area in areas { taken.covers(area) }
     invariant autos_are_alone(places[..item], areas)
     invariant autos_are_in_order(places[..item], areas)
     invariant every i, area in areas {
       if places[i] is :auto(_) {
         every other in places {
-          if other is :at(pinned) { not area.overlaps(pinned) }
+          if asked_area(other, names) is some(pinned) { not area.overlaps(pinned) }
         }
       }
     }
@@ -44,6 +47,7 @@ pub fn place_all(places: [Place], column_count: Size) -> List<Area> {
 
     match place {
       :at(area) => areas.push(area)
+      :named(name) => areas.push(look_up(names, name, item))
       :auto(span) => {
         area = taken.first_free(cursor, span) else fail Problem.no_room(item)
         prove every other: Area {
@@ -63,16 +67,21 @@ pub fn place_all(places: [Place], column_count: Size) -> List<Area> {
 }
 
 // Marks the cells of the items that aren't automatic.
-fn mark_pinned(places: [Place], column_count: Size) -> Occupancy {
+fn mark_pinned(places: [Place], names: Names, column_count: Size) -> Occupancy {
   claim if succeeds {
-    result.column_count() == column_count and covers_pinned(result, places)
+    result.column_count() == column_count and covers_pinned(result, places, names)
   }
 
   var taken = Occupancy(column_count)
   for item, place in places {
-    invariant taken.column_count() == column_count and covers_pinned(taken, places[..item])
+    invariant taken.column_count() == column_count and covers_pinned(taken, places[..item], names)
 
-    :at(area) = place else continue
+    area = match place {
+      :auto(_) => continue
+      :at(asked) => asked
+      :named(name) => look_up(names, name, item)
+    }
+
     if area.end_column() > column_count { fail Problem.outside_columns(item) }
     taken.mark(area)
   }
@@ -80,18 +89,31 @@ fn mark_pinned(places: [Place], column_count: Size) -> Occupancy {
   taken
 }
 
-spec fn covers_pinned(taken: Occupancy, places: [Place]) -> Bool {
+fn look_up(names: Names, name: Str, item: Size) -> Area {
+  names.get(name) else fail Problem.unknown_area(item, name)
+}
+
+spec fn asked_area(place: Place, names: Names) -> Area? {
+  match place {
+    :auto(_) => none
+    :at(area) => area
+    :named(name) => names.get(name)
+  }
+}
+
+spec fn covers_pinned(taken: Occupancy, places: [Place], names: Names) -> Bool {
   every place in places {
-    if place is :at(area) { taken.covers(area) }
+    if asked_area(place, names) is some(area) { taken.covers(area) }
   }
 }
 
 // Each item has the cells that it asked for, or if it's automatic, the span.
-pub spec fn is_as_asked(places: [Place], areas: [Area]) -> Bool {
+pub spec fn is_as_asked(places: [Place], names: Names, areas: [Area]) -> Bool {
   areas.size == places.size and every i, area in areas {
     match places[i] {
       :auto(span) => area.rows == span.rows and area.columns == span.columns
       :at(asked) => area == asked
+      :named(name) => names.get(name) == area
     }
   }
 }

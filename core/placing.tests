@@ -2,28 +2,32 @@ const card = Place.auto(Span {})
 const wide = Place.auto(Span { columns: 2 })
 const tall = Place.auto(Span { rows: 2 })
 
+fn placed(places: [Place], column_count: Size) -> List<Area> {
+  place_all(places, Map(), column_count)
+}
+
 fn corners(areas: [Area]) -> List<(Int, Int)> { areas.map(area => (area.row, area.column)) }
 
 test "automatic items fill each row, and then start another" {
-  expect corners(place_all([card, card, card], 2)) == [(0, 0), (0, 1), (1, 0)]
-  expect corners(place_all([tall, card, card, card], 2)) == [(0, 0), (0, 1), (1, 1), (2, 0)]
+  expect corners(placed([card, card, card], 2)) == [(0, 0), (0, 1), (1, 0)]
+  expect corners(placed([tall, card, card, card], 2)) == [(0, 0), (0, 1), (1, 1), (2, 0)]
 }
 
 test "an item doesn't go back to a hole that an earlier one left" {
-  expect corners(place_all([wide, wide, card], 3)) == [(0, 0), (1, 0), (1, 2)]
+  expect corners(placed([wide, wide, card], 3)) == [(0, 0), (1, 0), (1, 2)]
 }
 
 test "automatic items avoid a positioned one that comes after them" {
-  expect corners(place_all([card, card, :at(Area { row: 0, column: 0 })], 2))
+  expect corners(placed([card, card, :at(Area { row: 0, column: 0 })], 2))
     == [(0, 1), (1, 0), (0, 0)]
 }
 
 test "positioned items may overlap" {
   area = Area { row: 1, column: 1 }
-  expect place_all([:at(area), :at(area)], 2) == [area, area]
+  expect placed([:at(area), :at(area)], 2) == [area, area]
 }
 
 test "columns are never added" {
-  expect place_all([card, wide], 1) fails :no_room(item: 1)
-  expect place_all([:at(Area { row: 0, column: 1, columns: 2 })], 2) fails :outside_columns(item: 0)
+  expect placed([card, wide], 1) fails :no_room(item: 1)
+  expect placed([:at(Area { row: 0, column: 1, columns: 2 })], 2) fails :outside_columns(item: 0)
 }

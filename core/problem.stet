@@ -1,9 +1,18 @@
 // Why a layout was refused. An item is identified by its index.
-pub type Problem = outside_columns(item: Size) | no_room(item: Size) | too_large
+pub type Problem =
+  | wrong_name_count(row: Size)
+  | not_a_rectangle(name: Text)
+  | unknown_area(item: Size, name: Text)
+  | outside_columns(item: Size)
+  | no_room(item: Size)
+  | too_large
 
 Problem is Shown {
   fn text(self) -> Text {
     match self {
+      :wrong_name_count(row) => "row {row} of the areas needs one name or dot for each column"
+      :not_a_rectangle(name) => "the area '{name}' isn't a rectangle"
+      :unknown_area(item, name) => "item {item} asks for the area '{name}', which the grid lacks"
       :outside_columns(item) => "item {item} reaches past the last column"
       :no_room(item) => "no row has enough free columns for item {item}"
       :too_large => "the grid's width or height doesn't fit in an Int"
