@@ -32,6 +32,9 @@ pub data Grid {
 
   // A picture of the first rows, with a name or a dot for each cell, as in ["head head", "side ."].
   areas: List<Text> = [],
+
+  // Lets an automatic item go back to fill a hole, out of its reading order.
+  is_dense: Bool = false,
 }
 
 // `width` and `height` are what the item's content needs.
@@ -53,7 +56,7 @@ pub fn Grid.lay_out(self, items: [Item], width: Length? = none, height: Length? 
   }
 
   claim if succeeds { placing.autos_are_alone(asked, result.areas) }
-  claim if succeeds { placing.autos_are_in_order(asked, result.areas) }
+  claim if succeeds and not @is_dense { placing.autos_are_in_order(asked, result.areas) }
   claim if succeeds {
     axis.is_lined_up(result.columns, @column_gap) and axis.is_lined_up(result.rows, @row_gap)
   }
@@ -66,7 +69,7 @@ pub fn Grid.lay_out(self, items: [Item], width: Length? = none, height: Length? 
   claim if succeeds { @holds_content(items, result) }
 
   names = template.read_areas(@areas, @columns.size)
-  areas = placing.place_all(items.map(item => item.place), names, @columns.size)
+  areas = placing.place_all(items.map(item => item.place), names, @columns.size, @is_dense)
   row_count = max(max(@rows.size, @areas.size), areas.map(area => area.end_row()).max() else 0)
   row_tracks = List.filled_by(row_count, row => @row_track(row))
 

@@ -59,3 +59,10 @@ test "a name that isn't in the picture is refused" {
   grid = Grid { columns: [:fit, :fit], areas: ["head ."] }
   expect grid.lay_out([Item {}, Item { place: :named(name) }]) fails :unknown_area(1, _)
 }
+
+test "dense filling saves a row, but only when it's asked for" {
+  grid = Grid { columns: [:fit, :fit] }
+  items = [Item {}, Item { place: :auto(Span { columns: 2 }) }, Item {}]
+  expect grid.lay_out(items).areas[2] == Area { row: 2, column: 0 }
+  expect Grid { ..grid, is_dense: true }.lay_out(items).areas[2] == Area { row: 0, column: 1 }
+}

@@ -12,25 +12,31 @@ pub type Place =
 
 pub type Names = Map<Text, Area>
 
+const origin = Cell { row: 0, column: 0 }
+
 // Returns an area for each place, in the same order.
-pub fn place_all(places: [Place], names: Names, column_count: Size) -> List<Area> {
+pub fn place_all(places: [Place], names: Names, column_count: Size, is_dense: Bool) -> List<Area> {
   claim if succeeds { is_as_asked(places, names, result) }
   claim if succeeds {
     every area in result { area.end_column() <= column_count }
   }
 
   claim if succeeds { autos_are_alone(places, result) }
-  claim if succeeds { autos_are_in_order(places, result) }
+  claim if succeeds and not is_dense { autos_are_in_order(places, result) }
 
   // Automatic items flow around all the others, even those that come later in the list.
   var taken = mark_pinned(places, names, column_count)
-  var areas = List<Area>(), cursor = Cell { row: 0, column: 0 }
+  var areas = List<Area>(), cursor = origin
+
+  // Cells are never freed, so a dense search can resume where the last one for its span ended.
+  // Starting each from the origin would take quadratic time.
+  var dense_cursors = Map<Span, Cell>()
   for item, place in places {
     invariant taken.column_count() == column_count and covers_pinned(taken, places, names)
     invariant is_as_asked(places[..item], names, areas)
     invariant every area in areas { taken.covers(area) }
     invariant autos_are_alone(places[..item], areas)
-    invariant autos_are_in_order(places[..item], areas)
+    invariant is_dense or autos_are_in_order(places[..item], areas)
     invariant every i, area in areas {
       if places[i] is :auto(_) {
         every other in places {
@@ -40,7 +46,7 @@ pub fn place_all(places: [Place], names: Names, column_count: Size) -> List<Area
     }
 
     invariant every i, area in areas {
-      if places[i] is :auto(_) {
+      if places[i] is :auto(_) and not is_dense {
         area.starts_before(Area { row: cursor.row, column: cursor.column })
       }
     }
@@ -49,7 +55,8 @@ pub fn place_all(places: [Place], names: Names, column_count: Size) -> List<Area
       :at(area) => areas.push(area)
       :named(name) => areas.push(look_up(names, name, item))
       :auto(span) => {
-        area = taken.first_free(cursor, span) else fail Problem.no_room(item)
+        from = if is_dense { dense_cursors.get(span) else origin } else { cursor }
+        area = taken.first_free(from, span) else fail Problem.no_room(item)
         prove every other: Area {
           if taken.covers(other) { not area.overlaps(other) and not other.overlaps(area) }
         } by {
@@ -59,6 +66,7 @@ pub fn place_all(places: [Place], names: Names, column_count: Size) -> List<Area
         taken.mark(area)
         areas.push(area)
         cursor = Cell { row: area.row, column: area.end_column() }
+        if is_dense { dense_cursors[span] = cursor }
       }
     }
   }

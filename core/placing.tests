@@ -2,8 +2,8 @@ const card = Place.auto(Span {})
 const wide = Place.auto(Span { columns: 2 })
 const tall = Place.auto(Span { rows: 2 })
 
-fn placed(places: [Place], column_count: Size) -> List<Area> {
-  place_all(places, Map(), column_count)
+fn placed(places: [Place], column_count: Size, is_dense: Bool = false) -> List<Area> {
+  place_all(places, Map(), column_count, is_dense)
 }
 
 fn corners(areas: [Area]) -> List<(Int, Int)> { areas.map(area => (area.row, area.column)) }
@@ -30,4 +30,9 @@ test "positioned items may overlap" {
 test "columns are never added" {
   expect placed([card, wide], 1) fails :no_room(item: 1)
   expect placed([:at(Area { row: 0, column: 1, columns: 2 })], 2) fails :outside_columns(item: 0)
+}
+
+test "dense filling goes back to the first hole that fits" {
+  areas = placed([wide, wide, card, wide, card], 3, is_dense: true)
+  expect corners(areas) == [(0, 0), (1, 0), (0, 2), (2, 0), (1, 2)]
 }
