@@ -55,6 +55,10 @@ pub fn Grid.lay_out(self, items: [Item], width: Length? = none, height: Length? 
     placing.is_as_asked(asked, template.read_areas(@areas, @columns.size), result.areas)
   }
 
+  claim if succeeds {
+    placing.reach_the_end(asked, result.areas, result.rows.sizes.size)
+  }
+
   claim if succeeds { placing.autos_are_alone(asked, result.areas) }
   claim if succeeds and not @is_dense { placing.autos_are_in_order(asked, result.areas) }
   claim if succeeds {
@@ -68,9 +72,8 @@ pub fn Grid.lay_out(self, items: [Item], width: Length? = none, height: Length? 
 
   claim if succeeds { @holds_content(items, result) }
 
-  names = template.read_areas(@areas, @columns.size)
-  areas = placing.place_all(items.map(item => item.place), names, @columns.size, @is_dense)
-  row_count = max(max(@rows.size, @areas.size), areas.map(area => area.end_row()).max() else 0)
+  placing.Placement { areas, row_count } =
+    placing.place_all(items.map(item => item.place), @frame())
   row_tracks = List.filled_by(row_count, row => @row_track(row))
 
   widths = List.filled_by(items.size, i => Demand {
@@ -89,6 +92,15 @@ pub fn Grid.lay_out(self, items: [Item], width: Length? = none, height: Length? 
   rows = lay_out_axis(row_tracks, @row_gap, height, heights)
 
   Layout { rects: areas.map(area => rect_of(area, columns, rows)), areas, columns, rows }
+}
+
+fn Grid.frame(self) -> placing.Frame {
+  placing.Frame {
+    column_count: @columns.size,
+    declared_rows: max(@rows.size, @areas.size),
+    names: template.read_areas(@areas, @columns.size),
+    is_dense: @is_dense,
+  }
 }
 
 fn Grid.row_track(self, row: Size) -> Track {

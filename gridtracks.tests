@@ -66,3 +66,13 @@ test "dense filling saves a row, but only when it's asked for" {
   expect grid.lay_out(items).areas[2] == Area { row: 2, column: 0 }
   expect Grid { ..grid, is_dense: true }.lay_out(items).areas[2] == Area { row: 0, column: 1 }
 }
+
+test "a sidebar that runs to the end stays beside any number of cards" {
+  grid = Grid { columns: [:fixed(10), :fit, :fit], areas: ["head head head", "side . ."] }
+  card_count = each(0..8)
+  var items: List<Item> = [Item { place: :named("head") }, Item { place: :named_to_end("side") }]
+  items.grow_by(card_count, Item { height: 5 })
+  layout = grid.lay_out(items)
+  expect layout.rects[1] == rect(0, 0, 10, 5 * card_count.ceil_div(2))
+  expect layout.areas[2..].all(area => area.column > 0)
+}

@@ -36,6 +36,11 @@ pub spec fn Area.has(self, row: Int, column: Int) -> Bool {
   @row <= row < @row + @rows and @column <= column < @column + @columns
 }
 
+// Whether this area would be in the other's way, if that ran down without end.
+pub spec fn Area.is_in_path_of(self, other: Area) -> Bool {
+  other.row < @end_row() and @column < other.end_column() and other.column < @end_column()
+}
+
 // Whether this area's first cell is read before the other's.
 pub spec fn Area.starts_before(self, other: Area) -> Bool {
   @row < other.row or (@row == other.row and @column < other.column)

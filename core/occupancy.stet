@@ -4,8 +4,9 @@ import ./cells { Area, Cell, Span }
 
 pub type Occupancy { columns: List<Column> }
 
-// `taken` has a flag for each row, down to the last one that's taken.
-type Column { taken: List<Bool> = [] }
+// `taken` has a flag for each row, down to the last one that was marked. All the rows from
+// `closed_from` on are taken too.
+type Column { taken: List<Bool> = [], closed_from: Size? = none }
 
 pub fn Occupancy.new(column_count: Size) -> Occupancy {
   claim result.column_count() == column_count
@@ -16,12 +17,14 @@ pub fn Occupancy.new(column_count: Size) -> Occupancy {
 pub fn Occupancy.mark(edit self, area: Area) {
   proved require area.end_column() <= @column_count()
   claim @column_count() == (old self).column_count() and @covers(area)
-  claim every other: Area {
-    if (old self).covers(other) { @covers(other) }
-  }
+  claim @keeps_all_of(old self)
 
   for at in area.column..area.end_column() {
     invariant @columns.size == old @columns.size
+    invariant every c, column in @columns {
+      column.closed_from == (old self).columns[c].closed_from
+    }
+
     invariant every c in 0..@columns.size {
       every row: Int {
         @columns[c].has(row) == ((old self).columns[c].has(row) or (c < at and area.has(row, c)))
@@ -29,6 +32,20 @@ pub fn Occupancy.mark(edit self, area: Area) {
     }
 
     @columns[at].mark(area.row, area.end_row())
+  }
+}
+
+// Takes the area's columns in every row from its top down, however many rows there come to be.
+pub fn Occupancy.close(edit self, area: Area) {
+  proved require area.end_column() <= @column_count()
+  claim @column_count() == (old self).column_count() and @is_closed(area)
+  claim @keeps_all_of(old self)
+
+  for at in area.column..area.end_column() {
+    invariant @columns.size == old @columns.size and @keeps_all_of(old self)
+    invariant every c in area.column..at { @columns[c].is_closed_at(area.row) }
+
+    @columns[at].closed_from = min(area.row, @columns[at].closed_from else area.row)
   }
 }
 
@@ -54,7 +71,9 @@ pub fn Occupancy.first_free(self, from: Cell, span: Span) -> Area? {
       invariant every c in start..at { @columns[c].is_free(row, row + span.rows) }
 
       clear_row = @columns[at].skip_taken(row, row + span.rows)
-      if clear_row > row {
+      if @columns[at].is_closed_at(row + span.rows - 1) {
+        start = at + 1
+      } else if clear_row > row {
         start = at + 1
         next_row = min(clear_row, next_row else clear_row)
       } else if at + 1 - start == span.columns {
@@ -75,10 +94,13 @@ fn Column.mark(edit self, start: Size, end: Int) {
   @taken[start..end].fill(true)
 }
 
-// Returns the row after the last taken one in `start..end`, or `start` if they're all free.
+fn Column.is_closed_at(self, row: Int) -> Bool { @closed_from is some(top) and top <= row }
+
+// Returns the row after the last marked one in `start..end`, or `start` if there's none.
 fn Column.skip_taken(self, start: Size, end: Int) -> Int {
+  require start < end
   claim result >= start
-  claim (result == start) == @is_free(start, end)
+  claim if not @is_closed_at(end - 1) { (result == start) == @is_free(start, end) }
 
   for row in reverse start..min(end, @taken.size) {
     if @taken[row] { return row + 1 }
@@ -96,6 +118,21 @@ pub spec fn Occupancy.covers(self, area: Area) -> Bool {
   }
 }
 
+// The area's columns are taken from its top down.
+pub spec fn Occupancy.is_closed(self, area: Area) -> Bool {
+  area.end_column() <= @columns.size
+    and every at in area.column..area.end_column() { @columns[at].is_closed_at(area.row) }
+}
+
+pub spec fn Occupancy.keeps_all_of(self, before: Occupancy) -> Bool {
+  (every area: Area {
+    if before.covers(area) { @covers(area) }
+  })
+    and every area: Area {
+      if before.is_closed(area) { @is_closed(area) }
+    }
+}
+
 // The area is inside the columns, and none of its cells is taken.
 pub spec fn Occupancy.is_free(self, area: Area) -> Bool {
   area.end_column() <= @columns.size and every at in area.column..area.end_column() {
@@ -103,7 +140,9 @@ pub spec fn Occupancy.is_free(self, area: Area) -> Bool {
   }
 }
 
-spec fn Column.has(self, row: Int) -> Bool { 0 <= row < @taken.size and @taken[row] }
+spec fn Column.has(self, row: Int) -> Bool {
+  (0 <= row < @taken.size and @taken[row]) or (@closed_from is some(top) and top <= row)
+}
 
 spec fn Column.is_free(self, start: Int, end: Int) -> Bool {
   every row in start..end { not @has(row) }

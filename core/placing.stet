@@ -4,58 +4,90 @@ import ./cells { Area, Cell, Span }
 import ./occupancy { Occupancy, free_avoids_taken }
 import ./problem { Problem }
 
-// Where an item goes.
+// Where an item goes. One that runs to the end covers all the rows below it too, including those
+// that are added for other items, as a sidebar beside any number of cards does.
 pub type Place =
   | auto(Span)   // In the first free cells that can hold it.
   | at(Area)     // In these cells.
   | named(Text)  // In the area with this name.
+  | at_to_end(Area)
+  | named_to_end(Text)
 
-pub type Names = Map<Text, Area>
+fn Place.runs_to_end(self) -> Bool { self is :at_to_end(_) | :named_to_end(_) }
+
+// What placing needs to know about the grid.
+pub data Frame {
+  column_count: Size,
+  declared_rows: Size = 0,
+  names: Map<Text, Area> = Map(),
+  is_dense: Bool = false,
+}
+
+// There's an area for each place, in the same order.
+pub data Placement { areas: List<Area>, row_count: Size }
 
 const origin = Cell { row: 0, column: 0 }
 
-// Returns an area for each place, in the same order.
-pub fn place_all(places: [Place], names: Names, column_count: Size, is_dense: Bool) -> List<Area> {
-  claim if succeeds { is_as_asked(places, names, result) }
+pub fn place_all(places: [Place], frame: Frame) -> Placement {
+  claim if succeeds { is_as_asked(places, frame.names, result.areas) }
+  claim if succeeds { reach_the_end(places, result.areas, result.row_count) }
+  claim if succeeds { autos_are_alone(places, result.areas) }
+  claim if succeeds and not frame.is_dense { autos_are_in_order(places, result.areas) }
   claim if succeeds {
-    every area in result { area.end_column() <= column_count }
+    result.row_count >= frame.declared_rows and every area in result.areas {
+      area.end_column() <= frame.column_count and area.end_row() <= result.row_count
+    }
+  }
+
+  areas = flow(places, frame)
+  row_count = max(frame.declared_rows, areas.map(area => area.end_row()).max() else 0)
+  stretched = List.filled_by(areas.size, i => {
+    if places[i].runs_to_end() {
+      Area { ..areas[i], rows: row_count - areas[i].row }
+    } else {
+      areas[i]
+    }
+  })
+
+  Placement { areas: stretched, row_count }
+}
+
+// Finds cells for the automatic items, around all the others, even those later in the list.
+fn flow(places: [Place], frame: Frame) -> List<Area> {
+  claim if succeeds { is_as_asked(places, frame.names, result) }
+  claim if succeeds {
+    every area in result { area.end_column() <= frame.column_count }
   }
 
   claim if succeeds { autos_are_alone(places, result) }
-  claim if succeeds and not is_dense { autos_are_in_order(places, result) }
+  claim if succeeds { autos_avoid_pinned(places, frame.names, result) }
+  claim if succeeds and not frame.is_dense { autos_are_in_order(places, result) }
 
-  // Automatic items flow around all the others, even those that come later in the list.
-  var taken = mark_pinned(places, names, column_count)
+  var taken = mark_pinned(places, frame)
   var areas = List<Area>(), cursor = origin
 
   // Cells are never freed, so a dense search can resume where the last one for its span ended.
   // Starting each from the origin would take quadratic time.
   var dense_cursors = Map<Span, Cell>()
   for item, place in places {
-    invariant taken.column_count() == column_count and covers_pinned(taken, places, names)
-    invariant is_as_asked(places[..item], names, areas)
+    invariant taken.column_count() == frame.column_count
+    invariant covers_pinned(taken, places, frame.names)
+    invariant is_as_asked(places[..item], frame.names, areas)
     invariant every area in areas { taken.covers(area) }
     invariant autos_are_alone(places[..item], areas)
-    invariant is_dense or autos_are_in_order(places[..item], areas)
+    invariant autos_avoid_pinned(places, frame.names, areas)
+    invariant frame.is_dense or autos_are_in_order(places[..item], areas)
     invariant every i, area in areas {
-      if places[i] is :auto(_) {
-        every other in places {
-          if asked_area(other, names) is some(pinned) { not area.overlaps(pinned) }
-        }
-      }
-    }
-
-    invariant every i, area in areas {
-      if places[i] is :auto(_) and not is_dense {
+      if places[i] is :auto(_) and not frame.is_dense {
         area.starts_before(Area { row: cursor.row, column: cursor.column })
       }
     }
 
     match place {
-      :at(area) => areas.push(area)
-      :named(name) => areas.push(look_up(names, name, item))
+      :at(area) | :at_to_end(area) => areas.push(area)
+      :named(name) | :named_to_end(name) => areas.push(frame.look_up(name, item))
       :auto(span) => {
-        from = if is_dense { dense_cursors.get(span) else origin } else { cursor }
+        from = if frame.is_dense { dense_cursors.get(span) else origin } else { cursor }
         area = taken.first_free(from, span) else fail Problem.no_room(item)
         prove every other: Area {
           if taken.covers(other) { not area.overlaps(other) and not other.overlaps(area) }
@@ -66,7 +98,7 @@ pub fn place_all(places: [Place], names: Names, column_count: Size, is_dense: Bo
         taken.mark(area)
         areas.push(area)
         cursor = Cell { row: area.row, column: area.end_column() }
-        if is_dense { dense_cursors[span] = cursor }
+        if frame.is_dense { dense_cursors[span] = cursor }
       }
     }
   }
@@ -75,54 +107,82 @@ pub fn place_all(places: [Place], names: Names, column_count: Size, is_dense: Bo
 }
 
 // Marks the cells of the items that aren't automatic.
-fn mark_pinned(places: [Place], names: Names, column_count: Size) -> Occupancy {
+fn mark_pinned(places: [Place], frame: Frame) -> Occupancy {
   claim if succeeds {
-    result.column_count() == column_count and covers_pinned(result, places, names)
+    result.column_count() == frame.column_count and covers_pinned(result, places, frame.names)
   }
 
-  var taken = Occupancy(column_count)
+  var taken = Occupancy(frame.column_count)
   for item, place in places {
-    invariant taken.column_count() == column_count and covers_pinned(taken, places[..item], names)
+    invariant taken.column_count() == frame.column_count
+    invariant covers_pinned(taken, places[..item], frame.names)
 
     area = match place {
       :auto(_) => continue
-      :at(asked) => asked
-      :named(name) => look_up(names, name, item)
+      :at(asked) | :at_to_end(asked) => asked
+      :named(name) | :named_to_end(name) => frame.look_up(name, item)
     }
 
-    if area.end_column() > column_count { fail Problem.outside_columns(item) }
+    if area.end_column() > frame.column_count { fail Problem.outside_columns(item) }
     taken.mark(area)
+    if place.runs_to_end() { taken.close(area) }
   }
 
   taken
 }
 
-fn look_up(names: Names, name: Str, item: Size) -> Area {
-  names.get(name) else fail Problem.unknown_area(item, name)
+fn Frame.look_up(self, name: Str, item: Size) -> Area {
+  @names.get(name) else fail Problem.unknown_area(item, name)
 }
 
-spec fn asked_area(place: Place, names: Names) -> Area? {
+spec fn asked_area(place: Place, names: Map<Text, Area>) -> Area? {
   match place {
     :auto(_) => none
-    :at(area) => area
-    :named(name) => names.get(name)
+    :at(area) | :at_to_end(area) => area
+    :named(name) | :named_to_end(name) => names.get(name)
   }
 }
 
-spec fn covers_pinned(taken: Occupancy, places: [Place], names: Names) -> Bool {
+spec fn covers_pinned(taken: Occupancy, places: [Place], names: Map<Text, Area>) -> Bool {
   every place in places {
-    if asked_area(place, names) is some(area) { taken.covers(area) }
+    if asked_area(place, names) is some(area) {
+      taken.covers(area) and (taken.is_closed(area) or not place.runs_to_end())
+    }
+  }
+}
+
+// This holds even of the pinned items that don't have their areas yet.
+spec fn autos_avoid_pinned(places: [Place], names: Map<Text, Area>, areas: [Area]) -> Bool {
+  areas.size <= places.size and every i, area in areas {
+    every other in places {
+      if places[i] is :auto(_) and asked_area(other, names) is some(pinned) {
+        not area.overlaps(pinned) and not (other.runs_to_end() and area.is_in_path_of(pinned))
+      }
+    }
   }
 }
 
 // Each item has the cells that it asked for, or if it's automatic, the span.
-pub spec fn is_as_asked(places: [Place], names: Names, areas: [Area]) -> Bool {
+pub spec fn is_as_asked(places: [Place], names: Map<Text, Area>, areas: [Area]) -> Bool {
   areas.size == places.size and every i, area in areas {
     match places[i] {
       :auto(span) => area.rows == span.rows and area.columns == span.columns
       :at(asked) => area == asked
       :named(name) => names.get(name) == area
+      :at_to_end(asked) => extends_down(area, asked)
+      :named_to_end(name) => names.get(name) is some(asked) and extends_down(area, asked)
     }
+  }
+}
+
+spec fn extends_down(area: Area, asked: Area) -> Bool {
+  area.rows >= asked.rows and Area { ..area, rows: asked.rows } == asked
+}
+
+// Each item that runs to the end reaches the last row.
+pub spec fn reach_the_end(places: [Place], areas: [Area], row_count: Int) -> Bool {
+  areas.size == places.size and every i, area in areas {
+    if places[i] is :at_to_end(_) | :named_to_end(_) { area.row + area.rows == row_count }
   }
 }
 

@@ -3,7 +3,7 @@ const wide = Place.auto(Span { columns: 2 })
 const tall = Place.auto(Span { rows: 2 })
 
 fn placed(places: [Place], column_count: Size, is_dense: Bool = false) -> List<Area> {
-  place_all(places, Map(), column_count, is_dense)
+  place_all(places, Frame { column_count, is_dense }).areas
 }
 
 fn corners(areas: [Area]) -> List<(Int, Int)> { areas.map(area => (area.row, area.column)) }
@@ -35,4 +35,11 @@ test "columns are never added" {
 test "dense filling goes back to the first hole that fits" {
   areas = placed([wide, wide, card, wide, card], 3, is_dense: true)
   expect corners(areas) == [(0, 0), (1, 0), (0, 2), (2, 0), (1, 2)]
+}
+
+test "an item may fit above one that runs to the end, but not below it" {
+  side = Place.at_to_end(Area { row: 1, column: 0 })
+  expect corners(placed([side, wide, card], 2)) == [(1, 0), (0, 0), (1, 1)]
+  expect corners(placed([side, tall], 2)) == [(1, 0), (0, 1)]
+  expect placed([side, wide, wide], 2, is_dense: each(false, true)) fails :no_room(2)
 }
