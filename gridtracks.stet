@@ -35,6 +35,10 @@ pub data Grid {
 
   // Lets an automatic item go back to fill a hole, out of its reading order.
   is_dense: Bool = false,
+
+  // How many rows the items may reach. Every row takes memory, so set this if positions or spans
+  // come from someone you don't trust.
+  max_rows: Size? = none,
 }
 
 // `width` and `height` are what the item's content needs.
@@ -100,6 +104,7 @@ fn Grid.frame(self) -> placing.Frame {
     declared_rows: max(@rows.size, @areas.size),
     names: template.read_areas(@areas, @columns.size),
     is_dense: @is_dense,
+    max_rows: @max_rows,
   }
 }
 

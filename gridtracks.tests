@@ -76,3 +76,14 @@ test "a sidebar that runs to the end stays beside any number of cards" {
   expect layout.rects[1] == rect(0, 0, 10, 5 * card_count.ceil_div(2))
   expect layout.areas[2..].all(area => area.column > 0)
 }
+
+test "max_rows refuses an item before any memory is spent on it" {
+  grid = Grid { columns: [:fit], max_rows: 2 }
+  expect grid.lay_out([Item {}, Item {}]).rows.sizes.size == 2
+  expect grid.lay_out([Item {}, Item {}, Item {}]) fails :too_many_rows(2)
+
+  most = 1 << 56
+  far = Area { row: most, column: 0, rows: most }
+  place: Place = each(:at(far), :at_to_end(far), :auto(Span { rows: most }))
+  expect grid.lay_out([Item {}, Item { place }]) fails :too_many_rows(1)
+}

@@ -21,6 +21,7 @@ pub data Frame {
   declared_rows: Size = 0,
   names: Map<Text, Area> = Map(),
   is_dense: Bool = false,
+  max_rows: Size? = none,
 }
 
 // There's an area for each place, in the same order.
@@ -95,6 +96,7 @@ fn flow(places: [Place], frame: Frame) -> List<Area> {
           free_avoids_taken(taken, area, other)
         }
 
+        frame.check_bounds(area, item)
         taken.mark(area)
         areas.push(area)
         cursor = Cell { row: area.row, column: area.end_column() }
@@ -123,12 +125,18 @@ fn mark_pinned(places: [Place], frame: Frame) -> Occupancy {
       :named(name) | :named_to_end(name) => frame.look_up(name, item)
     }
 
-    if area.end_column() > frame.column_count { fail Problem.outside_columns(item) }
+    frame.check_bounds(area, item)
     taken.mark(area)
     if place.runs_to_end() { taken.close(area) }
   }
 
   taken
+}
+
+// This has to come before the area is marked, which takes memory for each row that it reaches.
+fn Frame.check_bounds(self, area: Area, item: Size) {
+  if area.end_column() > @column_count { fail Problem.outside_columns(item) }
+  if @max_rows is some(most) and area.end_row() > most { fail Problem.too_many_rows(item) }
 }
 
 fn Frame.look_up(self, name: Str, item: Size) -> Area {

@@ -5,6 +5,7 @@ pub type Problem =
   | unknown_area(item: Size, name: Text)
   | outside_columns(item: Size)
   | no_room(item: Size)
+  | too_many_rows(item: Size)
   | too_large
 
 Problem is Shown {
@@ -15,6 +16,7 @@ Problem is Shown {
       :unknown_area(item, name) => "item {item} asks for the area '{name}', which the grid lacks"
       :outside_columns(item) => "item {item} reaches past the last column"
       :no_room(item) => "no row has enough free columns for item {item}"
+      :too_many_rows(item) => "item {item} needs more rows than max_rows allows"
       :too_large => "the grid's width or height doesn't fit in an Int"
     }
   }
