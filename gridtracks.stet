@@ -76,6 +76,17 @@ pub fn Grid.lay_out(self, items: [Item], width: Length? = none, height: Length? 
 
   claim if succeeds { @holds_content(items, result) }
 
+  // Fractions leave none of the space unused.
+  claim if succeeds and width is some(space) and @columns.any(track => track is :fraction(_)) {
+    result.columns.length() >= space
+  }
+
+  claim if succeeds and height is some(space) {
+    every row in 0..result.rows.sizes.size {
+      if @row_track(row) is :fraction(_) { result.rows.length() >= space }
+    }
+  }
+
   placing.Placement { areas, row_count } =
     placing.place_all(items.map(item => item.place), @frame())
   row_tracks = List.filled_by(row_count, row => @row_track(row))
@@ -116,6 +127,12 @@ fn Grid.row_track(self, row: Size) -> Track {
 
 fn lay_out_axis(tracks: [Track], gap: Length, space: Length?, demands: [Demand]) -> Axis {
   proved require every demand in demands { demand.end <= tracks.size }
+
+  // If fractions have room to grow, the last line is exactly at the end of the space.
+  claim if succeeds and space is some(length) and tracks.any(track => track is :fraction(_)) {
+    result.length()
+      == max(length, sizing.content_sizes(tracks, gap, demands).sum() + gap * (tracks.size - 1))
+  }
 
   axis.line_up(sizing.size_tracks(tracks, gap, space, demands), gap) catch Overflow(_) {
     fail Problem.too_large

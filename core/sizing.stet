@@ -45,7 +45,8 @@ pub fn size_tracks(
   sizes
 }
 
-fn content_sizes(tracks: [Track], gap: Length, demands: [Demand]) -> List<Length> {
+// The sizes that hold the content, before the fractions get what remains.
+pub fn content_sizes(tracks: [Track], gap: Length, demands: [Demand]) -> List<Length> {
   proved require every demand in demands { demand.end <= tracks.size }
   claim keeps_fixed(tracks, result)
   claim every demand in demands { is_met(tracks, result, gap, demand) }
