@@ -1,0 +1,48 @@
+// Lays out far more items than a screen has, in the arrangements that make a plain search
+// quadratic, and prints how long each takes.
+
+import gridtracks { Area, Grid, Item, Span, Track }
+
+const many = 1_000_000
+
+fn time(label: Str, grid: Grid, items: [Item]) -> Int {
+  start = Clock.monotonic()
+  layout = grid.lay_out(items, width: 100_000_000)
+  row_count = layout.rows.sizes.size
+  Console.print("{label}: {items.size} items, {row_count} rows, {Clock.monotonic() - start}")
+  check(layout.rects.size == items.size and layout.columns.length() == 100_000_000)
+  row_count
+}
+
+fn check(is_right: Bool) {
+  if not is_right { panic("the layout above is wrong") }
+}
+
+fn card(rows: Int, columns: Int) -> Item {
+  Item { place: :auto(Span { rows, columns }), width: 90 * columns, height: 70 * rows }
+}
+
+fn main() {
+  grid = Grid { columns: List.filled(12, Track.fraction(1)), column_gap: 8, row_gap: 8 }
+  dense = Grid { ..grid, is_dense: true }
+  check(time("plain cards", grid, List.filled(many, card(1, 1))) == many.ceil_div(12))
+  check(time("dense, with holes that nothing fits", dense, List.filled(many, card(1, 7))) == many)
+
+  mixed = List.filled_by(many, i => card(1 + i % 3, 1 + i % 5))
+  check(time("mixed spans", grid, mixed) > time("mixed spans, dense", dense, mixed))
+
+  upward = List.filled_by(many, i => Item { place: :at(Area { row: many - 1 - i, column: 0 }) })
+  check(time("positioned from the bottom up", grid, upward) == many)
+
+  blocked = [Item { place: :at(Area { row: many, column: 0, columns: 12 }) }, card(many + 1, 1)]
+  check(time("a tall card under a distant bar", grid, blocked) == 2 * many + 2)
+
+  wide = Grid { columns: List.filled_by(100_000, i => Track.fraction(1 + i)) }
+  check(time("uneven columns", wide, List.filled(100_000, Item { width: 999 })) == 1)
+
+  _ = time(
+    "every span different, dense",
+    dense,
+    List.filled_by(1200, i => card(1 + i / 12, 1 + i % 12)),
+  )
+}
