@@ -55,6 +55,7 @@ pub fn Grid.lay_out(self, items: [Item], width: Length? = none, height: Length? 
     fails Problem {
   spec asked = items.map(item => item.place)
 
+  claim terminates
   claim if succeeds {
     placing.is_as_asked(asked, template.read_areas(@areas, @columns.size), result.areas)
   }

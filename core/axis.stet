@@ -5,7 +5,7 @@ import ./sizing { Overflow, span_length }
 
 // The columns or the rows of a finished layout. Track i starts at `lines[i]` and is `sizes[i]`
 // long. There's one more line, at the grid's far edge, where the last track ends.
-pub data Axis { lines: List<Length>, sizes: List<Length> }
+pub data Axis { lines: List<Length>, sizes: List<Length> } where lines.size == sizes.size + 1
 
 // The distance from the first line to the last.
 pub fn Axis.length(self) -> Length { @lines[@sizes.size] }
