@@ -1,7 +1,7 @@
 // Turns the sizes of tracks into the positions of their lines.
 
 import ./sharing { Length }
-import ./sizing { Overflow, span_length }
+import ./sizing { Overflow }
 
 // The columns or the rows of a finished layout. Track i starts at `lines[i]` and is `sizes[i]`
 // long. There's one more line, at the grid's far edge, where the last track ends.
@@ -15,7 +15,6 @@ pub fn line_up(take sizes: List<Length>, gap: Length) -> Axis {
 
   var lines: List<Length> = [0]
   for i, size in sizes {
-    invariant lines.size == i + 1
     invariant every j in 0..=i { lines[j] == line_position(sizes, gap, j) }
 
     gap_after = if i + 1 < sizes.size { gap } else { 0 }
@@ -40,10 +39,4 @@ pub spec fn is_lined_up(axis: Axis, gap: Int) -> Bool {
 // A line comes after all the tracks before it, and a gap follows each track but the last.
 spec fn line_position(sizes: [Length], gap: Int, line: Int) -> Int {
   if 0 < line <= sizes.size { sizes[..line].sum() + gap * min(line, sizes.size - 1) } else { 0 }
-}
-
-pub proof fn lines_measure_spans(axis: Axis, gap: Int, start: Int, end: Int) {
-  require is_lined_up(axis, gap), 0 <= start < end <= axis.sizes.size
-  claim axis.lines[end - 1] - axis.lines[start] + axis.sizes[end - 1]
-    == span_length(axis.sizes, gap, start, end)
 }

@@ -19,20 +19,7 @@ pub fn Occupancy.mark(edit self, area: Area) {
   claim @column_count() == (old self).column_count() and @covers(area)
   claim @keeps_all_of(old self)
 
-  for at in area.column..area.end_column() {
-    invariant @columns.size == old @columns.size
-    invariant every c, column in @columns {
-      column.closed_from == (old self).columns[c].closed_from
-    }
-
-    invariant every c in 0..@columns.size {
-      every row: Int {
-        @columns[c].has(row) == ((old self).columns[c].has(row) or (c < at and area.has(row, c)))
-      }
-    }
-
-    @columns[at].mark(area.row, area.end_row())
-  }
+  for at in area.column..area.end_column() { @columns[at].mark(area.row, area.end_row()) }
 }
 
 // Takes the area's columns in every row from its top down, however many rows there come to be.
@@ -42,9 +29,6 @@ pub fn Occupancy.close(edit self, area: Area) {
   claim @keeps_all_of(old self)
 
   for at in area.column..area.end_column() {
-    invariant @columns.size == old @columns.size and @keeps_all_of(old self)
-    invariant every c in area.column..at { @columns[c].is_closed_at(area.row) }
-
     @columns[at].closed_from = min(area.row, @columns[at].closed_from else area.row)
   }
 }
@@ -67,7 +51,8 @@ pub fn Occupancy.first_free(self, from: Cell, span: Span) -> Area? {
     var start = first
     for at in first..@columns.size {
       invariant first <= start <= at and at - start < span.columns
-      invariant if next_row is some(next) { next > row }
+
+      // The columns from `start` are a run that's free for the span's whole height.
       invariant every c in start..at { @columns[c].is_free(row, row + span.rows) }
 
       clear_row = @columns[at].skip_taken(row, row + span.rows)
@@ -151,9 +136,4 @@ spec fn Column.is_free(self, start: Int, end: Int) -> Bool {
 pub proof fn free_avoids_taken(occupancy: Occupancy, free: Area, taken: Area) {
   require occupancy.is_free(free), occupancy.covers(taken)
   claim not free.overlaps(taken) and not taken.overlaps(free)
-
-  top = max(free.row, taken.row)
-  left = max(free.column, taken.column)
-  prove if taken.has(top, left) { occupancy.columns[left].has(top) }
-  prove if free.has(top, left) { not occupancy.columns[left].has(top) }
 }

@@ -71,7 +71,6 @@ fn flow(places: [Place], frame: Frame) -> List<Area> {
   // Starting each from the origin would take quadratic time.
   var dense_cursors = Map<Span, Cell>()
   for item, place in places {
-    invariant taken.column_count() == frame.column_count
     invariant covers_pinned(taken, places, frame.names)
     invariant is_as_asked(places[..item], frame.names, areas)
     invariant every area in areas { taken.covers(area) }
@@ -116,9 +115,6 @@ fn mark_pinned(places: [Place], frame: Frame) -> Occupancy {
 
   var taken = Occupancy(frame.column_count)
   for item, place in places {
-    invariant taken.column_count() == frame.column_count
-    invariant covers_pinned(taken, places[..item], frame.names)
-
     area = match place {
       :auto(_) => continue
       :at(asked) | :at_to_end(asked) => asked

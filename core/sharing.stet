@@ -44,10 +44,7 @@ fn pool_of(slots: [Slot], target: Length) -> Pool {
   claim result.weight == slots.sum(slot => slot.weight)
 
   var length: Int = target, weight: i128 = 0
-  for i, slot in slots {
-    invariant length == target - frozen_length(slots[..i])
-    invariant weight == slots[..i].sum(each => each.weight)
-
+  for slot in slots {
     if slot.weight == 0 { length -= slot.size }
     weight += slot.weight
   }

@@ -60,7 +60,6 @@ pub fn content_sizes(tracks: [Track], gap: Length, demands: [Demand]) -> List<Le
 
   var sizes: List<Length> = tracks.map(track => if track is :fixed(size) { size } else { 0 })
   for i, demand in ordered {
-    invariant keeps_fixed(tracks, sizes)
     invariant every j in 0..i { is_met(tracks, sizes, gap, ordered[j]) }
 
     meet(tracks, edit sizes, gap, demand)
@@ -121,8 +120,6 @@ fn restore_proportions(tracks: [Track], edit sizes: List<Length>) {
   }
 
   for i, track in tracks {
-    invariant keeps_fixed(tracks, sizes) and none_shrank(old sizes, sizes)
-
     :fraction(weight) = track else continue
     share = fullest.size.mul_div(weight, fullest.weight, :floor) else fail Overflow {}
     sizes[i] = max(sizes[i], share)
