@@ -73,13 +73,14 @@ Of every layout that `lay_out` returns:
 - Each rectangle starts on its grid lines, and its size is exactly its tracks plus the gaps between them. Each line's position is the sum of the tracks and gaps before it.
 - Fixed tracks have their declared sizes.
 - An item is at least as wide and as tall as its content, unless all its tracks that way are fixed.
-- If there's a fraction, the grid is at least as large as the space that you pass. It's exactly that large, unless the sizes chosen to hold the content already exceed it.
+- If there's a fraction, the grid is at least as large as the space that you pass. Sharing a length among tracks neither loses a unit nor adds one.
 
 It's also proved that `lay_out` never loops forever.
 
 ## What's only tested
 - That an automatic item gets the *first* free cells, that no needless row is added, and that an item is refused for lack of room only when there is none. These are compared with a plain search.
-- That tracks aren't given more than their content calls for, that each fraction is within one unit of its share, and that heights don't affect the columns.
+- That content doesn't make tracks larger than it calls for, so that a grid with room to spare ends exactly at the edge of its space.
+- That each fraction is within one unit of its share, and that heights don't affect the columns.
 - Which other inputs are refused.
 
 Some indexes and conversions are checked at run time, and not proved.
