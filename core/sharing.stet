@@ -36,7 +36,17 @@ pub fn grow_to(slots: [Slot], target: Length) -> List<Length> {
 }
 
 // The length that the growing slots have between them, and the sum of their weights.
-data Pool { length: Length, weight: i128 } where weight > 0
+pub data Pool { length: Length, weight: i128 } where weight > 0
+
+// What a slot of this weight would get, rounded down.
+pub fn Pool.share(self, weight: Int) -> i128 { i128(@length) * weight / @weight }
+
+// Whether this pool has more length for its weight than the other.
+pub fn Pool.is_fuller_than(self, other: Pool) -> Bool {
+  // A length that no i128 can hold is more than the other's.
+  scaled = i128(@length).mul_div(other.weight, @weight, :ceiling) else return true
+  scaled > other.length
+}
 
 // The caller has more length than the slots use, so they can't all be frozen as oversized.
 fn pool_of(slots: [Slot], target: Length) -> Pool {
@@ -53,7 +63,7 @@ fn pool_of(slots: [Slot], target: Length) -> Pool {
 }
 
 fn is_oversized(slot: Slot, pool: Pool) -> Bool {
-  slot.weight > 0 and slot.size > i128(pool.length) * slot.weight / pool.weight
+  slot.weight > 0 and slot.size > pool.share(slot.weight)
 }
 
 // Stops each slot that's larger than its share from growing, and returns whether there was one.

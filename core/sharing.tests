@@ -28,6 +28,14 @@ test "the largest lengths and weights don't overflow" {
   expect grown([most, most], [1, 1], most) == [most, most]
 }
 
+test "pools are compared exactly, however large" {
+  most = Int.max_value()
+  heavy = Pool { length: most, weight: i128(most) * 1000 }
+  expect heavy.is_fuller_than(Pool { ..heavy, weight: heavy.weight + 1 })
+  expect not heavy.is_fuller_than(heavy)
+  expect Pool { length: most, weight: 1 }.is_fuller_than(heavy)
+}
+
 test "no slot grows while another is smaller for its weight" (pairs: List<(u8, u8)>, target: u16) {
   slots = pairs.map(((size, weight)) => Slot { size, weight })
   sizes = grow_to(slots, target)

@@ -1,6 +1,6 @@
 // Sizes the tracks of one axis. Columns and rows are sized separately, by the same rules.
 
-import ./sharing { Length, Slot }
+import ./sharing { Length, Pool, Slot }
 
 pub type Weight = Int where it >= 1
 
@@ -39,7 +39,7 @@ pub fn size_tracks(
   if space is some(length) {
     meet(tracks, edit sizes, gap, Demand { start: 0, end: tracks.size, length })
   } else {
-    restore_proportions(tracks, edit sizes)
+    restore_proportions(tracks, edit sizes, gap, demands)
   }
 
   sizes
@@ -106,24 +106,33 @@ fn crosses_fraction(tracks: [Track], demand: Demand) -> Bool {
 // A size or a position doesn't fit in an Int.
 pub data Overflow {}
 
-// Grows the fractions to match the one that's largest for its weight.
-fn restore_proportions(tracks: [Track], edit sizes: List<Length>) {
+// Grows all the fractions to the rate of the demand that needs the most for its weight. Taking that
+// rate from a track's rounded size would multiply the rounding by the other tracks' weights.
+fn restore_proportions(tracks: [Track], edit sizes: List<Length>, gap: Length, demands: [Demand]) {
   proved require keeps_fixed(tracks, sizes)
   claim keeps_fixed(tracks, sizes) and none_shrank(old sizes, sizes)
 
-  var fullest = Slot { size: 0, weight: 1 }
-  for i, track in tracks {
-    if track is :fraction(weight)
-        and i128(sizes[i]) * fullest.weight > i128(fullest.size) * weight {
-      fullest = Slot { size: sizes[i], weight }
-    }
+  var fullest = Pool { length: 0, weight: 1 }
+  for demand in demands {
+    pool = fractions_pool(tracks, sizes, gap, demand) else continue
+    if pool.is_fuller_than(fullest) { fullest = pool }
   }
 
   for i, track in tracks {
     :fraction(weight) = track else continue
-    share = fullest.size.mul_div(weight, fullest.weight, :floor) else fail Overflow {}
-    sizes[i] = max(sizes[i], share)
+    sizes[i] = max(sizes[i], Int.of(fullest.share(weight)) else fail Overflow {})
   }
+}
+
+// What a demand needs of its fractions, beyond its gaps and its other tracks.
+fn fractions_pool(tracks: [Track], sizes: [Length], gap: Length, demand: Demand) -> Pool? {
+  var others: i128 = 0, weight: i128 = 0
+  for i in demand.start..demand.end {
+    if tracks[i] is :fraction(own) { weight += own } else { others += sizes[i] }
+  }
+
+  length = demand.length - i128(gap) * (demand.end - demand.start - 1) - others
+  if length > 0 and weight > 0 { Pool { length: Int(length), weight } } else { none }
 }
 
 // The tracks in `start..end`, plus the gaps between them.

@@ -22,6 +22,13 @@ test "with no space to fill, fractions hold their content and keep their proport
   expect size_tracks(tracks, 5, none, [need(0, 1, 10), need(1, 2, 20)]) == [10, 23, 0]
 }
 
+test "with no space to fill, a heavy fraction doesn't multiply what a light one rounded up" {
+  expect size_tracks([:fraction(1000), :fraction(1)], 0, none, [need(0, 2, 100)]) == [99, 1]
+  expect size_tracks([:fraction(3), :fraction(1)], 0, none, [need(0, 2, 101)]) == [75, 26]
+  expect size_tracks([:fraction(1), :fraction(1)], 0, none, [need(0, 2, 101)]) == [50, 51]
+  expect size_tracks([:fraction(Int.max_value()), :fraction(1)], 0, none, [need(0, 2, 2)]) == [1, 1]
+}
+
 test "a span counts its gaps and fixed tracks, and grows its smallest fitted tracks first" {
   tracks: List<Track> = [:fit, :fixed(20), :fit]
   expect size_tracks(tracks, 10, none, [need(0, 3, 140)]) == [50, 20, 50]
