@@ -129,10 +129,8 @@ fn Grid.row_track(self, row: Size) -> Track {
 fn lay_out_axis(tracks: [Track], gap: Length, space: Length?, demands: [Demand]) -> Axis {
   proved require every demand in demands { demand.end <= tracks.size }
 
-  // If fractions have room to grow, the last line is exactly at the end of the space.
   claim if succeeds and space is some(length) and tracks.any(track => track is :fraction(_)) {
-    result.length()
-      == max(length, sizing.content_sizes(tracks, gap, demands).sum() + gap * (tracks.size - 1))
+    result.length() >= length
   }
 
   axis.line_up(sizing.size_tracks(tracks, gap, space, demands), gap) catch Overflow(_) {

@@ -13,6 +13,9 @@ pub type Track =
 // The tracks in `start..end`, with the gaps between them, have to hold content of this length.
 pub data Demand { start: Size, end: Size, length: Length } where start < end
 
+// What the tracks have to add up to. It's negative if the gaps alone are more than enough.
+fn Demand.without_gaps(self, gap: Length) -> i128 { @length - i128(gap) * (@end - @start - 1) }
+
 // Returns each track's size. With no `space` to fill, the fractions are sized by their content.
 pub fn size_tracks(
   tracks: [Track],
@@ -26,46 +29,72 @@ pub fn size_tracks(
     every demand in demands { is_met(tracks, result, gap, demand) }
   }
 
-  // Fractions fill the space exactly, unless the content alone needs more.
+  // Fractions leave none of the space unused.
   claim if space is some(length) and tracks.any(track => track is :fraction(_)) {
-    succeeds
-      and result.sum()
-        == max(length - gap * (tracks.size - 1), content_sizes(tracks, gap, demands).sum())
+    succeeds and span_length(result, gap, 0, tracks.size) >= length
   }
 
-  var sizes = content_sizes(tracks, gap, demands)
+  // Spans that cross a fraction come last, since it takes what the fitted tracks leave.
+  crossing = demands.filter(demand => crosses_fraction(tracks, demand))
+  fitted = demands.filter(demand => not crosses_fraction(tracks, demand))
+  var sizes: List<Length> = tracks.map(track => if track is :fixed(size) { size } else { 0 })
+  meet_all(tracks, edit sizes, gap, fitted)
   if not tracks.any(track => track is :fraction(_)) { return sizes }
 
   if space is some(length) {
-    meet(tracks, edit sizes, gap, Demand { start: 0, end: tracks.size, length })
+    fill(tracks, edit sizes, gap, length, crossing)
   } else {
-    restore_proportions(tracks, edit sizes, gap, demands)
+    meet_all(tracks, edit sizes, gap, crossing)
+    restore_proportions(tracks, edit sizes, gap, crossing)
   }
 
   sizes
 }
 
-// The sizes that hold the content, before the fractions get what remains.
-pub fn content_sizes(tracks: [Track], gap: Length, demands: [Demand]) -> List<Length> {
+// Gives the fractions what remains of the space, or more if the demands that cross them need it.
+fn fill(tracks: [Track], edit sizes: List<Length>, gap: Length, space: Length, crossing: [Demand]) {
+  proved require every demand in crossing { demand.end <= tracks.size }
+  proved require keeps_fixed(tracks, sizes) and tracks.any(track => track is :fraction(_))
+  claim keeps_fixed(tracks, sizes) and none_shrank(old sizes, sizes)
+  claim every demand in crossing { is_met(tracks, sizes, gap, demand) }
+  claim span_length(sizes, gap, 0, tracks.size) >= space
+
+  // Plain shares are tried first. Meeting the demands rounds once for each of them, and that can
+  // add up to more than the space, even where the shares would have held them all.
+  whole = Demand { start: 0, end: tracks.size, length: space }
+  var shares = copy sizes
+  meet(tracks, edit shares, gap, whole)
+  if crossing.all(demand => holds(shares, gap, demand)) {
+    sizes = shares
+  } else {
+    meet_all(tracks, edit sizes, gap, crossing)
+    meet(tracks, edit sizes, gap, whole)
+  }
+}
+
+fn holds(sizes: [Length], gap: Length, demand: Demand) -> Bool {
+  require demand.end <= sizes.size
+  claim result == (span_length(sizes, gap, demand.start, demand.end) >= demand.length)
+
+  var total: i128 = 0
+  for size in sizes[demand.start..demand.end] { total += size }
+  total >= demand.without_gaps(gap)
+}
+
+fn meet_all(tracks: [Track], edit sizes: List<Length>, gap: Length, demands: [Demand]) {
   proved require every demand in demands { demand.end <= tracks.size }
-  claim keeps_fixed(tracks, result)
-  claim every demand in demands { is_met(tracks, result, gap, demand) }
+  proved require keeps_fixed(tracks, sizes)
+  claim keeps_fixed(tracks, sizes) and none_shrank(old sizes, sizes)
+  claim every demand in demands { is_met(tracks, sizes, gap, demand) }
 
-  // Narrow spans go first, so that a wide one adds only what's still missing. Those that cross a
-  // fraction go last, since it takes what the fitted tracks leave. The rest of the key keeps the
-  // order of the items from affecting the sizes.
-  ordered = demands.sorted_by(demand => {
-    (crosses_fraction(tracks, demand), demand.end - demand.start, demand.start, demand.length)
-  })
-
-  var sizes: List<Length> = tracks.map(track => if track is :fixed(size) { size } else { 0 })
+  // Narrow spans go first, so that a wide one adds only what's still missing. The rest of the key
+  // keeps the order of the items from affecting the sizes.
+  ordered = demands.sorted_by(demand => (demand.end - demand.start, demand.start, demand.length))
   for i, demand in ordered {
     invariant every j in 0..i { is_met(tracks, sizes, gap, ordered[j]) }
 
     meet(tracks, edit sizes, gap, demand)
   }
-
-  sizes
 }
 
 // Grows a span's fractions until its content fits, or its fitted tracks if it has no fraction.
@@ -79,7 +108,7 @@ fn meet(tracks: [Track], edit sizes: List<Length>, gap: Length, demand: Demand) 
   }
 
   count = demand.end - demand.start
-  needed = demand.length - i128(gap) * (count - 1)
+  needed = demand.without_gaps(gap)
   if needed <= 0 { return }
 
   has_fraction = crosses_fraction(tracks, demand)
@@ -131,7 +160,7 @@ fn fractions_pool(tracks: [Track], sizes: [Length], gap: Length, demand: Demand)
     if tracks[i] is :fraction(own) { weight += own } else { others += sizes[i] }
   }
 
-  length = demand.length - i128(gap) * (demand.end - demand.start - 1) - others
+  length = demand.without_gaps(gap) - others
   if length > 0 and weight > 0 { Pool { length: Int(length), weight } } else { none }
 }
 

@@ -50,6 +50,11 @@ test "a span doesn't unbalance fractions that could be even" {
   expect size_tracks([:fraction(1), :fraction(1)], 0, 200, demands) == [100, 100]
 }
 
+test "rounding for overlapping spans doesn't push the grid past a space that holds them" {
+  demands = [need(0, 4, 42), need(4, 6, 21), need(2, 5, 31)]
+  expect size_tracks(List.filled(6, Track.fraction(1)), 0, 63, demands) == [10, 11, 10, 11, 10, 11]
+}
+
 test "a proportion that no Int can hold is refused" {
   tracks: List<Track> = [:fraction(1), :fraction(Int.max_value())]
   expect size_tracks(tracks, 0, none, [need(0, 1, 2)]) fails Overflow {}

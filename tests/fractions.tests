@@ -64,3 +64,71 @@ test "with no space, fractions are the smallest that hold the content in proport
   columns = grid.lay_out(items).columns
   expect are_within_a_unit(grid.columns, columns, needed_rate(grid, items, columns.sizes))
 }
+
+test "if their shares of the space hold the content, fractions get those and fill it exactly" (
+  sizings: [Sizing; 6],
+  spans: List<(Column, Column)>,
+  gap: Column,
+  remaining: u16,
+) {
+  grid = Grid { columns: sizings.map(sizing => sizing.track()), column_gap: gap }
+  rate = Rate { length: remaining, weight: grid.columns.sum(track => weight_of(track)) }
+  if rate.weight == 0 { return }
+
+  // Each item is as wide as its tracks' shares allow, so any unit that rounding adds will show.
+  items = spans.map(((from, to)) => {
+    tracks = grid.columns[min(from, to)..max(from, to) + 1]
+    share = rate.length * tracks.sum(track => weight_of(track)) / rate.weight
+    across(from, to, least_length(tracks, gap) + share)
+  })
+
+  space = least_length(grid.columns, gap) + remaining
+  columns = grid.lay_out(items, width: space).columns
+  expect columns.length() == space and are_within_a_unit(grid.columns, columns, rate)
+}
+
+fn least_length(tracks: [Track], gap: Int) -> Int {
+  tracks.sum(track => if track is :fixed(size) { size } else { 0 }) + gap * (tracks.size - 1)
+}
+
+// The least that columns `start..end` can measure, if no two items partly overlap.
+fn smallest(grid: Grid, items: [Item], start: Size, end: Size) -> Int {
+  var least = least_length(grid.columns[start..end], grid.column_gap)
+  for cut in start + 1..end {
+    parts = smallest(grid, items, start, cut) + smallest(grid, items, cut, end)
+    least = max(least, parts + grid.column_gap)
+  }
+
+  if grid.columns[start..end].all(track => track is :fixed(_)) { return least }
+  for item in items {
+    if item.place == across(start, end - 1, 0).place { least = max(least, item.width) }
+  }
+
+  least
+}
+
+fn partly_overlap(a: Item, b: Item) -> Bool {
+  a.place is :at(left)
+    and b.place is :at(right)
+    and left.column < right.column < left.end_column() < right.end_column()
+}
+
+test "spans that are nested or apart get the smallest grid that holds them and fills the space" (
+  sizings: [Sizing; 6],
+  spans: List<(Column, Column, u8)>,
+  gap: Column,
+  space: u8,
+) {
+  grid = Grid { columns: sizings.map(sizing => sizing.track()), column_gap: gap }
+  var items = List<Item>()
+  for (from, to, width) in spans {
+    item = across(from, to, width)
+    if not items.any(other => partly_overlap(item, other) or partly_overlap(other, item)) {
+      items.push(item)
+    }
+  }
+
+  filled = if grid.columns.any(track => track is :fraction(_)) { 3 * Int(space) } else { 0 }
+  expect grid.lay_out(items, width: 3 * Int(space)).columns.length()
+    == max(filled, smallest(grid, items, 0, 6))
+}
