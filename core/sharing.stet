@@ -1,5 +1,7 @@
 // Shares extra length among tracks, in whole units.
 
+part proofs/sharing
+
 pub type Length = Int where it >= 0
 
 // A track that's being sized. One with a weight of 0 doesn't grow.
@@ -19,20 +21,45 @@ pub fn grow_to(slots: [Slot], target: Length) -> List<Length> {
     result.sum() == max(target, slots.sum(slot => slot.size))
   }
 
+  // No slot grows past its share, rounded up, of what those with no weight leave.
+  claim every i, slot in slots {
+    result[i] == slot.size
+      or (result[i] - 1) * total_weight(slots) < (target - frozen_length(slots)) * slot.weight
+  }
+
   var used: i128 = 0
   for slot in slots { used += slot.size }
   if used >= target or slots.all(slot => slot.weight == 0) { return slots.map(slot => slot.size) }
 
   // A slot that's already larger than its share keeps its size, which leaves less for the others.
-  var open = copy slots
-  loop {
-    invariant open.size == slots.size
-    invariant every i, slot in slots { open[i].size == slot.size and open[i].weight <= slot.weight }
-    decreases open.count(slot => slot.weight > 0)
+  // Each pass freezes at least one, so there can't be more passes than slots.
+  var open = copy slots, pool = pool_of(slots, target)
+  spec first = pool
+  for pass in 0..slots.size {
+    invariant open.size == slots.size and open.sum(slot => slot.size) < target
+    invariant every i, slot in slots {
+      open[i].size == slot.size and (open[i].weight == slot.weight or open[i].weight == 0)
+    }
 
+    invariant pool.length == target - frozen_length(open) and pool.weight == total_weight(open)
+    invariant pool.length * first.weight <= first.length * pool.weight
+    invariant open.count(slot => slot.weight > 0) <= slots.size - pass
+
+    if not open.any(slot => is_oversized(slot, pool)) { break }
+    spec before = pool
+    open = freeze_oversized(open, pool)
     pool = pool_of(open, target)
-    if not freeze_oversized(edit open, pool) { return divide(open, pool) }
+    proof no_fuller_in_turn(pool, before, first)
   }
+
+  sizes = divide(open, pool)
+  prove every i, slot in slots {
+    if open[i].weight > 0 { (sizes[i] - 1) * first.weight < first.length * slot.weight }
+  } by {
+    share_is_no_larger(sizes[i] - 1, slot.weight, pool, first)
+  }
+
+  sizes
 }
 
 // The length that the growing slots have between them, and the sum of their weights.
@@ -48,10 +75,11 @@ pub fn Pool.is_fuller_than(self, other: Pool) -> Bool {
   scaled > other.length
 }
 
-// The caller has more length than the slots use, so they can't all be frozen as oversized.
 fn pool_of(slots: [Slot], target: Length) -> Pool {
+  proved require total_weight(slots) > 0 and frozen_length(slots) <= target
+  claim never panics
   claim result.length == target - frozen_length(slots)
-  claim result.weight == slots.sum(slot => slot.weight)
+  claim result.weight == total_weight(slots)
 
   var length: Int = target, weight: i128 = 0
   for slot in slots {
@@ -66,17 +94,32 @@ fn is_oversized(slot: Slot, pool: Pool) -> Bool {
   slot.weight > 0 and slot.size > pool.share(slot.weight)
 }
 
-// Stops each slot that's larger than its share from growing, and returns whether there was one.
-fn freeze_oversized(edit slots: List<Slot>, pool: Pool) -> Bool {
-  if not slots.any(slot => is_oversized(slot, pool)) { return false }
-  slots =
-    slots.map(slot => if is_oversized(slot, pool) { Slot { ..slot, weight: 0 } } else { slot })
-  true
+// Stops each slot that's larger than its share from growing.
+fn freeze_oversized(slots: [Slot], pool: Pool) -> List<Slot> {
+  proved require pool.weight == total_weight(slots)
+  proved require slots.sum(slot => slot.size) < pool.length + frozen_length(slots)
+  claim result == slots.map(slot => frozen_if_oversized(slot, pool))
+
+  // The slots use less than there is, so they can't all be oversized.
+  claim total_weight(result) > 0
+
+  // Those that are frozen take at least their shares, so the others' shares don't rise.
+  claim (pool.length + frozen_length(slots) - frozen_length(result)) * pool.weight
+    <= pool.length * total_weight(result)
+
+  proof frozen_take_their_shares(slots, pool)
+  open = slots.map(slot => frozen_if_oversized(slot, pool))
+  prove frozen_length(open) < pool.length + frozen_length(slots)
+  open
+}
+
+fn frozen_if_oversized(slot: Slot, pool: Pool) -> Slot {
+  if is_oversized(slot, pool) { Slot { ..slot, weight: 0 } } else { slot }
 }
 
 // What's rounded off one share is carried to the next, so that no unit is lost.
 fn divide(slots: [Slot], pool: Pool) -> List<Length> {
-  proved require pool.weight == slots.sum(slot => slot.weight)
+  proved require pool.weight == total_weight(slots)
   proved require every slot in slots { not is_oversized(slot, pool) }
   claim result.size == slots.size
   claim every i, slot in slots { result[i] >= slot.size }
@@ -85,6 +128,9 @@ fn divide(slots: [Slot], pool: Pool) -> List<Length> {
   }
 
   claim result.sum() == pool.length + frozen_length(slots)
+  claim every i, slot in slots {
+    slot.weight == 0 or (result[i] - 1) * pool.weight < pool.length * slot.weight
+  }
 
   var sizes = List<Length>(), carry: i128 = 0
   for i, slot in slots {
@@ -94,8 +140,12 @@ fn divide(slots: [Slot], pool: Pool) -> List<Length> {
       if slots[j].weight == 0 { sizes[j] == slots[j].size }
     }
 
+    invariant every j in 0..i {
+      slots[j].weight == 0 or (sizes[j] - 1) * pool.weight < pool.length * slots[j].weight
+    }
+
     invariant (sizes.sum() - frozen_length(slots[..i])) * pool.weight + carry
-      == pool.length * slots[..i].sum(each => each.weight)
+      == pool.length * total_weight(slots[..i])
 
     if slot.weight == 0 {
       sizes.push(slot.size)
@@ -109,6 +159,8 @@ fn divide(slots: [Slot], pool: Pool) -> List<Length> {
   sizes
 }
 
-spec fn frozen_length(slots: [Slot]) -> Int {
+pub spec fn total_weight(slots: [Slot]) -> Int { slots.sum(slot => slot.weight) }
+
+pub spec fn frozen_length(slots: [Slot]) -> Int {
   slots.sum(slot => if slot.weight == 0 { slot.size } else { 0 })
 }
