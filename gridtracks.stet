@@ -9,6 +9,7 @@ import ./core/axis
 import ./core/cells
 import ./core/placing
 import ./core/problem
+import ./core/shares
 import ./core/sharing
 import ./core/sizing { Demand, Overflow, span_length }
 import ./core/template
@@ -88,6 +89,28 @@ pub fn Grid.lay_out(self, items: [Item], width: Length? = none, height: Length? 
     }
   }
 
+  // No track is larger than its content or its share of the space calls for.
+  claim if succeeds {
+    shares.are_right(
+      @columns,
+      result.columns.sizes,
+      @column_gap,
+      width,
+      widths_of(items, result.areas),
+    )
+  }
+
+  claim if succeeds {
+    sizes = result.rows.sizes
+    shares.are_right(
+      @row_tracks(sizes.size),
+      sizes,
+      @row_gap,
+      height,
+      heights_of(items, result.areas),
+    )
+  }
+
   placing.Placement { areas, row_count } =
     placing.place_all(items.map(item => item.place), @frame())
   row_tracks = List.filled_by(row_count, row => @row_track(row))
@@ -104,6 +127,8 @@ pub fn Grid.lay_out(self, items: [Item], width: Length? = none, height: Length? 
     length: items[i].height,
   })
 
+  prove widths == widths_of(items, areas) and heights == heights_of(items, areas)
+  prove row_tracks == @row_tracks(row_count)
   columns = lay_out_axis(@columns, @column_gap, width, widths)
   rows = lay_out_axis(row_tracks, @row_gap, height, heights)
 
@@ -133,6 +158,8 @@ fn lay_out_axis(tracks: [Track], gap: Length, space: Length?, demands: [Demand])
     result.length() >= length
   }
 
+  claim if succeeds { shares.are_right(tracks, result.sizes, gap, space, demands) }
+
   axis.line_up(sizing.size_tracks(tracks, gap, space, demands), gap) catch Overflow(_) {
     fail Problem.too_large
   }
@@ -145,6 +172,27 @@ fn rect_of(area: Area, columns: Axis, rows: Axis) -> Rect {
     width: axis.measure(columns, area.column, area.end_column()),
     height: axis.measure(rows, area.row, area.end_row()),
   }
+}
+
+spec fn Grid.row_tracks(self, count: Int) -> [Track] {
+  range_list(0, count).map(row => if row < @rows.size { @rows[row] } else { @added_rows })
+}
+
+// What each item needs of its columns.
+spec fn widths_of(items: [Item], areas: [Area]) -> [Demand] {
+  range_list(0, min(items.size, areas.size)).map(i => Demand {
+    start: areas[i].column,
+    end: areas[i].column + areas[i].columns,
+    length: items[i].width,
+  })
+}
+
+spec fn heights_of(items: [Item], areas: [Area]) -> [Demand] {
+  range_list(0, min(items.size, areas.size)).map(i => Demand {
+    start: areas[i].row,
+    end: areas[i].row + areas[i].rows,
+    length: items[i].height,
+  })
 }
 
 spec fn Grid.keeps_fixed_tracks(self, layout: Layout) -> Bool {

@@ -70,9 +70,14 @@ pub fn Pool.share(self, weight: Int) -> i128 { i128(@length) * weight / @weight 
 
 // Whether this pool has more length for its weight than the other.
 pub fn Pool.is_fuller_than(self, other: Pool) -> Bool {
-  // A length that no i128 can hold is more than the other's.
-  scaled = i128(@length).mul_div(other.weight, @weight, :ceiling) else return true
-  scaled > other.length
+  claim result == (@length * other.weight > other.length * @weight)
+
+  // The heavier pool is scaled down to the other's weight, since scaling up could overflow.
+  if @weight >= other.weight {
+    (i128(@length).mul_div(other.weight, @weight, :ceiling) else never) > other.length
+  } else {
+    @length > (i128(other.length).mul_div(@weight, other.weight, :floor) else never)
+  }
 }
 
 fn pool_of(slots: [Slot], target: Length) -> Pool {

@@ -1,5 +1,6 @@
 // Sizes the tracks of one axis. Columns and rows are sized separately, by the same rules.
 
+import ./shares { fit_is_needed, fraction_is_needed, has_fraction, without_fractions }
 import ./sharing { Length, Pool, Slot }
 
 pub type Weight = Int where it >= 1
@@ -11,7 +12,7 @@ pub type Track =
   | fraction(Weight)  // A share of the space that remains, but no less than its content needs.
 
 // The tracks in `start..end`, with the gaps between them, have to hold content of this length.
-pub data Demand { start: Size, end: Size, length: Length } where start < end
+pub data Demand { start: Size, end: Int, length: Length } where start < end
 
 // What the tracks have to add up to. It's negative if the gaps alone are more than enough.
 fn Demand.without_gaps(self, gap: Length) -> i128 { @length - i128(gap) * (@end - @start - 1) }
@@ -34,11 +35,19 @@ pub fn size_tracks(
     succeeds and span_length(result, gap, 0, tracks.size) >= length
   }
 
+  claim if succeeds { shares.are_right(tracks, result, gap, space, demands) }
+
   // Spans that cross a fraction come last, since it takes what the fitted tracks leave.
   crossing = demands.filter(demand => crosses_fraction(tracks, demand))
   fitted = demands.filter(demand => not crosses_fraction(tracks, demand))
   var sizes: List<Length> = tracks.map(track => if track is :fixed(size) { size } else { 0 })
   meet_all(tracks, edit sizes, gap, fitted)
+  spec other = sizes
+  prove without_fractions(tracks, sizes) == other
+  prove every at, track in tracks {
+    if track is :fit and sizes[at] > 0 { fit_is_needed(tracks, gap, demands, at, sizes[at]) }
+  }
+
   if not tracks.any(track => track is :fraction(_)) { return sizes }
 
   if space is some(length) {
@@ -48,24 +57,40 @@ pub fn size_tracks(
     restore_proportions(tracks, edit sizes, gap, crossing)
   }
 
+  prove without_fractions(tracks, sizes) == other
+  prove every at, track in tracks {
+    if track is not :fraction(_) { sizes[at] == other[at] }
+  }
+
   sizes
 }
 
 // Gives the fractions what remains of the space, or more if the demands that cross them need it.
 fn fill(tracks: [Track], edit sizes: List<Length>, gap: Length, space: Length, crossing: [Demand]) {
-  proved require every demand in crossing { demand.end <= tracks.size }
+  spec other = without_fractions(tracks, old sizes)
+
+  proved require every demand in crossing {
+    demand.end <= tracks.size and has_fraction(tracks, demand)
+  }
+
   proved require keeps_fixed(tracks, sizes) and tracks.any(track => track is :fraction(_))
   claim keeps_fixed(tracks, sizes) and none_shrank(old sizes, sizes)
   claim every demand in crossing { is_met(tracks, sizes, gap, demand) }
   claim span_length(sizes, gap, 0, tracks.size) >= space
+  claim without_fractions(tracks, sizes) == other
+  claim every at, size in sizes {
+    size == (old sizes)[at]
+      or fraction_is_needed(tracks, other, gap, crossing, at, size)
+      or shares.is_share_of_space(tracks, sizes, gap, space, at)
+  }
 
   // Plain shares are tried first. Meeting the demands rounds once for each of them, and that can
   // add up to more than the space, even where the shares would have held them all.
   whole = Demand { start: 0, end: tracks.size, length: space }
-  var shares = copy sizes
-  meet(tracks, edit shares, gap, whole)
-  if crossing.all(demand => holds(shares, gap, demand)) {
-    sizes = shares
+  var plain = copy sizes
+  meet(tracks, edit plain, gap, whole)
+  if crossing.all(demand => holds(plain, gap, demand)) {
+    sizes = plain
   } else {
     meet_all(tracks, edit sizes, gap, crossing)
     meet(tracks, edit sizes, gap, whole)
@@ -82,16 +107,23 @@ fn holds(sizes: [Length], gap: Length, demand: Demand) -> Bool {
 }
 
 fn meet_all(tracks: [Track], edit sizes: List<Length>, gap: Length, demands: [Demand]) {
+  spec all_cross = every demand in demands { has_fraction(tracks, demand) }
+  spec none_cross = every demand in demands { not has_fraction(tracks, demand) }
+
   proved require every demand in demands { demand.end <= tracks.size }
   proved require keeps_fixed(tracks, sizes)
   claim keeps_fixed(tracks, sizes) and none_shrank(old sizes, sizes)
   claim every demand in demands { is_met(tracks, sizes, gap, demand) }
+  claim if none_cross { grew_fits(tracks, old sizes, sizes, gap, demands) }
+  claim if all_cross { grew_fractions(tracks, old sizes, sizes, gap, demands) }
 
   // Narrow spans go first, so that a wide one adds only what's still missing. The rest of the key
   // keeps the order of the items from affecting the sizes.
   ordered = demands.sorted_by(demand => (demand.end - demand.start, demand.start, demand.length))
   for i, demand in ordered {
     invariant every j in 0..i { is_met(tracks, sizes, gap, ordered[j]) }
+    invariant if none_cross { grew_fits(tracks, old sizes, sizes, gap, demands) }
+    invariant if all_cross { grew_fractions(tracks, old sizes, sizes, gap, demands) }
 
     meet(tracks, edit sizes, gap, demand)
   }
@@ -99,25 +131,73 @@ fn meet_all(tracks: [Track], edit sizes: List<Length>, gap: Length, demands: [De
 
 // Grows a span's fractions until its content fits, or its fitted tracks if it has no fraction.
 fn meet(tracks: [Track], edit sizes: List<Length>, gap: Length, demand: Demand) {
+  spec other = without_fractions(tracks, old sizes)
+
   proved require demand.end <= tracks.size and keeps_fixed(tracks, sizes)
   claim keeps_fixed(tracks, sizes) and none_shrank(old sizes, sizes)
   claim is_met(tracks, sizes, gap, demand)
-  claim if crosses_fraction(tracks, demand) {
+  claim if any at in demand.start..demand.end { tracks[at] is not :fixed(_) } {
     span_length(sizes, gap, demand.start, demand.end)
       == max(demand.length, span_length(old sizes, gap, demand.start, demand.end))
+  }
+
+  claim if span_length(old sizes, gap, demand.start, demand.end) >= demand.length {
+    sizes == old sizes
+  }
+
+  claim if has_fraction(tracks, demand) { without_fractions(tracks, sizes) == other }
+  claim every at, size in sizes {
+    size == (old sizes)[at]
+      or (demand.start <= at < demand.end and match tracks[at] {
+        :fixed(_) => false
+        :fit =>
+          not has_fraction(tracks, demand) and shares.fit_rate(tracks, gap, demand).allows(size, 1)
+        :fraction(weight) => shares.demand_rate(tracks, other, gap, demand).allows(size, weight)
+      })
   }
 
   count = demand.end - demand.start
   needed = demand.without_gaps(gap)
   if needed <= 0 { return }
 
-  has_fraction = crosses_fraction(tracks, demand)
+  is_crossing = crosses_fraction(tracks, demand)
   slots = List.filled_by(count, i => {
     at = demand.start + i
-    Slot { size: sizes[at], weight: growth_weight(tracks[at], has_fraction) }
+    Slot { size: sizes[at], weight: growth_weight(tracks[at], is_crossing) }
   })
 
-  sizes[demand.start..demand.end].copy_from(sharing.grow_to(slots, Int(needed)))
+  grown = sharing.grow_to(slots, Int(needed))
+
+  spec span = tracks[demand.start..demand.end]
+  spec rate = shares.Rate {
+    length: needed - sharing.frozen_length(slots),
+    weight: sharing.total_weight(slots),
+  }
+
+  prove if is_crossing {
+    sharing.total_weight(slots) == span.sum(track => shares.fraction_weight(track))
+      and sharing.frozen_length(slots) == other[demand.start..demand.end].sum()
+  }
+
+  prove if not is_crossing {
+    sharing.total_weight(slots) == span.count(track => track is :fit)
+      and sharing.frozen_length(slots) == span.sum(track => shares.fixed_size(track))
+  }
+
+  prove if is_crossing { rate == shares.demand_rate(tracks, other, gap, demand) }
+  prove if not is_crossing { rate == shares.fit_rate(tracks, gap, demand) }
+  prove every slot in slots { slot.weight <= sharing.total_weight(slots) }
+  prove every i, slot in slots {
+    grown[i] == slot.size or (slot.weight > 0 and rate.allows(grown[i], slot.weight))
+  }
+
+  sizes[demand.start..demand.end].copy_from(grown)
+  prove every at, size in sizes {
+    size == (old sizes)[at]
+      or (demand.start <= at < demand.end
+        and growth_weight(tracks[at], is_crossing) > 0
+        and rate.allows(size, growth_weight(tracks[at], is_crossing)))
+  }
 }
 
 fn growth_weight(track: Track, span_has_fraction: Bool) -> Int {
@@ -129,6 +209,9 @@ fn growth_weight(track: Track, span_has_fraction: Bool) -> Int {
 }
 
 fn crosses_fraction(tracks: [Track], demand: Demand) -> Bool {
+  require demand.end <= tracks.size
+  claim result == has_fraction(tracks, demand)
+
   tracks[demand.start..demand.end].any(track => track is :fraction(_))
 }
 
@@ -138,25 +221,87 @@ pub data Overflow {}
 // Grows all the fractions to the rate of the demand that needs the most for its weight. Taking that
 // rate from a track's rounded size would multiply the rounding by the other tracks' weights.
 fn restore_proportions(tracks: [Track], edit sizes: List<Length>, gap: Length, demands: [Demand]) {
+  spec other = without_fractions(tracks, old sizes)
+
+  proved require every demand in demands { demand.end <= tracks.size }
   proved require keeps_fixed(tracks, sizes)
   claim keeps_fixed(tracks, sizes) and none_shrank(old sizes, sizes)
+  claim without_fractions(tracks, sizes) == other
+  claim if succeeds { shares.are_in_proportion(tracks, sizes, gap, demands) }
+  claim every at, size in sizes {
+    size == (old sizes)[at]
+      or shares.keeps_up_with_content(
+        tracks,
+        other,
+        gap,
+        demands,
+        size,
+        shares.fraction_weight(tracks[at]),
+      )
+  }
+
+  fullest = fullest_pool(tracks, sizes, gap, demands)
+  spec rate = shares.rate_of(fullest)
+  for i, track in tracks {
+    invariant every at, size in sizes {
+      size == (old sizes)[at]
+        or (tracks[at] is :fraction(weight) and size > 0 and rate.allows(size, weight))
+    }
+
+    invariant every at in 0..i {
+      if tracks[at] is :fraction(weight) { rate.is_reached_by(sizes[at], weight) }
+    }
+
+    :fraction(weight) = track else continue
+    sizes[i] = max(sizes[i], Int.of(fullest.share(weight)) else fail Overflow {})
+  }
+
+  prove without_fractions(tracks, sizes) == other
+}
+
+fn fullest_pool(tracks: [Track], sizes: [Length], gap: Length, demands: [Demand]) -> Pool {
+  spec other = without_fractions(tracks, sizes)
+
+  proved require sizes.size == tracks.size and every demand in demands { demand.end <= tracks.size }
+  claim result.length == 0 or any demand in demands {
+    shares.demand_rate(tracks, other, gap, demand) == shares.rate_of(result)
+  }
+
+  claim every demand in demands {
+    shares.demand_rate(tracks, other, gap, demand).is_at_most(shares.rate_of(result))
+  }
 
   var fullest = Pool { length: 0, weight: 1 }
-  for demand in demands {
+  for i, demand in demands {
+    invariant fullest.length == 0 or any earlier in demands {
+      shares.demand_rate(tracks, other, gap, earlier) == shares.rate_of(fullest)
+    }
+
+    invariant every j in 0..i {
+      shares.demand_rate(tracks, other, gap, demands[j]).is_at_most(shares.rate_of(fullest))
+    }
+
     pool = fractions_pool(tracks, sizes, gap, demand) else continue
     if pool.is_fuller_than(fullest) { fullest = pool }
   }
 
-  for i, track in tracks {
-    :fraction(weight) = track else continue
-    sizes[i] = max(sizes[i], Int.of(fullest.share(weight)) else fail Overflow {})
-  }
+  fullest
 }
 
 // What a demand needs of its fractions, beyond its gaps and its other tracks.
 fn fractions_pool(tracks: [Track], sizes: [Length], gap: Length, demand: Demand) -> Pool? {
+  spec other = without_fractions(tracks, sizes)
+  spec rate = shares.demand_rate(tracks, other, gap, demand)
+
+  require demand.end <= tracks.size == sizes.size
+  claim (result is not none) == (rate.length > 0 and rate.weight > 0)
+  claim if result is some(pool) { shares.rate_of(pool) == rate }
+
   var others: i128 = 0, weight: i128 = 0
   for i in demand.start..demand.end {
+    invariant others == other[demand.start..i].sum()
+    invariant weight == tracks[demand.start..i].sum(track => shares.fraction_weight(track))
+
     if tracks[i] is :fraction(own) { weight += own } else { others += sizes[i] }
   }
 
@@ -185,4 +330,33 @@ pub spec fn is_met(tracks: [Track], sizes: [Length], gap: Int, demand: Demand) -
 
 spec fn none_shrank(before: [Length], after: [Length]) -> Bool {
   after.size == before.size and every i, size in before { after[i] >= size }
+}
+
+// Only fitted tracks grew, and each no further than some content needs.
+spec fn grew_fits(
+  tracks: [Track],
+  before: [Length],
+  after: [Length],
+  gap: Int,
+  demands: [Demand],
+) -> Bool {
+  after.size == before.size == tracks.size and every at, size in after {
+    size == before[at] or (tracks[at] is :fit and fit_is_needed(tracks, gap, demands, at, size))
+  }
+}
+
+// Only fractions grew, and each no further than some content needs.
+spec fn grew_fractions(
+  tracks: [Track],
+  before: [Length],
+  after: [Length],
+  gap: Int,
+  demands: [Demand],
+) -> Bool {
+  other = without_fractions(tracks, before)
+  after.size == before.size
+    and without_fractions(tracks, after) == other
+    and every at, size in after {
+      size == before[at] or fraction_is_needed(tracks, other, gap, demands, at, size)
+    }
 }

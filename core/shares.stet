@@ -1,0 +1,196 @@
+// Says how large a track should be, in exact shares that aren't rounded. Only claims use this.
+
+import ./sharing { Length, Pool }
+import ./sizing { Demand, Track, span_length }
+
+// Tracks with this much weight between them have this much length to share.
+pub spec data Rate { length: Int, weight: Int }
+
+pub spec fn rate_of(pool: Pool) -> Rate { Rate { length: pool.length, weight: pool.weight } }
+
+// No fraction gets more at this rate than at the other.
+pub spec fn Rate.is_at_most(self, other: Rate) -> Bool {
+  @weight <= 0 or @length * other.weight <= other.length * @weight
+}
+
+// The size is no more than this weight's share, rounded up.
+pub spec fn Rate.allows(self, size: Int, weight: Int) -> Bool {
+  @weight > 0 and (size - 1) * @weight < @length * weight
+}
+
+// The size is no less than this weight's share, rounded down.
+pub spec fn Rate.is_reached_by(self, size: Int, weight: Int) -> Bool {
+  (size + 1) * @weight > @length * weight
+}
+
+// What the fitted tracks in a demand's span share, after its gaps and fixed tracks.
+pub spec fn fit_rate(tracks: [Track], gap: Int, demand: Demand) -> Rate {
+  if demand.end > tracks.size { return Rate { length: 0, weight: 0 } }
+  span = tracks[demand.start..demand.end]
+  Rate {
+    length: demand.length - gap * (span.size - 1) - span.sum(track => fixed_size(track)),
+    weight: span.count(track => track is :fit),
+  }
+}
+
+// What the fractions in `start..end` share of a length, after the gaps and the `other` sizes.
+pub spec fn fraction_rate(
+  tracks: [Track],
+  other: [Length],
+  gap: Int,
+  start: Int,
+  end: Int,
+  length: Int,
+) -> Rate {
+  if not (0 <= start < end <= tracks.size) { return Rate { length: 0, weight: 0 } }
+  Rate {
+    length: length - span_length(other, gap, start, end),
+    weight: tracks[start..end].sum(track => fraction_weight(track)),
+  }
+}
+
+pub spec fn demand_rate(tracks: [Track], other: [Length], gap: Int, demand: Demand) -> Rate {
+  fraction_rate(tracks, other, gap, demand.start, demand.end, demand.length)
+}
+
+// The sizes, with 0 for each fraction.
+pub spec fn without_fractions(tracks: [Track], sizes: [Length]) -> [Length] {
+  range_list(0, sizes.size).map(i => if tracks.get(i) is some(:fraction(_)) { 0 } else { sizes[i] })
+}
+
+pub spec fn fixed_size(track: Track) -> Int {
+  if track is :fixed(size) { size } else { 0 }
+}
+
+pub spec fn fraction_weight(track: Track) -> Int {
+  if track is :fraction(weight) { weight } else { 0 }
+}
+
+pub spec fn has_fraction(tracks: [Track], demand: Demand) -> Bool {
+  any i in demand.start..demand.end { tracks.get(i) is some(:fraction(_)) }
+}
+
+// Some content lies across this fitted track and no fraction, and its share is this large.
+pub spec fn fit_is_needed(
+  tracks: [Track],
+  gap: Int,
+  demands: [Demand],
+  at: Int,
+  size: Int,
+) -> Bool {
+  any demand in demands {
+    demand.start <= at < demand.end
+      and not has_fraction(tracks, demand)
+      and fit_rate(tracks, gap, demand).allows(size, 1)
+  }
+}
+
+// Some content lies across this fraction, and its share is this large.
+pub spec fn fraction_is_needed(
+  tracks: [Track],
+  other: [Length],
+  gap: Int,
+  demands: [Demand],
+  at: Int,
+  size: Int,
+) -> Bool {
+  tracks.get(at) is some(:fraction(weight)) and any demand in demands {
+    demand.start <= at < demand.end and demand_rate(tracks, other, gap, demand).allows(size, weight)
+  }
+}
+
+// The grid ends exactly at the edge of the space, and this fraction has no more than its share.
+pub spec fn is_share_of_space(
+  tracks: [Track],
+  sizes: [Length],
+  gap: Int,
+  space: Int,
+  at: Int,
+) -> Bool {
+  tracks.get(at) is some(:fraction(weight))
+    and sizes.get(at) is some(size)
+    and span_length(sizes, gap, 0, tracks.size) == space
+    and fraction_rate(tracks, without_fractions(tracks, sizes), gap, 0, tracks.size, space)
+      .allows(size, weight)
+}
+
+// This fraction is no larger than some content makes the fractions, for their weights.
+pub spec fn keeps_up_with_content(
+  tracks: [Track],
+  other: [Length],
+  gap: Int,
+  demands: [Demand],
+  size: Int,
+  weight: Int,
+) -> Bool {
+  any demand in demands { demand_rate(tracks, other, gap, demand).allows(size, weight) }
+}
+
+// All that's claimed of an axis's shares.
+pub spec fn are_right(
+  tracks: [Track],
+  sizes: [Length],
+  gap: Int,
+  space: Length?,
+  demands: [Demand],
+) -> Bool {
+  opaque
+
+  has_no_excess(tracks, sizes, gap, space, demands)
+    and if space is none { are_in_proportion(tracks, sizes, gap, demands) }
+}
+
+// No track is larger than its content calls for, or for a fraction, its share of the space.
+pub spec fn has_no_excess(
+  tracks: [Track],
+  sizes: [Length],
+  gap: Int,
+  space: Length?,
+  demands: [Demand],
+) -> Bool {
+  other = without_fractions(tracks, sizes)
+  sizes.size == tracks.size and every at, size in sizes {
+    size == 0 or match tracks[at] {
+      :fixed(declared) => size == declared
+      :fit => fit_is_needed(tracks, gap, demands, at, size)
+      :fraction(weight) => if space is some(length) {
+        fraction_is_needed(tracks, other, gap, demands, at, size)
+          or is_share_of_space(tracks, sizes, gap, length, at)
+      } else {
+        keeps_up_with_content(tracks, other, gap, demands, size, weight)
+      }
+    }
+  }
+}
+
+// Every fraction has at least its share at the rate that any content needs.
+pub spec fn are_in_proportion(
+  tracks: [Track],
+  sizes: [Length],
+  gap: Int,
+  demands: [Demand],
+) -> Bool {
+  other = without_fractions(tracks, sizes)
+  sizes.size == tracks.size and every demand in demands {
+    rate = demand_rate(tracks, other, gap, demand)
+    every at, track in tracks {
+      if rate.weight > 0 and track is :fraction(weight) { rate.is_reached_by(sizes[at], weight) }
+    }
+  }
+}
+
+pub proof fn at_most_in_turn(a: Rate, b: Rate, c: Rate) {
+  about a.is_at_most(b), b.is_at_most(c)
+  claim if b.weight > 0 and c.weight > 0 and a.is_at_most(b) and b.is_at_most(c) { a.is_at_most(c) }
+}
+
+pub proof fn lower_rate_is_reached(low: Rate, high: Rate, size: Int, weight: Int) {
+  about low.is_at_most(high), high.is_reached_by(size, weight)
+  claim if low.weight > 0
+      and high.weight > 0
+      and weight > 0
+      and low.is_at_most(high)
+      and high.is_reached_by(size, weight) {
+    low.is_reached_by(size, weight)
+  }
+}
