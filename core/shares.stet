@@ -137,7 +137,11 @@ pub spec fn are_right(
   opaque
 
   has_no_excess(tracks, sizes, gap, space, demands)
-    and if space is none { are_in_proportion(tracks, sizes, gap, demands) }
+    and if space is some(length) {
+      are_plain_if_they_can_be(tracks, sizes, gap, length, demands)
+    } else {
+      are_in_proportion(tracks, sizes, gap, demands)
+    }
 }
 
 // No track is larger than its content calls for, or for a fraction, its share of the space.
@@ -161,6 +165,44 @@ pub spec fn has_no_excess(
       }
     }
   }
+}
+
+// If their exact shares of the space would hold all the content, the fractions are within a unit of
+// those, and the grid ends exactly at the edge.
+pub spec fn are_plain_if_they_can_be(
+  tracks: [Track],
+  sizes: [Length],
+  gap: Int,
+  space: Int,
+  demands: [Demand],
+) -> Bool {
+  other = without_fractions(tracks, sizes)
+  rate = fraction_rate(tracks, other, gap, 0, tracks.size, space)
+  if rate.weight > 0
+      and rate.length >= 0
+      and every demand in demands { demand_rate(tracks, other, gap, demand).is_at_most(rate) } {
+    sizes.size == tracks.size
+      and span_length(sizes, gap, 0, tracks.size) == space
+      and every at, track in tracks {
+        if track is :fraction(weight) {
+          rate.allows(sizes[at], weight) and rate.is_reached_by(sizes[at], weight)
+        }
+      }
+  }
+}
+
+// The fractions before track `end` have their share at this rate, rounded down.
+pub spec fn Rate.is_followed_up_to(
+  self,
+  tracks: [Track],
+  other: [Length],
+  sizes: [Length],
+  end: Int,
+) -> Bool {
+  if not (0 <= end <= min(tracks.size, min(other.size, sizes.size))) { return false }
+  shared = sizes[..end].sum() - other[..end].sum()
+  due = @length * tracks[..end].sum(track => fraction_weight(track))
+  shared * @weight <= due < (shared + 1) * @weight
 }
 
 // Every fraction has at least its share at the rate that any content needs.
@@ -193,4 +235,49 @@ pub proof fn lower_rate_is_reached(low: Rate, high: Rate, size: Int, weight: Int
       and high.is_reached_by(size, weight) {
     low.is_reached_by(size, weight)
   }
+}
+
+// A run of tracks gets its share, since what's rounded off before it is carried into it.
+pub proof fn run_gets_its_share(
+  rate: Rate,
+  tracks: [Track],
+  other: [Length],
+  sizes: [Length],
+  start: Int,
+  end: Int,
+) {
+  require start < end,
+    rate.is_followed_up_to(tracks, other, sizes, start),
+    rate.is_followed_up_to(tracks, other, sizes, end)
+
+  spec shared = sizes[start..end].sum() - other[start..end].sum()
+  spec weight = tracks[start..end].sum(track => fraction_weight(track))
+
+  claim rate.allows(shared, weight) and rate.is_reached_by(shared, weight)
+
+  prove sizes[..end].sum() == sizes[..start].sum() + sizes[start..end].sum()
+  prove other[..end].sum() == other[..start].sum() + other[start..end].sum()
+  prove tracks[..end].sum(track => fraction_weight(track))
+    == tracks[..start].sum(track => fraction_weight(track)) + weight
+}
+
+pub proof fn shares_hold_a_lower_rate(
+  rate: Rate,
+  tracks: [Track],
+  other: [Length],
+  sizes: [Length],
+  gap: Int,
+  demand: Demand,
+) {
+  require rate.is_followed_up_to(tracks, other, sizes, demand.start),
+    rate.is_followed_up_to(tracks, other, sizes, demand.end)
+  require has_fraction(tracks, demand), demand_rate(tracks, other, gap, demand).is_at_most(rate)
+  claim span_length(sizes, gap, demand.start, demand.end) >= demand.length
+
+  run_gets_its_share(rate, tracks, other, sizes, demand.start, demand.end)
+  spec needed = demand_rate(tracks, other, gap, demand)
+  spec shared = sizes[demand.start..demand.end].sum() - other[demand.start..demand.end].sum()
+  prove needed.weight > 0
+  prove (shared + 1) * rate.weight > needed.length * rate.weight
+  prove shared >= needed.length
 }

@@ -27,6 +27,13 @@ pub fn grow_to(slots: [Slot], target: Length) -> List<Length> {
       or (result[i] - 1) * total_weight(slots) < (target - frozen_length(slots)) * slot.weight
   }
 
+  // Slots that start empty get their shares, and so does every run of them.
+  claim if total_weight(slots) > 0
+      and target >= frozen_length(slots)
+      and every slot in slots { slot.weight == 0 or slot.size == 0 } {
+    follows_shares(slots, result, target - frozen_length(slots))
+  }
+
   var used: i128 = 0
   for slot in slots { used += slot.size }
   if used >= target or slots.all(slot => slot.weight == 0) { return slots.map(slot => slot.size) }
@@ -44,6 +51,8 @@ pub fn grow_to(slots: [Slot], target: Length) -> List<Length> {
     invariant pool.length == target - frozen_length(open) and pool.weight == total_weight(open)
     invariant pool.length * first.weight <= first.length * pool.weight
     invariant open.count(slot => slot.weight > 0) <= slots.size - pass
+
+    invariant if every slot in slots { slot.weight == 0 or slot.size == 0 } { open == slots }
 
     if not open.any(slot => is_oversized(slot, pool)) { break }
     spec before = pool
@@ -133,6 +142,7 @@ fn divide(slots: [Slot], pool: Pool) -> List<Length> {
   }
 
   claim result.sum() == pool.length + frozen_length(slots)
+  claim follows_shares(slots, result, pool.length)
   claim every i, slot in slots {
     slot.weight == 0 or (result[i] - 1) * pool.weight < pool.length * slot.weight
   }
@@ -149,6 +159,7 @@ fn divide(slots: [Slot], pool: Pool) -> List<Length> {
       slots[j].weight == 0 or (sizes[j] - 1) * pool.weight < pool.length * slots[j].weight
     }
 
+    invariant every end in 0..=i { is_share_up_to(slots, sizes, pool.length, end) }
     invariant (sizes.sum() - frozen_length(slots[..i])) * pool.weight + carry
       == pool.length * total_weight(slots[..i])
 
@@ -168,4 +179,16 @@ pub spec fn total_weight(slots: [Slot]) -> Int { slots.sum(slot => slot.weight) 
 
 pub spec fn frozen_length(slots: [Slot]) -> Int {
   slots.sum(slot => if slot.weight == 0 { slot.size } else { 0 })
+}
+
+// Wherever the slots are cut, those before the cut have their share of `length`, rounded down.
+pub spec fn follows_shares(slots: [Slot], sizes: [Length], length: Int) -> Bool {
+  every end in 0..=slots.size { is_share_up_to(slots, sizes, length, end) }
+}
+
+pub spec fn is_share_up_to(slots: [Slot], sizes: [Length], length: Int, end: Int) -> Bool {
+  if not (0 <= end <= slots.size and end <= sizes.size) { return false }
+  shared = sizes[..end].sum() - frozen_length(slots[..end])
+  due = length * total_weight(slots[..end])
+  shared * total_weight(slots) <= due < (shared + 1) * total_weight(slots)
 }

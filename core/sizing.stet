@@ -77,6 +77,10 @@ fn fill(tracks: [Track], edit sizes: List<Length>, gap: Length, space: Length, c
   claim keeps_fixed(tracks, sizes) and none_shrank(old sizes, sizes)
   claim every demand in crossing { is_met(tracks, sizes, gap, demand) }
   claim span_length(sizes, gap, 0, tracks.size) >= space
+  claim if old sizes == other {
+    shares.are_plain_if_they_can_be(tracks, sizes, gap, space, crossing)
+  }
+
   claim without_fractions(tracks, sizes) == other
   claim every at, size in sizes {
     size == (old sizes)[at]
@@ -89,6 +93,24 @@ fn fill(tracks: [Track], edit sizes: List<Length>, gap: Length, space: Length, c
   whole = Demand { start: 0, end: tracks.size, length: space }
   var plain = copy sizes
   meet(tracks, edit plain, gap, whole)
+  spec rate = shares.demand_rate(tracks, other, gap, whole)
+  spec is_plain = sizes == other and rate.length >= 0
+  prove every demand in crossing {
+    if is_plain and shares.demand_rate(tracks, other, gap, demand).is_at_most(rate) {
+      span_length(plain, gap, demand.start, demand.end) >= demand.length
+    }
+  } by {
+    shares.shares_hold_a_lower_rate(rate, tracks, other, plain, gap, demand)
+  }
+
+  prove every at, track in tracks {
+    if is_plain and track is :fraction(weight) {
+      rate.allows(plain[at], weight) and rate.is_reached_by(plain[at], weight)
+    }
+  } by {
+    shares.run_gets_its_share(rate, tracks, other, plain, at, at + 1)
+  }
+
   if crossing.all(demand => holds(plain, gap, demand)) {
     sizes = plain
   } else {
@@ -156,6 +178,17 @@ fn meet(tracks: [Track], edit sizes: List<Length>, gap: Length, demand: Demand) 
       })
   }
 
+  // Empty fractions that share the whole axis get their plain shares.
+  claim if demand.start == 0
+      and demand.end == tracks.size
+      and old sizes == other
+      and has_fraction(tracks, demand) {
+    whole = shares.demand_rate(tracks, other, gap, demand)
+    if whole.length >= 0 {
+      every end in 0..=tracks.size { whole.is_followed_up_to(tracks, other, sizes, end) }
+    }
+  }
+
   count = demand.end - demand.start
   needed = demand.without_gaps(gap)
   if needed <= 0 { return }
@@ -191,7 +224,29 @@ fn meet(tracks: [Track], edit sizes: List<Length>, gap: Length, demand: Demand) 
     grown[i] == slot.size or (slot.weight > 0 and rate.allows(grown[i], slot.weight))
   }
 
+  prove if demand.start == 0 and demand.end == tracks.size and is_crossing {
+    every end in 0..=tracks.size {
+      sharing.total_weight(slots[..end])
+          == tracks[..end].sum(track => shares.fraction_weight(track))
+        and sharing.frozen_length(slots[..end]) == other[..end].sum()
+    }
+  }
+
+  prove if demand.start == 0
+      and demand.end == tracks.size
+      and is_crossing
+      and sizes == other
+      and rate.length >= 0 {
+    every end in 0..=tracks.size { rate.is_followed_up_to(tracks, other, grown, end) }
+  } by {
+    prove every slot in slots { slot.weight == 0 or slot.size == 0 }
+    prove sharing.total_weight(slots) > 0
+    prove sharing.follows_shares(slots, grown, rate.length)
+    prove every end in 0..=tracks.size { sharing.is_share_up_to(slots, grown, rate.length, end) }
+  }
+
   sizes[demand.start..demand.end].copy_from(grown)
+  prove if demand.start == 0 and demand.end == tracks.size { sizes == grown }
   prove every at, size in sizes {
     size == (old sizes)[at]
       or (demand.start <= at < demand.end
