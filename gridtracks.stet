@@ -61,6 +61,7 @@ pub fn Grid.lay_out(self, items: [Item], width: Length? = none, height: Length? 
     placing.is_as_asked(asked, template.read_areas(@areas, @columns.size), result.areas)
   }
 
+  claim if succeeds { @follows_its_picture(asked, result.areas) }
   claim if succeeds {
     placing.reach_the_end(asked, result.areas, result.rows.sizes.size)
   }
@@ -193,6 +194,23 @@ spec fn heights_of(items: [Item], areas: [Area]) -> [Demand] {
     end: areas[i].row + areas[i].rows,
     length: items[i].height,
   })
+}
+
+// The picture has a word for each column, and a named item has just the cells with its name, or if
+// it runs to the end, those and the ones below.
+spec fn Grid.follows_its_picture(self, places: [Place], areas: [Area]) -> Bool {
+  picture = template.picture_of(@areas)
+  template.is_well_formed(picture, @columns.size)
+    and areas.size == places.size
+    and every i, area in areas {
+      match places[i] {
+        :named(name) => template.draws(picture, name, area)
+        :named_to_end(name) => any drawn: Area {
+          template.draws(picture, name, drawn) and placing.extends_down(area, drawn)
+        }
+        else => true
+      }
+    }
 }
 
 spec fn Grid.keeps_fixed_tracks(self, layout: Layout) -> Bool {

@@ -179,7 +179,7 @@ pub spec fn is_as_asked(places: [Place], names: Map<Text, Area>, areas: [Area]) 
   }
 }
 
-spec fn extends_down(area: Area, asked: Area) -> Bool {
+pub spec fn extends_down(area: Area, asked: Area) -> Bool {
   area.rows >= asked.rows and Area { ..area, rows: asked.rows } == asked
 }
 

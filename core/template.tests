@@ -39,3 +39,38 @@ test "every shape in three rows of three is accepted just if it fills its boundi
     }
   }
 }
+
+// The smallest area around the cells that have this name, in rows of three words.
+fn box_around(words: [Text], name: Str) -> Area? {
+  named = List.filled_by(words.size, i => i).filter(i => words[i] == name)
+  rows = named.map(i => i / 3)
+  columns = named.map(i => i % 3)
+  (row, column) = (try rows.min(), try columns.min())
+  Area { row, column, rows: (try rows.max()) - row + 1, columns: (try columns.max()) - column + 1 }
+}
+
+fn refusal(lines: [Text]) -> Problem? {
+  _ = read_areas(lines, 3) catch problem { return problem }
+  none
+}
+
+test "every picture of two names in three rows of three is read as its bounding boxes" {
+  // One name begins the other, and one begins with a dot.
+  choices: List<Text> = [".", ".a", ".ab"]
+  for number in 0..3.pow(9) {
+    words = List.filled_by(9, i => choices[number / 3.pow(i) % 3])
+    lines = List.filled_by(3, row => words[row * 3..row * 3 + 3].join(" "))
+    var boxes = Map<Text, Area>(), bent = List<Text>()
+    for name in choices[1..] {
+      box = box_around(words, name) else continue
+      boxes[name] = box
+      if box.rows * box.columns != words.count(word => word == name) { bent.push(name) }
+    }
+
+    if bent.is_empty() {
+      expect read_areas(lines, 3) == boxes
+    } else {
+      expect refusal(lines) is some(:not_a_rectangle(name)) and bent.has(name)
+    }
+  }
+}
