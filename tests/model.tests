@@ -1,6 +1,6 @@
 // Compares the package, as its users see it, with slow and plain readings of its rules.
 
-import gridtracks { Area, Grid, Item, Length, Span, Track }
+import gridtracks { Area, Grid, Item, Length, Place, Problem, Span, Track }
 
 type Position = Int where 0 <= it <= 4
 type Extent = Int where 1 <= it <= 3
@@ -9,15 +9,13 @@ type Kind = card | block | positioned | sidebar
 
 data Wish { kind: Kind, row: Position, column: Position, rows: Extent, columns: Extent, width: u8 }
 
-fn Wish.item(self, column_count: ColumnCount) -> Item {
-  area = Area {
-    row: @row,
-    column: min(@column, column_count - @columns),
-    rows: @rows,
-    columns: @columns,
-  }
+fn Wish.area(self, column_count: ColumnCount) -> Area {
+  Area { row: @row, column: min(@column, column_count - @columns), rows: @rows, columns: @columns }
+}
 
-  place: gridtracks.Place = match @kind {
+fn Wish.item(self, column_count: ColumnCount) -> Item {
+  area = @area(column_count)
+  place: Place = match @kind {
     :card => :auto(Span {})
     :block => :auto(Span { rows: @rows, columns: @columns })
     :positioned => :at(area)
@@ -34,22 +32,46 @@ fn cells_of(area: Area) -> List<(Int, Int)> {
   )
 }
 
-data Stuck { item: Int }
+// The cells that an item asks for, or none if it's automatic.
+fn pinned_area(place: Place, item: Size, names: Map<Text, Area>) -> Area? {
+  match place {
+    :auto(_) => none
+    :at(area) | :at_to_end(area) => area
+    :named(name) | :named_to_end(name) => names.get(name) else fail Problem.unknown_area(item, name)
+  }
+}
 
-// Tries every cell in turn, on a grid that's deep enough for all the items.
-fn place_plainly(items: [Item], column_count: Size, is_dense: Bool) -> List<Area> {
+fn runs_to_end(item: Item) -> Bool { item.place is :at_to_end(_) | :named_to_end(_) }
+
+fn check_bounds(grid: Grid, area: Area, item: Size) {
+  for (_, column) in cells_of(area) {
+    if column >= grid.columns.size { fail Problem.outside_columns(item) }
+  }
+
+  for (row, _) in cells_of(area) {
+    if grid.max_rows is some(most) and row >= most { fail Problem.too_many_rows(item) }
+  }
+}
+
+data Placed { areas: List<Area>, row_count: Int }
+
+// Tries every cell in turn, on a grid that's deep enough for all the items. `names` are the areas
+// that the grid's picture was drawn from.
+fn place_plainly(grid: Grid, items: [Item], names: Map<Text, Area>) -> Placed {
   depth = 8 + 4 * items.size
+  column_count = grid.columns.size
   var taken = Set<(Int, Int)>()
-  for item in items {
-    if item.place is :at(area) { taken.extend(cells_of(area)) }
-    if item.place is :at_to_end(area) { taken.extend(cells_of(Area { ..area, rows: depth })) }
+  for i, item in items {
+    area = pinned_area(item.place, i, names) else continue
+    check_bounds(grid, area, i)
+    taken.extend(cells_of(if runs_to_end(item) { Area { ..area, rows: depth } } else { area }))
   }
 
   var areas = List<Area>(), next = 0
   for i, item in items {
-    if item.place is :at(area) | :at_to_end(area) { areas.push(area) }
+    if pinned_area(item.place, i, names) is some(area) { areas.push(area) }
     :auto(span) = item.place else continue
-    if is_dense { next = 0 }
+    if grid.is_dense { next = 0 }
     while areas.size == i {
       area = Area {
         row: next / column_count,
@@ -58,8 +80,9 @@ fn place_plainly(items: [Item], column_count: Size, is_dense: Bool) -> List<Area
         columns: span.columns,
       }
 
-      if area.row == depth { fail Stuck { item: i } }
+      if area.row == depth { fail Problem.no_room(i) }
       if cells_of(area).all(cell => cell.1 < column_count and not taken.has(cell)) {
+        check_bounds(grid, area, i)
         taken.extend(cells_of(area))
         areas.push(area)
       }
@@ -68,17 +91,23 @@ fn place_plainly(items: [Item], column_count: Size, is_dense: Bool) -> List<Area
     }
   }
 
-  row_count = rows_used(areas)
+  row_count = max(rows_used(areas), max(grid.rows.size, grid.areas.size))
   for i, item in items {
-    if item.place is :at_to_end(area) { areas[i].rows = row_count - area.row }
+    if runs_to_end(item) { areas[i].rows = row_count - areas[i].row }
   }
 
-  areas
+  Placed { areas, row_count }
 }
 
-fn refusal(grid: Grid, items: [Item]) -> gridtracks.Problem? {
-  _ = grid.lay_out(items) catch problem { return problem }
-  none
+type Outcome = placed(Placed) | refused(Problem)
+
+fn plain_outcome(grid: Grid, items: [Item], names: Map<Text, Area> = Map()) -> Outcome {
+  :placed(place_plainly(grid, items, names) catch problem { return :refused(problem) })
+}
+
+fn outcome(grid: Grid, items: [Item]) -> Outcome {
+  layout = grid.lay_out(items) catch problem { return :refused(problem) }
+  :placed(Placed { areas: layout.areas, row_count: layout.rows.sizes.size })
 }
 
 fn rows_used(areas: [Area]) -> Int { areas.map(area => area.row + area.rows).max() else 0 }
@@ -91,14 +120,87 @@ test "each item gets the first free cells" (
   // Repeating the wishes fills enough of the grid to leave holes.
   items = (wishes + wishes.reversed()).map(wish => wish.item(column_count))
   grid = Grid { columns: List.filled(column_count, Track.fit), is_dense }
-  expected = place_plainly(items, column_count, is_dense) catch stuck {
-    expect refusal(grid, items) == :no_room(stuck.item)
-    return
+  expect outcome(grid, items) == plain_outcome(grid, items)
+}
+
+// Gives a name to each wish that doesn't overlap an earlier one.
+fn names_for(wishes: [Wish], column_count: ColumnCount) -> Map<Text, Area> {
+  var names = Map<Text, Area>(), taken = Set<(Int, Int)>()
+  for wish in wishes {
+    area = wish.area(column_count)
+    if cells_of(area).any(cell => taken.has(cell)) { continue }
+    taken.extend(cells_of(area))
+    names["area{names.size}"] = area
   }
 
-  layout = grid.lay_out(items)
-  expect layout.areas == expected
-  expect layout.rows.sizes.size == rows_used(expected)
+  names
+}
+
+fn picture_of(names: Map<Text, Area>, column_count: Size, spare_rows: Size) -> List<Text> {
+  row_count = rows_used(names.values()) + spare_rows
+  var cells: List<List<Text>> = List.filled(row_count, List.filled(column_count, "."))
+  for name, area in names {
+    for (row, column) in cells_of(area) { cells[row][column] = name }
+  }
+
+  cells.map(words => words.join(" "))
+}
+
+type RowCount = Int where 0 <= it <= 14
+type Request = plain(Wish) | cards(Extent) | named(Position) | named_to_end(Position)
+
+// One bad item refuses a whole grid, so a grid has at most one.
+type Mistake = unknown_name | past_the_columns(Extent) | too_wide
+
+test "named items, declared rows and max_rows agree with the plain search" (
+  requests: List<Request>,
+  drawn: [Wish; 4],
+  mistake: (Mistake, Position)?,
+  column_count: ColumnCount,
+  declared_rows: RowCount,
+  spare_rows: Position,
+  max_rows: RowCount?,
+  is_dense: Bool,
+) {
+  names = names_for(drawn, column_count)
+  var items = List<Item>()
+  for request in requests {
+    match request {
+      :plain(wish) => items.push(wish.item(column_count))
+      :cards(count) => items.grow_by(count, Item {})
+      :named(n) => items.push(Item { place: :named("area{n % names.size}") })
+      :named_to_end(n) => items.push(Item { place: :named_to_end("area{n % names.size}") })
+    }
+  }
+
+  if mistake is some((kind, at)) {
+    place: Place = match kind {
+      :unknown_name => :named("area")
+      :past_the_columns(columns) =>
+        :at(Area { row: at, column: column_count + 1 - columns, columns })
+      :too_wide => :auto(Span { columns: column_count + 1 })
+    }
+
+    items.insert(min(at, items.size), Item { place })
+  }
+
+  grid = Grid {
+    columns: List.filled(column_count, Track.fit),
+    rows: List.filled(declared_rows, Track.fit),
+    areas: picture_of(names, column_count, spare_rows),
+    max_rows: max_rows.map(most => Size(most)),
+    is_dense,
+  }
+
+  expect outcome(grid, items) == plain_outcome(grid, items, names)
+
+  // A limit seldom lands on the very last row by chance.
+  unlimited = Grid { ..grid, max_rows: none }
+  :placed(placed) = plain_outcome(unlimited, items, names) else return
+  for most in max(0, placed.row_count - 1)..=placed.row_count {
+    limited = Grid { ..grid, max_rows: most }
+    expect outcome(limited, items) == plain_outcome(limited, items, names)
+  }
 }
 
 type Sizing = fixed(u8) | fit | fraction(Extent)
