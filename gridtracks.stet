@@ -69,6 +69,23 @@ pub fn Grid.lay_out(self, items: [Item], width: Length? = none, height: Length? 
   claim if succeeds { placing.autos_are_alone(asked, result.areas) }
   claim if succeeds and not @is_dense { placing.autos_are_in_order(asked, result.areas) }
   claim if succeeds {
+    placing.autos_are_first(asked, result.areas, @columns.size, @is_dense)
+  }
+
+  // The declared rows are kept, and the last row that's added is one that an item needs.
+  claim if succeeds {
+    (declared, count) = (max(@rows.size, @areas.size), result.rows.sizes.size)
+    count == declared
+      or (count > declared
+        and placing.needs_row(
+          asked,
+          template.read_areas(@areas, @columns.size),
+          result.areas,
+          count,
+        ))
+  }
+
+  claim if succeeds {
     axis.is_lined_up(result.columns, @column_gap) and axis.is_lined_up(result.rows, @row_gap)
   }
 

@@ -42,6 +42,13 @@ pub spec fn Area.is_in_path_of(self, other: Area) -> Bool {
 }
 
 // Whether this area's first cell is read before the other's.
-pub spec fn Area.starts_before(self, other: Area) -> Bool {
-  @row < other.row or (@row == other.row and @column < other.column)
+pub spec fn Area.starts_before(self, other: Area) -> Bool { @is_before(other.row, other.column) }
+
+// Whether this area's first cell is read before that cell.
+pub spec fn Area.is_before(self, row: Int, column: Int) -> Bool {
+  @row < row or (@row == row and @column < column)
+}
+
+pub spec fn Area.has_span(self, span: Span) -> Bool {
+  @rows == span.rows and @columns == span.columns
 }

@@ -10,6 +10,7 @@ type Column { taken: List<Bool> = [], closed_from: Size? = none }
 
 pub fn Occupancy.new(column_count: Size) -> Occupancy {
   claim result.column_count() == column_count
+  claim every area: Area { result.is_free(area) == (area.end_column() <= column_count) }
 
   Occupancy { columns: List.filled(column_count, Column {}) }
 }
@@ -18,6 +19,9 @@ pub fn Occupancy.mark(edit self, area: Area) {
   proved require area.end_column() <= @column_count()
   claim @column_count() == (old self).column_count() and @covers(area)
   claim @keeps_all_of(old self)
+  claim every other: Area {
+    @is_free(other) == ((old self).is_free(other) and not other.overlaps(area))
+  }
 
   for at in area.column..area.end_column() { @columns[at].mark(area.row, area.end_row()) }
 }
@@ -27,6 +31,9 @@ pub fn Occupancy.close(edit self, area: Area) {
   proved require area.end_column() <= @column_count()
   claim @column_count() == (old self).column_count() and @is_closed(area)
   claim @keeps_all_of(old self)
+  claim every other: Area {
+    @is_free(other) == ((old self).is_free(other) and not other.is_in_path_of(area))
+  }
 
   for at in area.column..area.end_column() {
     @columns[at].closed_from = min(area.row, @columns[at].closed_from else area.row)
@@ -42,9 +49,23 @@ pub fn Occupancy.first_free(self, from: Cell, span: Span) -> Area? {
       and (area.row > from.row or (area.row == from.row and area.column >= from.column))
   }
 
+  // No free area is passed over.
+  claim every other: Area {
+    if other.has_span(span) and @is_free(other) and not other.is_before(from.row, from.column) {
+      result is some(area) and not other.starts_before(area)
+    }
+  }
+
   var row: Int = from.row, first: Int = from.column
   loop {
     invariant first >= 0 and (row > from.row or (row == from.row and first == from.column))
+    invariant every other: Area {
+      if other.has_span(span)
+          and other.is_before(row, first)
+          and not other.is_before(from.row, from.column) {
+        not @is_free(other)
+      }
+    }
 
     // If nothing fits in a whole row, nothing will until one of its blocked columns clears.
     var next_row: Int? = if first > 0 { row + 1 } else { none }
@@ -54,6 +75,20 @@ pub fn Occupancy.first_free(self, from: Cell, span: Span) -> Area? {
 
       // The columns from `start` are a run that's free for the span's whole height.
       invariant every c in start..at { @columns[c].is_free(row, row + span.rows) }
+
+      invariant if next_row is some(next) {
+        next > row and (first == 0 or next == row + 1)
+      } else {
+        first == 0
+      }
+
+      invariant every other: Area {
+        if other.has_span(span)
+            and first <= other.column < start
+            and row <= other.row < (next_row else other.row + 1) {
+          not @is_free(other)
+        }
+      }
 
       clear_row = @columns[at].skip_taken(row, row + span.rows)
       if @columns[at].is_closed_at(row + span.rows - 1) {
@@ -85,6 +120,7 @@ fn Column.is_closed_at(self, row: Int) -> Bool { @closed_from is some(top) and t
 fn Column.skip_taken(self, start: Size, end: Int) -> Int {
   require start < end
   claim result >= start
+  claim result == start or (result <= end and @has(result - 1))
   claim if not @is_closed_at(end - 1) { (result == start) == @is_free(start, end) }
 
   for row in reverse start..min(end, @taken.size) {
@@ -136,4 +172,9 @@ spec fn Column.is_free(self, start: Int, end: Int) -> Bool {
 pub proof fn free_avoids_taken(occupancy: Occupancy, free: Area, taken: Area) {
   require occupancy.is_free(free), occupancy.covers(taken)
   claim not free.overlaps(taken) and not taken.overlaps(free)
+}
+
+pub proof fn free_avoids_closed(occupancy: Occupancy, free: Area, closed: Area) {
+  require occupancy.is_free(free), occupancy.is_closed(closed)
+  claim not free.is_in_path_of(closed)
 }

@@ -1,7 +1,7 @@
 // Gives every item its cells.
 
 import ./cells { Area, Cell, Span }
-import ./occupancy { Occupancy, free_avoids_taken }
+import ./occupancy { Occupancy, free_avoids_closed, free_avoids_taken }
 import ./problem { Problem }
 
 // Where an item goes. One that runs to the end covers all the rows below it too, including those
@@ -35,6 +35,15 @@ pub fn place_all(places: [Place], frame: Frame) -> Placement {
   claim if succeeds { autos_are_alone(places, result.areas) }
   claim if succeeds and not frame.is_dense { autos_are_in_order(places, result.areas) }
   claim if succeeds {
+    autos_are_first(places, result.areas, frame.column_count, frame.is_dense)
+  }
+
+  claim if succeeds {
+    result.row_count == frame.declared_rows
+      or needs_row(places, frame.names, result.areas, result.row_count)
+  }
+
+  claim if succeeds {
     result.row_count >= frame.declared_rows and every area in result.areas {
       area.end_column() <= frame.column_count and area.end_row() <= result.row_count
     }
@@ -50,6 +59,11 @@ pub fn place_all(places: [Place], frame: Frame) -> Placement {
     }
   })
 
+  prove row_count == frame.declared_rows or any area in areas { area.end_row() == row_count }
+  prove every i, area in areas {
+    (asked_area(places[i], frame.names) else stretched[i]).end_row() == area.end_row()
+  }
+
   Placement { areas: stretched, row_count }
 }
 
@@ -64,6 +78,9 @@ fn flow(places: [Place], frame: Frame) -> List<Area> {
   claim if succeeds { autos_avoid_pinned(places, frame.names, result) }
   claim if succeeds and not frame.is_dense { autos_are_in_order(places, result) }
 
+  claim if succeeds { are_unstretched(places, frame.names, result) }
+  claim if succeeds { autos_pass_no_hole(places, frame, result) }
+
   var taken = mark_pinned(places, frame)
   var areas = List<Area>(), cursor = origin
 
@@ -73,6 +90,7 @@ fn flow(places: [Place], frame: Frame) -> List<Area> {
   for item, place in places {
     invariant covers_pinned(taken, places, frame.names)
     invariant is_as_asked(places[..item], frame.names, areas)
+    invariant are_unstretched(places, frame.names, areas)
     invariant every area in areas { taken.covers(area) }
     invariant autos_are_alone(places[..item], areas)
     invariant autos_avoid_pinned(places, frame.names, areas)
@@ -82,6 +100,29 @@ fn flow(places: [Place], frame: Frame) -> List<Area> {
         area.starts_before(Area { row: cursor.row, column: cursor.column })
       }
     }
+
+    invariant taken.column_count() == frame.column_count
+    invariant every other: Area {
+      taken.is_free(other)
+        or other.end_column() > frame.column_count
+        or is_obstructed(other, places, frame.names, areas)
+    }
+
+    // The searches can start at their cursors, since nothing that they could use is before those.
+    invariant every other: Area {
+      if other.is_before(cursor.row, cursor.column) and follows_autos(other, places, areas) {
+        not taken.is_free(other)
+      }
+    }
+
+    invariant every other: Area {
+      if dense_cursors.get(Span { rows: other.rows, columns: other.columns }) is some(from)
+          and other.is_before(from.row, from.column) {
+        not taken.is_free(other)
+      }
+    }
+
+    invariant autos_pass_no_hole(places, frame, areas)
 
     match place {
       :at(area) | :at_to_end(area) => areas.push(area)
@@ -95,6 +136,21 @@ fn flow(places: [Place], frame: Frame) -> List<Area> {
           free_avoids_taken(taken, area, other)
         }
 
+        prove every other: Area {
+          if taken.is_closed(other) { not area.is_in_path_of(other) }
+        } by {
+          free_avoids_closed(taken, area, other)
+        }
+
+        prove every other: Area {
+          if other.has_span(span)
+              and other.starts_before(area)
+              and (frame.is_dense or follows_autos(other, places, areas)) {
+            not taken.is_free(other)
+          }
+        }
+
+        prove passes_no_hole(area, places, frame, areas)
         frame.check_bounds(area, item)
         taken.mark(area)
         areas.push(area)
@@ -111,6 +167,14 @@ fn flow(places: [Place], frame: Frame) -> List<Area> {
 fn mark_pinned(places: [Place], frame: Frame) -> Occupancy {
   claim if succeeds {
     result.column_count() == frame.column_count and covers_pinned(result, places, frame.names)
+  }
+
+  claim if succeeds {
+    every other: Area {
+      result.is_free(other)
+        or other.end_column() > frame.column_count
+        or hits_pinned(other, places, frame.names)
+    }
   }
 
   var taken = Occupancy(frame.column_count)
@@ -147,6 +211,11 @@ spec fn asked_area(place: Place, names: Map<Text, Area>) -> Area? {
   }
 }
 
+spec fn are_unstretched(places: [Place], names: Map<Text, Area>, areas: [Area]) -> Bool {
+  areas.size <= places.size
+    and every i, area in areas { (asked_area(places[i], names) else area) == area }
+}
+
 spec fn covers_pinned(taken: Occupancy, places: [Place], names: Map<Text, Area>) -> Bool {
   every place in places {
     if asked_area(place, names) is some(area) {
@@ -163,6 +232,48 @@ spec fn autos_avoid_pinned(places: [Place], names: Map<Text, Area>, areas: [Area
         not area.overlaps(pinned) and not (other.runs_to_end() and area.is_in_path_of(pinned))
       }
     }
+  }
+}
+
+spec fn hits_pinned(area: Area, places: [Place], names: Map<Text, Area>) -> Bool {
+  any place in places {
+    asked_area(place, names) is some(pinned)
+      and (area.overlaps(pinned) or (place.runs_to_end() and area.is_in_path_of(pinned)))
+  }
+}
+
+spec fn is_obstructed(
+  area: Area,
+  places: [Place],
+  names: Map<Text, Area>,
+  earlier: [Area],
+) -> Bool {
+  hits_pinned(area, places, names) or any other in earlier { area.overlaps(other) }
+}
+
+// The area is read after each of the earlier items that's automatic.
+spec fn follows_autos(area: Area, places: [Place], earlier: [Area]) -> Bool {
+  every i, other in earlier {
+    if places.get(i) is some(:auto(_)) { other.starts_before(area) }
+  }
+}
+
+// Something is in the way wherever else this area could have gone first.
+spec fn passes_no_hole(area: Area, places: [Place], frame: Frame, earlier: [Area]) -> Bool {
+  every hole: Area {
+    if hole.rows == area.rows
+        and hole.columns == area.columns
+        and hole.end_column() <= frame.column_count
+        and hole.starts_before(area)
+        and (frame.is_dense or follows_autos(hole, places, earlier)) {
+      is_obstructed(hole, places, frame.names, earlier)
+    }
+  }
+}
+
+spec fn autos_pass_no_hole(places: [Place], frame: Frame, areas: [Area]) -> Bool {
+  areas.size <= places.size and every i, area in areas {
+    if places[i] is :auto(_) { passes_no_hole(area, places, frame, areas[..i]) }
   }
 }
 
@@ -206,4 +317,33 @@ pub spec fn autos_are_in_order(places: [Place], areas: [Area]) -> Bool {
       if places[i] is :auto(_) and places[j] is :auto(_) { areas[i].starts_before(later) }
     }
   }
+}
+
+// Each automatic item has the first free cells. Wherever it could start earlier, and still keep its
+// order if that's asked for, it would overlap an earlier item or one that isn't automatic.
+pub spec fn autos_are_first(
+  places: [Place],
+  areas: [Area],
+  column_count: Int,
+  is_dense: Bool,
+) -> Bool {
+  areas.size == places.size and every i, area in areas {
+    every hole: Area {
+      if places[i] is :auto(span)
+          and hole.has_span(span)
+          and hole.end_column() <= column_count
+          and hole.starts_before(area)
+          and (is_dense or follows_autos(hole, places, areas[..i])) {
+        any j, other in areas {
+          (j < i or places[j] is not :auto(_)) and hole.overlaps(other)
+        }
+      }
+    }
+  }
+}
+
+// Some item would end on this line, even if none were stretched to the end.
+pub spec fn needs_row(places: [Place], names: Map<Text, Area>, areas: [Area], line: Int) -> Bool {
+  areas.size == places.size
+    and any i, area in areas { (asked_area(places[i], names) else area).end_row() == line }
 }
