@@ -11,7 +11,7 @@ import ./core/placing
 import ./core/problem
 import ./core/shares
 import ./core/sharing
-import ./core/sizing { Demand, Overflow, span_length }
+import ./core/sizing { Demand, Overflow, modest_length, modest_track_count, span_length }
 import ./core/template
 
 pub type Length = sharing.Length
@@ -129,6 +129,17 @@ pub fn Grid.lay_out(self, items: [Item], width: Length? = none, height: Length? 
     )
   }
 
+  // No item takes the grid past `max_rows`.
+  claim if succeeds and @max_rows is some(most) {
+    result.rows.sizes.size <= max(most, max(@rows.size, @areas.size))
+  }
+
+  // A valid grid is accepted, and a refusal names a problem that's really there.
+  claim if @is_valid(asked) and @is_modest(items, width, height) { succeeds }
+  claim if fails problem {
+    @has_problem(asked, problem) or (problem is :too_large and not @is_modest(items, width, height))
+  }
+
   placing.Placement { areas, row_count } =
     placing.place_all(items.map(item => item.place), @frame())
   row_tracks = List.filled_by(row_count, row => @row_track(row))
@@ -178,9 +189,23 @@ fn lay_out_axis(tracks: [Track], gap: Length, space: Length?, demands: [Demand])
 
   claim if succeeds { shares.are_right(tracks, result.sizes, gap, space, demands) }
 
-  axis.line_up(sizing.size_tracks(tracks, gap, space, demands), gap) catch Overflow(_) {
+  claim if sizing.are_modest(tracks, space, demands)
+      and gap <= modest_length
+      and tracks.size <= modest_track_count {
+    succeeds
+  }
+
+  claim if fails problem { problem is :too_large }
+
+  sizes = sizing.size_tracks(tracks, gap, space, demands) catch Overflow(_) {
     fail Problem.too_large
   }
+
+  proof if sizing.are_modest(tracks, space, demands) {
+    shares.sizes_are_modest(tracks, sizes, gap, space, demands)
+  }
+
+  axis.line_up(sizes, gap) catch Overflow(_) { fail Problem.too_large }
 }
 
 fn rect_of(area: Area, columns: Axis, rows: Axis) -> Rect {
@@ -261,4 +286,65 @@ spec fn Grid.holds_content(self, items: [Item], layout: Layout) -> Bool {
       and (layout.rects[i].height >= items[i].height
         or every row in area.row..area.end_row() { (@rows.get(row) else @added_rows) is :fixed(_) })
   }
+}
+
+// The picture is of rectangles, and every item has somewhere to go.
+spec fn Grid.is_valid(self, places: [Place]) -> Bool {
+  picture = template.picture_of(@areas)
+  template.is_well_formed(picture, @columns.size)
+    and (every name: Text {
+      if template.has_name(picture, name) {
+        any area: Area { template.draws(picture, name, area) }
+      }
+    })
+    and (@max_rows is not some(most)
+      or placing.most_rows(places, max(@rows.size, @areas.size)) <= most)
+    and every place in places {
+      match place {
+        :auto(span) => any column in 0..=@columns.size - span.columns {
+          @stay_open(places, column, span.columns)
+        }
+        :at(area) | :at_to_end(area) => area.column + area.columns <= @columns.size
+        :named(name) | :named_to_end(name) => template.has_name(picture, name)
+      }
+    }
+}
+
+// No item runs to the end in any of the `count` columns from `column` on.
+spec fn Grid.stay_open(self, places: [Place], column: Int, count: Int) -> Bool {
+  every place in places {
+    match place {
+      :at_to_end(area) => not area.is_in_columns(column, count)
+      :named_to_end(name) => every area: Area {
+        if template.draws(template.picture_of(@areas), name, area) {
+          not area.is_in_columns(column, count)
+        }
+      }
+      else => true
+    }
+  }
+}
+
+// The lengths, weights and numbers of tracks are too small to overflow.
+spec fn Grid.is_modest(self, items: [Item], width: Length?, height: Length?) -> Bool {
+  most_rows = placing.most_rows(items.map(item => item.place), max(@rows.size, @areas.size))
+  max(@columns.size, most_rows) <= modest_track_count
+    and max(@column_gap, @row_gap) <= modest_length
+    and max(width else 0, height else 0) <= modest_length
+    and (every item in items { max(item.width, item.height) <= modest_length })
+    and (every track in @columns { track.is_modest() })
+    and (every track in @rows { track.is_modest() })
+    and @added_rows.is_modest()
+}
+
+// The picture has this problem, or else the item that it names does.
+spec fn Grid.has_problem(self, places: [Place], problem: Problem) -> Bool {
+  template.has_problem(template.picture_of(@areas), @columns.size, problem)
+    or (template.read_areas(@areas, @columns.size) returns names
+      and placing.Frame {
+        column_count: @columns.size,
+        declared_rows: max(@rows.size, @areas.size),
+        names,
+        max_rows: @max_rows,
+      }.has_problem(places, problem))
 }

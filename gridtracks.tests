@@ -87,3 +87,21 @@ test "max_rows refuses an item before any memory is spent on it" {
   place: Place = each(:at(far), :at_to_end(far), :auto(Span { rows: most }))
   expect grid.lay_out([Item {}, Item { place }]) fails :too_many_rows(1)
 }
+
+test "max_rows limits what the items ask for, and not the declared rows" {
+  grid = Grid { columns: [:fit], rows: [:fit, :fit, :fit], max_rows: 1 }
+  layout = grid.lay_out([Item { place: :at_to_end(Area { row: 0, column: 0 }) }])
+  expect layout.areas == [Area { row: 0, column: 0, rows: 3 }]
+}
+
+test "each refusal says what's wrong, and where" {
+  expect "{Problem.wrong_name_count(2)}"
+    == "row 2 of the areas needs one name or dot for each column"
+  expect "{Problem.not_a_rectangle("side")}" == "the area 'side' isn't a rectangle"
+  expect "{Problem.unknown_area(3, "foot")}"
+    == "item 3 asks for the area 'foot', which the grid lacks"
+  expect "{Problem.outside_columns(4)}" == "item 4 reaches past the last column"
+  expect "{Problem.no_room(5)}" == "no row has enough free columns for item 5"
+  expect "{Problem.too_many_rows(6)}" == "item 6 needs more rows than max_rows allows"
+  expect "{Problem.too_large}" == "the grid's width or height doesn't fit in an Int"
+}

@@ -12,6 +12,7 @@ pub fn Axis.length(self) -> Length { @lines[@sizes.size] }
 
 pub fn line_up(take sizes: List<Length>, gap: Length) -> Axis {
   claim if succeeds { result.sizes == old sizes and is_lined_up(result, gap) }
+  claim if (old sizes).sum() + gap * (old sizes).size <= Int.max_value() { succeeds }
 
   var lines: List<Length> = [0]
   for i, size in sizes {

@@ -52,3 +52,8 @@ pub spec fn Area.is_before(self, row: Int, column: Int) -> Bool {
 pub spec fn Area.has_span(self, span: Span) -> Bool {
   @rows == span.rows and @columns == span.columns
 }
+
+// Whether this area has any of the `columns` columns from `column` on.
+pub spec fn Area.is_in_columns(self, column: Int, columns: Int) -> Bool {
+  @column < column + columns and column < @column + @columns
+}

@@ -2,6 +2,9 @@
 
 import ./cells { Area, Cell, Span }
 
+// No list is longer than this, so no marked cell is in this row.
+pub const deepest_row = 1 << 56
+
 pub type Occupancy { columns: List<Column> }
 
 // `taken` has a flag for each row, down to the last one that was marked. All the rows from
@@ -19,11 +22,16 @@ pub fn Occupancy.mark(edit self, area: Area) {
   proved require area.end_column() <= @column_count()
   claim @column_count() == (old self).column_count() and @covers(area)
   claim @keeps_all_of(old self)
+  claim area.end_row() <= deepest_row
   claim every other: Area {
     @is_free(other) == ((old self).is_free(other) and not other.overlaps(area))
   }
 
-  for at in area.column..area.end_column() { @columns[at].mark(area.row, area.end_row()) }
+  for at in area.column..area.end_column() {
+    invariant at == area.column or area.end_row() <= deepest_row
+
+    @columns[at].mark(area.row, area.end_row())
+  }
 }
 
 // Takes the area's columns in every row from its top down, however many rows there come to be.
@@ -109,6 +117,8 @@ pub fn Occupancy.first_free(self, from: Cell, span: Span) -> Area? {
 fn Column.mark(edit self, start: Size, end: Int) {
   require start < end
   claim every row: Int { @has(row) == ((old self).has(row) or start <= row < end) }
+
+  claim end <= deepest_row
 
   if @taken.size < end { @taken.grow_to(end, false) }
   @taken[start..end].fill(true)

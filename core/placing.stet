@@ -30,6 +30,7 @@ pub data Placement { areas: List<Area>, row_count: Size }
 const origin = Cell { row: 0, column: 0 }
 
 pub fn place_all(places: [Place], frame: Frame) -> Placement {
+  proved require frame.holds_its_names()
   claim if succeeds { is_as_asked(places, frame.names, result.areas) }
   claim if succeeds { reach_the_end(places, result.areas, result.row_count) }
   claim if succeeds { autos_are_alone(places, result.areas) }
@@ -48,6 +49,13 @@ pub fn place_all(places: [Place], frame: Frame) -> Placement {
       area.end_column() <= frame.column_count and area.end_row() <= result.row_count
     }
   }
+
+  claim if succeeds { result.row_count <= most_rows(places, frame.declared_rows) }
+  claim if succeeds and frame.max_rows is some(most) {
+    result.row_count <= max(most, frame.declared_rows)
+  }
+
+  claim if fails problem { frame.has_problem(places, problem) }
 
   areas = flow(places, frame)
   row_count = max(frame.declared_rows, areas.map(area => area.end_row()).max() else 0)
@@ -69,6 +77,7 @@ pub fn place_all(places: [Place], frame: Frame) -> Placement {
 
 // Finds cells for the automatic items, around all the others, even those later in the list.
 fn flow(places: [Place], frame: Frame) -> List<Area> {
+  proved require frame.holds_its_names()
   claim if succeeds { is_as_asked(places, frame.names, result) }
   claim if succeeds {
     every area in result { area.end_column() <= frame.column_count }
@@ -81,7 +90,20 @@ fn flow(places: [Place], frame: Frame) -> List<Area> {
   claim if succeeds { are_unstretched(places, frame.names, result) }
   claim if succeeds { autos_pass_no_hole(places, frame, result) }
 
+  claim if succeeds {
+    every area in result {
+      area.end_row() <= most_rows(places, frame.declared_rows) and frame.allows_rows(area)
+    }
+  }
+
+  claim if fails problem { frame.has_problem(places, problem) }
+
+  spec pinned_depth = pinned_rows(places, frame.declared_rows)
   var taken = mark_pinned(places, frame)
+  prove every place in places {
+    if asked_area(place, frame.names) is some(area) { area.end_row() <= pinned_depth }
+  }
+
   var areas = List<Area>(), cursor = origin
 
   // Cells are never freed, so a dense search can resume where the last one for its span ended.
@@ -122,14 +144,37 @@ fn flow(places: [Place], frame: Frame) -> List<Area> {
       }
     }
 
+    invariant cursor.row < occupancy.deepest_row
+      and every _, from in dense_cursors { from.row < occupancy.deepest_row }
     invariant autos_pass_no_hole(places, frame, areas)
+
+    invariant every area in areas {
+      area.end_row() <= pinned_depth + auto_rows(places[..item]) and frame.allows_rows(area)
+    }
 
     match place {
       :at(area) | :at_to_end(area) => areas.push(area)
       :named(name) | :named_to_end(name) => areas.push(frame.look_up(name, item))
       :auto(span) => {
         from = if frame.is_dense { dense_cursors.get(span) else origin } else { cursor }
-        area = taken.first_free(from, span) else fail Problem.no_room(item)
+        area = taken.first_free(from, span) else {
+          prove every column in 0..=frame.column_count - span.columns {
+            is_shut(places, frame.names, column, span.columns)
+          } by {
+            spec deep = Area {
+              row: occupancy.deepest_row,
+              column,
+              rows: span.rows,
+              columns: span.columns,
+            }
+
+            prove not taken.is_free(deep)
+            prove hits_pinned(deep, places, frame.names)
+          }
+
+          fail Problem.no_room(item)
+        }
+
         prove every other: Area {
           if taken.covers(other) { not area.overlaps(other) and not other.overlaps(area) }
         } by {
@@ -151,6 +196,16 @@ fn flow(places: [Place], frame: Frame) -> List<Area> {
         }
 
         prove passes_no_hole(area, places, frame, areas)
+        spec depth = pinned_depth + auto_rows(places[..item])
+        prove area.row <= depth by {
+          if area.row > depth {
+            spec higher = Area { ..area, row: depth }
+            prove follows_autos(higher, places, areas)
+            prove not is_obstructed(higher, places, frame.names, areas)
+          }
+        }
+
+        prove depth + span.rows <= most_rows(places, frame.declared_rows)
         frame.check_bounds(area, item)
         taken.mark(area)
         areas.push(area)
@@ -165,6 +220,7 @@ fn flow(places: [Place], frame: Frame) -> List<Area> {
 
 // Marks the cells of the items that aren't automatic.
 fn mark_pinned(places: [Place], frame: Frame) -> Occupancy {
+  proved require frame.holds_its_names()
   claim if succeeds {
     result.column_count() == frame.column_count and covers_pinned(result, places, frame.names)
   }
@@ -176,6 +232,14 @@ fn mark_pinned(places: [Place], frame: Frame) -> Occupancy {
         or hits_pinned(other, places, frame.names)
     }
   }
+
+  claim if succeeds {
+    every place in places {
+      if asked_area(place, frame.names) is some(area) { frame.allows_rows(area) }
+    }
+  }
+
+  claim if fails problem { frame.has_problem(places, problem) }
 
   var taken = Occupancy(frame.column_count)
   for item, place in places {
@@ -201,6 +265,73 @@ fn Frame.check_bounds(self, area: Area, item: Size) {
 
 fn Frame.look_up(self, name: Str, item: Size) -> Area {
   @names.get(name) else fail Problem.unknown_area(item, name)
+}
+
+pub spec fn Frame.holds_its_names(self) -> Bool {
+  every name: Text {
+    if @names.get(name) is some(area) {
+      area.end_row() <= @declared_rows and area.end_column() <= @column_count
+    }
+  }
+}
+
+spec fn Frame.allows_rows(self, area: Area) -> Bool {
+  area.end_row() <= min(occupancy.deepest_row, @max_rows else occupancy.deepest_row)
+}
+
+// The item that the problem names really has it.
+pub spec fn Frame.has_problem(self, places: [Place], problem: Problem) -> Bool {
+  match problem {
+    :unknown_area(item, name) => places.get(item) is some(:named(asked) | :named_to_end(asked))
+      and asked == name
+      and not @names.has(name)
+    :outside_columns(item) =>
+      places.get(item) is some(:at(area) | :at_to_end(area)) and area.end_column() > @column_count
+    :no_room(item) => places.get(item) is some(:auto(span))
+      and every column in 0..=@column_count - span.columns {
+        is_shut(places, @names, column, span.columns)
+      }
+    :too_many_rows(item) => places.get(item) is some(place)
+      and @max_rows is some(most)
+      and if asked_area(place, @names) is some(area) {
+        area.end_row() > most
+      } else {
+        most_rows(places, @declared_rows) > most
+      }
+    else => false
+  }
+}
+
+// An item that runs to the end is in one of these columns.
+spec fn is_shut(places: [Place], names: Map<Text, Area>, column: Int, columns: Int) -> Bool {
+  any place in places {
+    place is :at_to_end(_) | :named_to_end(_)
+      and asked_area(place, names) is some(area)
+      and area.is_in_columns(column, columns)
+  }
+}
+
+// The rows that there would be if each automatic item had new rows to itself.
+pub spec fn most_rows(places: [Place], declared_rows: Int) -> Int {
+  pinned_rows(places, declared_rows) + auto_rows(places)
+}
+
+spec fn pinned_rows(places: [Place], declared_rows: Int) -> Int {
+  claim result >= declared_rows and every place in places {
+    if place is :at(area) | :at_to_end(area) { area.end_row() <= result }
+  }
+
+  ends = places.map(place => if place is :at(area) | :at_to_end(area) {
+    area.row + area.rows
+  } else {
+    0
+  })
+
+  max(declared_rows, ends.max() else 0)
+}
+
+spec fn auto_rows(places: [Place]) -> Int {
+  places.sum(place => if place is :auto(span) { span.rows } else { 0 })
 }
 
 spec fn asked_area(place: Place, names: Map<Text, Area>) -> Area? {

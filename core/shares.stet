@@ -1,7 +1,7 @@
 // Says how large a track should be, in exact shares that aren't rounded. Only claims use this.
 
 import ./sharing { Length, Pool }
-import ./sizing { Demand, Track, span_length }
+import ./sizing { Demand, Track, modest_length, modest_weight, span_length }
 
 // Tracks with this much weight between them have this much length to share.
 pub spec data Rate { length: Int, weight: Int }
@@ -280,4 +280,38 @@ pub proof fn shares_hold_a_lower_rate(
   prove needed.weight > 0
   prove (shared + 1) * rate.weight > needed.length * rate.weight
   prove shared >= needed.length
+}
+
+proof fn modest_share(rate: Rate, size: Int, weight: Int) {
+  about rate.allows(size, weight)
+  claim if rate.allows(size, weight)
+      and rate.length <= modest_length
+      and 0 <= weight <= modest_weight {
+    size <= modest_length * modest_weight
+  }
+
+  prove if rate.length <= modest_length and 0 <= weight <= modest_weight {
+    rate.length * weight <= modest_length * modest_weight
+  }
+}
+
+pub proof fn sizes_are_modest(
+  tracks: [Track],
+  sizes: [Length],
+  gap: Length,
+  space: Length?,
+  demands: [Demand],
+) {
+  require are_right(tracks, sizes, gap, space, demands), sizing.are_modest(tracks, space, demands)
+  claim sizes.size == tracks.size and sizes.sum() <= modest_length * modest_weight * sizes.size
+
+  spec other = without_fractions(tracks, sizes)
+  prove has_no_excess(tracks, sizes, gap, space, demands)
+  prove every demand in demands { fit_rate(tracks, gap, demand).length <= modest_length }
+  prove every demand in demands {
+    demand_rate(tracks, other, gap, demand).length <= modest_length
+  }
+
+  prove fraction_rate(tracks, other, gap, 0, tracks.size, space else 0).length <= modest_length
+  prove every at, size in sizes { size <= modest_length * modest_weight } by { cases tracks[at] }
 }

@@ -37,6 +37,8 @@ pub fn size_tracks(
 
   claim if succeeds { shares.are_right(tracks, result, gap, space, demands) }
 
+  claim if are_modest(tracks, space, demands) { succeeds }
+
   // Spans that cross a fraction come last, since it takes what the fitted tracks leave.
   crossing = demands.filter(demand => crosses_fraction(tracks, demand))
   fitted = demands.filter(demand => not crosses_fraction(tracks, demand))
@@ -270,6 +272,12 @@ fn crosses_fraction(tracks: [Track], demand: Demand) -> Bool {
   tracks[demand.start..demand.end].any(track => track is :fraction(_))
 }
 
+// Nothing is refused for being larger than these. They only mark out a range in which it's proved
+// that no size or position overflows.
+pub const modest_length = 10_000_000
+pub const modest_weight = 1000
+pub const modest_track_count = 100_000_000
+
 // A size or a position doesn't fit in an Int.
 pub data Overflow {}
 
@@ -294,6 +302,8 @@ fn restore_proportions(tracks: [Track], edit sizes: List<Length>, gap: Length, d
         shares.fraction_weight(tracks[at]),
       )
   }
+
+  claim if are_modest(tracks, none, demands) { succeeds }
 
   fullest = fullest_pool(tracks, sizes, gap, demands)
   spec rate = shares.rate_of(fullest)
@@ -381,6 +391,20 @@ pub spec fn is_met(tracks: [Track], sizes: [Length], gap: Int, demand: Demand) -
   demand.end <= tracks.size
     and ((every i in demand.start..demand.end { tracks[i] is :fixed(_) })
       or span_length(sizes, gap, demand.start, demand.end) >= demand.length)
+}
+
+pub spec fn Track.is_modest(self) -> Bool {
+  match self {
+    :fixed(size) => size <= modest_length
+    :fit => true
+    :fraction(weight) => weight <= modest_weight
+  }
+}
+
+pub spec fn are_modest(tracks: [Track], space: Length?, demands: [Demand]) -> Bool {
+  (space else 0) <= modest_length
+    and (every track in tracks { track.is_modest() })
+    and every demand in demands { demand.length <= modest_length }
 }
 
 spec fn none_shrank(before: [Length], after: [Length]) -> Bool {

@@ -13,6 +13,14 @@ pub fn read_areas(lines: [Text], column_count: Size) -> Map<Text, Area> {
     is_well_formed(drawn, column_count) and has_names_of(result, drawn)
   }
 
+  claim if succeeds {
+    every name: Text {
+      if result.get(name) is some(area) {
+        area.end_row() <= lines.size and area.end_column() <= column_count
+      }
+    }
+  }
+
   claim if fails problem { has_problem(drawn, column_count, problem) }
 
   picture = lines.map(line => line.words().list())
@@ -24,9 +32,19 @@ pub fn read_areas(lines: [Text], column_count: Size) -> Map<Text, Area> {
   var areas = Map<Text, Area>()
   for row, words in picture {
     invariant are_blocks(areas, drawn) and covers_up_to(areas, drawn, row, 0)
+    invariant every name: Text {
+      if areas.get(name) is some(area) {
+        area.end_row() <= lines.size and area.end_column() <= column_count
+      }
+    }
 
     for column, name in words {
       invariant are_blocks(areas, drawn) and covers_up_to(areas, drawn, row, column)
+      invariant every known: Text {
+        if areas.get(known) is some(area) {
+          area.end_row() <= lines.size and area.end_column() <= column_count
+        }
+      }
 
       prove has_word(drawn, row, column, name)
       if name == unnamed { continue }
@@ -55,6 +73,10 @@ fn block_from(picture: [List<Str>], row: Size, column: Size) -> Area? {
   require picture.all(words => words.size == picture[row].size)
   claim if result is some(area) {
     area.has(row, column) and is_filled(picture, picture[row][column], area)
+  }
+
+  claim if result is some(area) {
+    area.end_row() <= picture.size and area.end_column() <= picture[row].size
   }
 
   claim every area: Area {
