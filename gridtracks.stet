@@ -5,6 +5,9 @@
 
 pub module
 
+// No input can cause a panic, though one with enough rows can use up the memory.
+must not panic
+
 import ./core/axis
 import ./core/cells
 import ./core/placing
@@ -209,6 +212,9 @@ fn lay_out_axis(tracks: [Track], gap: Length, space: Length?, demands: [Demand])
 }
 
 fn rect_of(area: Area, columns: Axis, rows: Axis) -> Rect {
+  proved require area.end_column() <= columns.sizes.size and area.end_row() <= rows.sizes.size
+  proved require axis.is_rising(columns) and axis.is_rising(rows)
+
   Rect {
     x: columns.lines[area.column],
     y: rows.lines[area.row],

@@ -50,6 +50,7 @@ pub fn Occupancy.close(edit self, area: Area) {
 
 // Returns the first free area of this span, in reading order, that starts at or after `from`.
 pub fn Occupancy.first_free(self, from: Cell, span: Span) -> Area? {
+  proved require from.row < deepest_row
   claim if result is some(area) {
     area.rows == span.rows
       and area.columns == span.columns
@@ -67,6 +68,7 @@ pub fn Occupancy.first_free(self, from: Cell, span: Span) -> Area? {
   var row: Int = from.row, first: Int = from.column
   loop {
     invariant first >= 0 and (row > from.row or (row == from.row and first == from.column))
+    invariant row <= deepest_row
     invariant every other: Area {
       if other.has_span(span)
           and other.is_before(row, first)
@@ -85,7 +87,7 @@ pub fn Occupancy.first_free(self, from: Cell, span: Span) -> Area? {
       invariant every c in start..at { @columns[c].is_free(row, row + span.rows) }
 
       invariant if next_row is some(next) {
-        next > row and (first == 0 or next == row + 1)
+        row < next <= deepest_row and (first == 0 or next == row + 1)
       } else {
         first == 0
       }
@@ -130,7 +132,7 @@ fn Column.is_closed_at(self, row: Int) -> Bool { @closed_from is some(top) and t
 fn Column.skip_taken(self, start: Size, end: Int) -> Int {
   require start < end
   claim result >= start
-  claim result == start or (result <= end and @has(result - 1))
+  claim result == start or (result <= min(end, deepest_row) and @has(result - 1))
   claim if not @is_closed_at(end - 1) { (result == start) == @is_free(start, end) }
 
   for row in reverse start..min(end, @taken.size) {

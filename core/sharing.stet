@@ -71,8 +71,9 @@ pub fn grow_to(slots: [Slot], target: Length) -> List<Length> {
   sizes
 }
 
-// The length that the growing slots have between them, and the sum of their weights.
-pub data Pool { length: Length, weight: i128 } where weight > 0
+// The length that the growing slots have between them, and the sum of their weights. No list is
+// long enough for that sum to reach the limit, which leaves `divide` room for its carry.
+pub data Pool { length: Length, weight: i128 } where 0 < weight <= 1 << 120
 
 // What a slot of this weight would get, rounded down.
 pub fn Pool.share(self, weight: Int) -> i128 { i128(@length) * weight / @weight }
@@ -91,7 +92,7 @@ pub fn Pool.is_fuller_than(self, other: Pool) -> Bool {
 
 fn pool_of(slots: [Slot], target: Length) -> Pool {
   proved require total_weight(slots) > 0 and frozen_length(slots) <= target
-  claim never panics
+
   claim result.length == target - frozen_length(slots)
   claim result.weight == total_weight(slots)
 
