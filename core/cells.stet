@@ -11,10 +11,18 @@ pub data Span { rows: Count = 1, columns: Count = 1 }
 pub data Area { row: Size, column: Size, rows: Count = 1, columns: Count = 1 }
 
 // The line below the area's last row.
-pub fn Area.end_row(self) -> Int { @row + @rows }
+pub fn Area.end_row(self) -> Int {
+  claim @has(result - 1, @column) and not @has(result, @column)
+
+  @row + @rows
+}
 
 // The line after the area's last column.
-pub fn Area.end_column(self) -> Int { @column + @columns }
+pub fn Area.end_column(self) -> Int {
+  claim @has(@row, result - 1) and not @has(@row, result)
+
+  @column + @columns
+}
 
 pub fn Area.overlaps(self, other: Area) -> Bool {
   claim result == any row: Int {
