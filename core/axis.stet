@@ -20,9 +20,6 @@ pub fn line_up(take sizes: List<Length>, gap: Length) -> Axis {
   var lines: List<Length> = [0]
   for i, size in sizes {
     invariant every j in 0..=i { lines[j] == line_position(sizes, gap, j) }
-    invariant every j in 0..i {
-      every k in j + 1..=i { lines[j] + sizes[j] <= lines[k] }
-    }
 
     gap_after = if i + 1 < sizes.size { gap } else { 0 }
     lines.push(Int.of(i128(lines[i]) + size + gap_after) else fail Overflow {})

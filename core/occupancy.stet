@@ -67,8 +67,7 @@ pub fn Occupancy.first_free(self, from: Cell, span: Span) -> Area? {
 
   var row: Int = from.row, first: Int = from.column
   loop {
-    invariant first >= 0 and (row > from.row or (row == from.row and first == from.column))
-    invariant row <= deepest_row
+    // Nothing was free in the rows that have been searched or skipped.
     invariant every other: Area {
       if other.has_span(span)
           and other.is_before(row, first)

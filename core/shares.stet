@@ -255,8 +255,6 @@ pub proof fn run_gets_its_share(
 
   claim rate.allows(shared, weight) and rate.is_reached_by(shared, weight)
 
-  prove sizes[..end].sum() == sizes[..start].sum() + sizes[start..end].sum()
-  prove other[..end].sum() == other[..start].sum() + other[start..end].sum()
   prove tracks[..end].sum(track => fraction_weight(track))
     == tracks[..start].sum(track => fraction_weight(track)) + weight
 }
@@ -277,9 +275,7 @@ pub proof fn shares_hold_a_lower_rate(
   run_gets_its_share(rate, tracks, other, sizes, demand.start, demand.end)
   spec needed = demand_rate(tracks, other, gap, demand)
   spec shared = sizes[demand.start..demand.end].sum() - other[demand.start..demand.end].sum()
-  prove needed.weight > 0
   prove (shared + 1) * rate.weight > needed.length * rate.weight
-  prove shared >= needed.length
 }
 
 proof fn modest_share(rate: Rate, size: Int, weight: Int) {
@@ -288,10 +284,6 @@ proof fn modest_share(rate: Rate, size: Int, weight: Int) {
       and rate.length <= modest_length
       and 0 <= weight <= modest_weight {
     size <= modest_length * modest_weight
-  }
-
-  prove if rate.length <= modest_length and 0 <= weight <= modest_weight {
-    rate.length * weight <= modest_length * modest_weight
   }
 }
 
@@ -306,12 +298,8 @@ pub proof fn sizes_are_modest(
   claim sizes.size == tracks.size and sizes.sum() <= modest_length * modest_weight * sizes.size
 
   spec other = without_fractions(tracks, sizes)
-  prove has_no_excess(tracks, sizes, gap, space, demands)
   prove every demand in demands { fit_rate(tracks, gap, demand).length <= modest_length }
   prove every demand in demands {
     demand_rate(tracks, other, gap, demand).length <= modest_length
   }
-
-  prove fraction_rate(tracks, other, gap, 0, tracks.size, space else 0).length <= modest_length
-  prove every at, size in sizes { size <= modest_length * modest_weight } by { cases tracks[at] }
 }

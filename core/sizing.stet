@@ -146,8 +146,6 @@ fn meet_all(tracks: [Track], edit sizes: List<Length>, gap: Length, demands: [De
   ordered = demands.sorted_by(demand => (demand.end - demand.start, demand.start, demand.length))
   for i, demand in ordered {
     invariant every j in 0..i { is_met(tracks, sizes, gap, ordered[j]) }
-    invariant if none_cross { grew_fits(tracks, old sizes, sizes, gap, demands) }
-    invariant if all_cross { grew_fractions(tracks, old sizes, sizes, gap, demands) }
 
     meet(tracks, edit sizes, gap, demand)
   }
@@ -308,11 +306,6 @@ fn restore_proportions(tracks: [Track], edit sizes: List<Length>, gap: Length, d
   fullest = fullest_pool(tracks, sizes, gap, demands)
   spec rate = shares.rate_of(fullest)
   for i, track in tracks {
-    invariant every at, size in sizes {
-      size == (old sizes)[at]
-        or (tracks[at] is :fraction(weight) and size > 0 and rate.allows(size, weight))
-    }
-
     invariant every at in 0..i {
       if tracks[at] is :fraction(weight) { rate.is_reached_by(sizes[at], weight) }
     }
@@ -320,8 +313,6 @@ fn restore_proportions(tracks: [Track], edit sizes: List<Length>, gap: Length, d
     :fraction(weight) = track else continue
     sizes[i] = max(sizes[i], Int.of(fullest.share(weight)) else fail Overflow {})
   }
-
-  prove without_fractions(tracks, sizes) == other
 }
 
 fn fullest_pool(tracks: [Track], sizes: [Length], gap: Length, demands: [Demand]) -> Pool {
@@ -337,15 +328,7 @@ fn fullest_pool(tracks: [Track], sizes: [Length], gap: Length, demands: [Demand]
   }
 
   var fullest = Pool { length: 0, weight: 1 }
-  for i, demand in demands {
-    invariant fullest.length == 0 or any earlier in demands {
-      shares.demand_rate(tracks, other, gap, earlier) == shares.rate_of(fullest)
-    }
-
-    invariant every j in 0..i {
-      shares.demand_rate(tracks, other, gap, demands[j]).is_at_most(shares.rate_of(fullest))
-    }
-
+  for demand in demands {
     pool = fractions_pool(tracks, sizes, gap, demand) else continue
     if pool.is_fuller_than(fullest) { fullest = pool }
   }
@@ -365,7 +348,6 @@ fn fractions_pool(tracks: [Track], sizes: [Length], gap: Length, demand: Demand)
   var others: i128 = 0, weight: i128 = 0
   for i in demand.start..demand.end {
     invariant others == other[demand.start..i].sum()
-    invariant weight == tracks[demand.start..i].sum(track => shares.fraction_weight(track))
 
     if tracks[i] is :fraction(own) { weight += own } else { others += sizes[i] }
   }

@@ -97,12 +97,8 @@ fn block_from(picture: [List<Str>], row: Size, column: Size) -> Area? {
   } by {
     prove has_word(picture, row, column + area.columns - 1, name)
       and not has_word(picture, row, column + area.columns, name)
-    prove has_word(picture, row, column + columns - 1, name)
-      and not has_word(picture, row, column + columns, name)
     prove has_word(picture, row + area.rows - 1, column, name)
       and not has_word(picture, row + area.rows, column, name)
-    prove has_word(picture, row + rows - 1, column, name)
-      and not has_word(picture, row + rows, column, name)
   }
 
   is_solid = below[..rows].all(words => words[column..column + columns].all(word => word == name))

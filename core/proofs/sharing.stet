@@ -17,9 +17,6 @@ proof fn frozen_take_their_shares(slots: [Slot], pool: Pool) {
 proof fn no_fuller_in_turn(a: Pool, b: Pool, c: Pool) {
   require a.length * b.weight <= b.length * a.weight, b.length * c.weight <= c.length * b.weight
   claim a.length * c.weight <= c.length * a.weight
-
-  prove a.length * b.weight * c.weight <= b.length * a.weight * c.weight
-  prove b.length * c.weight * a.weight <= c.length * b.weight * a.weight
 }
 
 // What's less than a share of one pool is less than that share of a fuller one.
@@ -27,7 +24,4 @@ proof fn share_is_no_larger(size: Int, weight: Int, pool: Pool, fuller: Pool) {
   require weight >= 0, size * pool.weight < pool.length * weight
   require pool.length * fuller.weight <= fuller.length * pool.weight
   claim size * fuller.weight < fuller.length * weight
-
-  prove size * pool.weight * fuller.weight < pool.length * weight * fuller.weight
-  prove pool.length * fuller.weight * weight <= fuller.length * pool.weight * weight
 }
