@@ -4,6 +4,8 @@ import ./cells { Area, Cell, Span }
 import ./occupancy { Occupancy, free_avoids_closed, free_avoids_taken }
 import ./problem { Problem }
 
+part proofs/placing
+
 // Where an item goes. One that runs to the end covers all the rows below it too, including those
 // that are added for other items, as a sidebar beside any number of cards does.
 pub type Place =
@@ -161,15 +163,7 @@ fn flow(places: [Place], frame: Frame) -> List<Area> {
           prove every column in 0..=frame.column_count - span.columns {
             is_shut(places, frame.names, column, span.columns)
           } by {
-            spec deep = Area {
-              row: occupancy.deepest_row,
-              column,
-              rows: span.rows,
-              columns: span.columns,
-            }
-
-            prove not taken.is_free(deep)
-            prove hits_pinned(deep, places, frame.names)
+            no_room_means_shut(places, frame.names, areas, span, column)
           }
 
           fail Problem.no_room(item)
@@ -197,14 +191,7 @@ fn flow(places: [Place], frame: Frame) -> List<Area> {
 
         prove passes_no_hole(area, places, frame, areas)
         spec depth = pinned_depth + auto_rows(places[..item])
-        prove area.row <= depth by {
-          if area.row > depth {
-            spec higher = Area { ..area, row: depth }
-            prove follows_autos(higher, places, areas)
-            prove not is_obstructed(higher, places, frame.names, areas)
-          }
-        }
-
+        proof no_row_is_skipped(area, places, frame, areas, depth)
         prove depth + span.rows <= most_rows(places, frame.declared_rows)
         frame.check_bounds(area, item)
         taken.mark(area)

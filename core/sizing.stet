@@ -3,6 +3,8 @@
 import ./shares { fit_is_needed, fraction_is_needed, has_fraction, without_fractions }
 import ./sharing { Length, Pool, Slot }
 
+part proofs/sizing
+
 pub type Weight = Int where it >= 1
 
 // How a column or a row is sized.
@@ -36,7 +38,6 @@ pub fn size_tracks(
   }
 
   claim if succeeds { shares.are_right(tracks, result, gap, space, demands) }
-
   claim if are_modest(tracks, space, demands) { succeeds }
 
   // Spans that cross a fraction come last, since it takes what the fitted tracks leave.
@@ -201,52 +202,19 @@ fn meet(tracks: [Track], edit sizes: List<Length>, gap: Length, demand: Demand) 
 
   grown = sharing.grow_to(slots, Int(needed))
 
-  spec span = tracks[demand.start..demand.end]
-  spec rate = shares.Rate {
-    length: needed - sharing.frozen_length(slots),
-    weight: sharing.total_weight(slots),
-  }
-
-  prove if is_crossing {
-    sharing.total_weight(slots) == span.sum(track => shares.fraction_weight(track))
-      and sharing.frozen_length(slots) == other[demand.start..demand.end].sum()
-  }
-
-  prove if not is_crossing {
-    sharing.total_weight(slots) == span.count(track => track is :fit)
-      and sharing.frozen_length(slots) == span.sum(track => shares.fixed_size(track))
-  }
-
-  prove if is_crossing { rate == shares.demand_rate(tracks, other, gap, demand) }
-  prove if not is_crossing { rate == shares.fit_rate(tracks, gap, demand) }
-  prove every slot in slots { slot.weight <= sharing.total_weight(slots) }
+  spec rate = slots_rate(slots, needed)
+  proof slots_have_the_rate(slots, tracks, sizes, gap, demand)
   prove every i, slot in slots {
     grown[i] == slot.size or (slot.weight > 0 and rate.allows(grown[i], slot.weight))
   }
 
-  prove if demand.start == 0 and demand.end == tracks.size and is_crossing {
-    every end in 0..=tracks.size {
-      sharing.total_weight(slots[..end])
-          == tracks[..end].sum(track => shares.fraction_weight(track))
-        and sharing.frozen_length(slots[..end]) == other[..end].sum()
-    }
-  }
-
-  prove if demand.start == 0
-      and demand.end == tracks.size
-      and is_crossing
-      and sizes == other
-      and rate.length >= 0 {
-    every end in 0..=tracks.size { rate.is_followed_up_to(tracks, other, grown, end) }
-  } by {
+  proof if count == tracks.size and is_crossing and sizes == other and rate.length >= 0 {
     prove every slot in slots { slot.weight == 0 or slot.size == 0 }
-    prove sharing.total_weight(slots) > 0
-    prove sharing.follows_shares(slots, grown, rate.length)
-    prove every end in 0..=tracks.size { sharing.is_share_up_to(slots, grown, rate.length, end) }
+    whole_axis_follows_the_rate(slots, tracks, other, demand, grown, rate)
   }
 
   sizes[demand.start..demand.end].copy_from(grown)
-  prove if demand.start == 0 and demand.end == tracks.size { sizes == grown }
+  prove if count == tracks.size { sizes == grown }
   prove every at, size in sizes {
     size == (old sizes)[at]
       or (demand.start <= at < demand.end
