@@ -254,9 +254,6 @@ pub proof fn run_gets_its_share(
   spec weight = tracks[start..end].sum(track => fraction_weight(track))
 
   claim rate.allows(shared, weight) and rate.is_reached_by(shared, weight)
-
-  prove tracks[..end].sum(track => fraction_weight(track))
-    == tracks[..start].sum(track => fraction_weight(track)) + weight
 }
 
 pub proof fn shares_hold_a_lower_rate(

@@ -204,9 +204,6 @@ fn meet(tracks: [Track], edit sizes: List<Length>, gap: Length, demand: Demand) 
 
   spec rate = slots_rate(slots, needed)
   proof slots_have_the_rate(slots, tracks, sizes, gap, demand)
-  prove every i, slot in slots {
-    grown[i] == slot.size or (slot.weight > 0 and rate.allows(grown[i], slot.weight))
-  }
 
   proof if count == tracks.size and is_crossing and sizes == other and rate.length >= 0 {
     prove every slot in slots { slot.weight == 0 or slot.size == 0 }

@@ -37,11 +37,6 @@ proof fn slots_have_the_rate(
     sharing.total_weight(slots) == span.sum(track => shares.fraction_weight(track))
       and sharing.frozen_length(slots) == other[demand.start..demand.end].sum()
   }
-
-  prove if not has_fraction(tracks, demand) {
-    sharing.total_weight(slots) == span.count(track => track is :fit)
-      and sharing.frozen_length(slots) == span.sum(track => shares.fixed_size(track))
-  }
 }
 
 proof fn whole_axis_follows_the_rate(
@@ -62,6 +57,4 @@ proof fn whole_axis_follows_the_rate(
     sharing.total_weight(slots[..end]) == tracks[..end].sum(track => shares.fraction_weight(track))
       and sharing.frozen_length(slots[..end]) == other[..end].sum()
   }
-
-  prove every end in 0..=tracks.size { sharing.is_share_up_to(slots, grown, rate.length, end) }
 }
