@@ -132,3 +132,22 @@ test "spans that are nested or apart get the smallest grid that holds them and f
   expect grid.lay_out(items, width: 3 * Int(space)).columns.length()
     == max(filled, smallest(grid, items, 0, 6))
 }
+
+test "a fraction keeps content that's more than its share, and the others share the rest" (
+  columns: List<(Sizing, u8)>,
+  spare: u8,
+) {
+  grid = Grid { columns: columns.map(column => column.0.track()) }
+  items = columns.map(column => Item { width: column.1 })
+  tight = grid.lay_out(items, width: 0).columns
+  sizes = grid.lay_out(items, width: tight.length() + spare).columns.sizes
+  for i, (sizing, content) in columns {
+    expect tight.sizes[i] == if sizing is :fixed(size) { size } else { content }
+    if sizes[i] == tight.sizes[i] { continue }
+
+    // One that got some of the spare space is no larger for its weight than any other.
+    for j, other in grid.columns {
+      expect (sizes[i] - 1) * weight_of(other) < (sizes[j] + 1) * weight_of(grid.columns[i])
+    }
+  }
+}
