@@ -13,11 +13,16 @@
 5. A fixed track is the size that I declared, whatever is in it.
 6. An item gets at least its content's size, unless all of its tracks are fixed.
 7. Fractional tracks use all the space that remains. Rounding neither loses a unit nor adds one.
+8. An automatic item gets the first free cells, and no row is added that no item needs.
+9. No track is larger than its content or its share of the space calls for. If the fractions' shares hold the content, the grid ends exactly at the edge of the space.
+10. A valid grid is accepted, and no input causes a panic or an endless loop.
 
 ## Other rules
 - Automatic items flow around all the others, even those that come later in the list.
 - Columns are never added. An automatic item that's wider than the columns left free by those that run to the end is refused, unless it fits above them.
 - Every declared track is kept, with its gap, even if it's empty. So is every row that `areas` draws.
+- `max_rows` limits the rows that items ask for. Declared rows may pass it, and an item that runs to the end still covers them.
+- Of several problems, one in `areas` is reported first, then the first of the items that aren't automatic, and then the first automatic one.
 - Without a fraction, spare space is left unused after the last track.
 - A spanning item's extra length goes first to the tracks that are smallest for their weight. CSS shares it out evenly instead.
 - Narrow spans are sized before wide ones, and those that cross a fraction come last. Once items have their cells, their order doesn't affect the sizes. Spans that partly overlap may get a larger grid than the smallest that could hold them.

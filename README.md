@@ -6,6 +6,8 @@ Add it to your project, where DIR is this folder:
 
     stet add DIR layout/gridtracks
 
+That proves on your machine that the package can't panic, which can take a minute.
+
 ```stet
 import layout/gridtracks { Grid, Item, Span }
 
@@ -63,24 +65,39 @@ If a spanning item needs more room, its fractions grow, or its fitted tracks if 
 
 Heights never affect the columns. So for text that wraps, lay out once, measure each item's height at its rectangle's width, and lay out again.
 
-`lay_out` fails with a `Problem` if `areas` is malformed, a name is unknown, an item doesn't fit in the columns, or the grid's size doesn't fit in an Int. Time and memory grow with the grid's cells, and a million cards take under a second. An item at an absurd row would exhaust memory, so set `max_rows` if positions or spans come from someone you don't trust.
+`lay_out` fails with a `Problem` if `areas` is malformed, a name is unknown, an item doesn't fit in the columns or in `max_rows`, or the grid's size doesn't fit in an Int. Time and memory grow with the grid's cells, and a million cards take under a second. An item at an absurd row would exhaust memory, so set `max_rows` if positions or spans come from someone you don't trust.
 
 ## What's proved
-Of every layout that `lay_out` returns:
+The claims are at the top of `lay_out`, in gridtracks.stet.
+
+**Where items go,** in every layout that `lay_out` returns:
 - An automatic item has the span that it asked for, stays inside the columns, and shares no cell with any other item.
 - Automatic items start in reading order, unless the grid is dense.
-- Every other item has the cells that it asked for, and one that runs to the end reaches the last row. Reading the names from `areas` is only tested.
+- An automatic item has the first free cells. Anywhere earlier that its order allows, it would overlap an earlier item or one that isn't automatic.
+- Every other item has the cells that it asked for. For a name, those are just the cells that have it in `areas`. One that runs to the end also has those below, down to the last row.
+- The declared rows are kept, and the last row that's added is one that an item needs. None is added past `max_rows`.
+
+**How large things are,** across and down:
 - Each rectangle starts on its grid lines, and its size is exactly its tracks plus the gaps between them. Each line's position is the sum of the tracks and gaps before it.
 - Fixed tracks have their declared sizes.
 - An item is at least as wide and as tall as its content, unless all its tracks that way are fixed.
-- If there's a fraction, the grid is at least as large as the space that you pass. Sharing a length among tracks neither loses a unit nor adds one.
+- A fitted track is no larger than an even share, rounded up, of what some item across it needs beyond gaps and fixed tracks. Items that cross a fraction don't count.
+- If there's a fraction, the grid is at least as large as the space that you pass.
+- If there's room for the gaps and the other tracks, and the fractions' exact shares of what remains would hold all the content, the grid ends exactly at the edge of the space. Each fraction is then within one unit of its share.
+- Otherwise, with a space, a fraction is no larger than its share, rounded up, of what some item across it needs. Or else the grid ends exactly at the edge, and it's no larger than its share of what remains.
+- With no space, each fraction is within one unit of its share, at the lowest rate that holds all the content.
 
-It's also proved that `lay_out` never loops forever.
+These bounds are on each track. They don't say that the grid as a whole is the smallest that holds its spans.
+
+**What's refused:**
+- A valid grid is accepted. That's one whose `areas` draws rectangles, whose names are known, whose positions are inside the columns, and where each automatic item has enough adjacent columns that nothing runs to the end in. The proof covers lengths up to 10 million, weights up to 1,000, and up to 100 million tracks each way. For that and for `max_rows`, it counts rows as if each automatic item had new ones to itself.
+- A refusal for a malformed picture, an unknown name, a position outside the columns or a position past `max_rows` is true of the row, name or item that it gives.
+
+**How a call ends.** `lay_out` never loops forever, and no input makes it panic. It can still run out of memory, which the proofs leave out. They take Stet's standard library as given, including how it splits a line into words.
 
 ## What's only tested
-- That an automatic item gets the *first* free cells, that no needless row is added, and that an item is refused for lack of room only when there is none. These are compared with a plain search.
-- That content doesn't make tracks larger than it calls for, so that a grid with room to spare ends exactly at the edge of its space.
-- That each fraction is within one unit of its share, and that heights don't affect the columns.
-- Which other inputs are refused.
-
-Some indexes and conversions are checked at run time, and not proved.
+- Just when an automatic item is refused. `no_room` is proved to come only if the item is too wide, or items that run to the end shut it out further down, and `too_many_rows` only if the count above passes `max_rows`. That such an item is accepted wherever it does fit is compared with a plain search, as is which problem is reported if there are several.
+- That grids beyond those lengths and weights are accepted, up to what an Int holds.
+- That spans which are nested or apart get the smallest grid that holds them, and that when content takes one fraction past its share, the others share the rest by weight.
+- That heights don't affect the columns, and that once items have their cells, their order doesn't affect the sizes.
+- The wording of each `Problem`, and the speed.
