@@ -100,4 +100,4 @@ These bounds are on each track. They don't say that the grid as a whole is the s
 - That grids beyond those lengths and weights are accepted, up to what an Int holds.
 - That spans which are nested or apart get the smallest grid that holds them, and that when content takes one fraction past its share, the others share the rest by weight.
 - That heights don't affect the columns, and that once items have their cells, their order doesn't affect the sizes.
-- The wording of each `Problem`, and the speed.
+- The wording of each `Problem`, the example above, and that a million items are laid out.

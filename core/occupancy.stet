@@ -67,6 +67,9 @@ pub fn Occupancy.first_free(self, from: Cell, span: Span) -> Area? {
 
   var row: Int = from.row, first: Int = from.column
   loop {
+    // The search only moves on. `stet add` needs this to see that it ends.
+    invariant first >= 0 and (row > from.row or (row == from.row and first == from.column))
+
     // Nothing was free in the rows that have been searched or skipped.
     invariant every other: Area {
       if other.has_span(span)
