@@ -151,3 +151,19 @@ test "a fraction keeps content that's more than its share, and the others share 
     }
   }
 }
+
+fn even_columns(count: Size) -> Grid { Grid { columns: List.filled(count, Track.fraction(1)) } }
+
+test "rounding doesn't push the grid past its space when one fraction is full" {
+  full = Item { place: :at(Area { row: 0, column: 6 }), width: 100 }
+  items = [across(0, 3, 42), across(4, 5, 21), across(2, 4, 31), full]
+  expect even_columns(7).lay_out(items, width: 163).columns.sizes == [10, 11, 10, 11, 10, 11, 100]
+}
+
+test "spans that partly overlap stay inside a space that holds them, whichever is on the left" {
+  grid = even_columns(3)
+  expect grid.lay_out([across(0, 1, 100), across(1, 2, 60)], width: 120).columns.sizes
+    == [50, 50, 20]
+  expect grid.lay_out([across(0, 1, 60), across(1, 2, 100)], width: 120).columns.sizes
+    == [20, 50, 50]
+}
