@@ -139,6 +139,7 @@ pub spec fn are_right(
   has_no_excess(tracks, sizes, gap, space, demands)
     and if space is some(length) {
       are_plain_if_they_can_be(tracks, sizes, gap, length, demands)
+        and overflows_only_if_forced(tracks, sizes, gap, length, demands)
     } else {
       are_in_proportion(tracks, sizes, gap, demands)
     }
@@ -188,6 +189,26 @@ pub spec fn are_plain_if_they_can_be(
           rate.allows(sizes[at], weight) and rate.is_reached_by(sizes[at], weight)
         }
       }
+  }
+}
+
+// If the grid passes the edge of the space, no other sizes for its fractions would hold the content
+// in less.
+pub spec fn overflows_only_if_forced(
+  tracks: [Track],
+  sizes: [Length],
+  gap: Int,
+  space: Int,
+  demands: [Demand],
+) -> Bool {
+  opaque
+
+  length = span_length(sizes, gap, 0, tracks.size)
+  length <= space or every resized: List<Length> {
+    if without_fractions(tracks, resized) == without_fractions(tracks, sizes)
+        and every demand in demands { sizing.is_met(tracks, resized, gap, demand) } {
+      span_length(resized, gap, 0, tracks.size) >= length
+    }
   }
 }
 

@@ -133,6 +133,39 @@ test "spans that are nested or apart get the smallest grid that holds them and f
     == max(filled, smallest(grid, items, 0, 6))
 }
 
+// The least that the grid can measure, if only its fractions change from these sizes. Going from
+// the left, each takes just what the items that have no later fraction still lack.
+fn tightest(grid: Grid, items: [Item], sizes: [Length]) -> Int {
+  var tight: List<Int> =
+    List.filled_by(sizes.size, i => if weight_of(grid.columns[i]) > 0 { 0 } else { sizes[i] })
+  for column, track in grid.columns {
+    for item in items {
+      :at(area) = item.place else continue
+      if weight_of(track) == 0 or not (area.column <= column < area.end_column()) { continue }
+      if grid.columns[column + 1..area.end_column()].any(later => weight_of(later) > 0) { continue }
+      held = tight[area.column..area.end_column()].sum() + grid.column_gap * (area.columns - 1)
+      tight[column] += max(0, item.width - held)
+    }
+  }
+
+  tight.sum() + grid.column_gap * (sizes.size - 1)
+}
+
+test "however spans overlap, fractions pass the edge only as far as the content forces them" (
+  sizings: [Sizing; 6],
+  spans: List<(Column, Column, u8)>,
+  gap: Column,
+  spare: Column,
+) {
+  grid = Grid { columns: sizings.map(sizing => sizing.track()), column_gap: gap }
+  if not grid.columns.any(track => track is :fraction(_)) { return }
+  items = spans.map(((from, to, width)) => across(from, to, width))
+  least = tightest(grid, items, grid.lay_out(items).columns.sizes)
+  for space in [0, least, least + spare] {
+    expect grid.lay_out(items, width: space).columns.length() == max(space, least)
+  }
+}
+
 test "a fraction keeps content that's more than its share, and the others share the rest" (
   columns: List<(Sizing, u8)>,
   spare: u8,
