@@ -14,7 +14,7 @@
 6. An item gets at least its content's size, unless all of its tracks are fixed.
 7. Fractional tracks use all the space that remains. Rounding neither loses a unit nor adds one.
 8. An automatic item gets the first free cells, and no row is added that no item needs.
-9. No track is larger than its content or its share of the space calls for. If the fractions' shares hold the content, the grid ends exactly at the edge of the space.
+9. No track is larger than its content or its share of the space calls for. If any sizes for the fractions hold the content in the space, the grid ends exactly at its edge. If none do, it passes the edge by as little as the fractions can.
 10. A valid grid is accepted, and no input causes a panic or an endless loop.
 
 ## Other rules
@@ -25,5 +25,6 @@
 - Of several problems, one in `areas` is reported first, then the first of the items that aren't automatic, and then the first automatic one.
 - Without a fraction, spare space is left unused after the last track.
 - A spanning item's extra length goes first to the tracks that are smallest for their weight. CSS shares it out evenly instead.
-- Narrow spans are sized before wide ones, and those that cross a fraction come last. Once items have their cells, their order doesn't affect the sizes. Spans that partly overlap may get a larger grid than the smallest that could hold them.
+- Narrow spans are sized before wide ones, and those that cross a fraction come last. Once items have their cells, their order doesn't affect the sizes. Spans that partly overlap may get a larger grid than the smallest that could hold them, if they're on fitted tracks or there's no space to fill.
+- Staying inside the space comes before the fractions' proportions. Two items 100 wide that share the middle of three even columns get 40, 60 and 40 in a space of 140, and 0, 100 and 0 in one of 100 or less.
 - When a length is shared, what's rounded off one track is carried to the next, so 100 in three is 33, 33 and 34.

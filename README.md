@@ -83,11 +83,12 @@ The claims are at the top of `lay_out`, in gridtracks.stet.
 - An item is at least as wide and as tall as its content, unless all its tracks that way are fixed.
 - A fitted track is no larger than an even share, rounded up, of what some item across it needs beyond gaps and fixed tracks. Items that cross a fraction don't count.
 - If there's a fraction, the grid is at least as large as the space that you pass.
+- The grid passes the edge of the space only if it has to, and only as far. With the fixed and fitted tracks as they are, no other sizes for the fractions would hold the content in less.
 - If there's room for the gaps and the other tracks, and the fractions' exact shares of what remains would hold all the content, the grid ends exactly at the edge of the space. Each fraction is then within one unit of its share.
-- Otherwise, with a space, a fraction is no larger than its share, rounded up, of what some item across it needs. Or else the grid ends exactly at the edge, and it's no larger than its share of what remains.
+- Otherwise, with a space, a fraction is no larger than its share, rounded up, of what some item across it needs. Or else the grid ends exactly at the edge, and it's no larger than its share of what remains. The exception is a fraction under two spans that partly overlap, if the first of them fits exactly.
 - With no space, each fraction is within one unit of its share, at the lowest rate that holds all the content.
 
-These bounds are on each track. They don't say that the grid as a whole is the smallest that holds its spans.
+For fitted tracks, and for fractions with no space, these bounds are on each track. They don't say that the grid as a whole is the smallest that holds its spans.
 
 **What's refused:**
 - A valid grid is accepted. That's one whose `areas` draws rectangles, whose names are known, whose positions are inside the columns, and where each automatic item has enough adjacent columns that nothing runs to the end in. The proof covers lengths up to 10 million, weights up to 1,000, and up to 100 million tracks each way. For that and for `max_rows`, it counts rows as if each automatic item had new ones to itself.
@@ -98,6 +99,8 @@ These bounds are on each track. They don't say that the grid as a whole is the s
 ## What's only tested
 - Just when an automatic item is refused. `no_room` is proved to come only if the item is too wide, or items that run to the end shut it out further down, and `too_many_rows` only if the count above passes `max_rows`. That such an item is accepted wherever it does fit is compared with a plain search, as is which problem is reported if there are several.
 - That grids beyond those lengths and weights are accepted, up to what an Int holds.
-- That spans which are nested or apart get the smallest grid that holds them, and that when content takes one fraction past its share, the others share the rest by weight.
+- That spans which are nested or apart get the smallest grid that holds them, fitted tracks included.
+- That when content takes one fraction past its share, the others share the rest by weight. That's tested for items of one cell. Under spans that partly overlap, rounding can leave a fraction a few units from that share.
+- That a fraction under two spans that partly overlap grows no more than it has to.
 - That heights don't affect the columns, and that once items have their cells, their order doesn't affect the sizes.
 - The wording of each `Problem`, the example above, and that a million items are laid out.

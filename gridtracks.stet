@@ -110,7 +110,8 @@ pub fn Grid.lay_out(self, items: [Item], width: Length? = none, height: Length? 
     }
   }
 
-  // No track is larger than its content or its share of the space calls for.
+  // No track is larger than its content or its share of the space calls for, and the grid passes
+  // the edge of the space only as far as the content forces it.
   claim if succeeds {
     shares.are_right(
       @columns,

@@ -114,6 +114,16 @@ pub spec fn is_share_of_space(
       .allows(size, weight)
 }
 
+// An item across this track fits exactly, and a later span partly overlaps it. So the track may
+// have had to take length that the item's earlier tracks had no room for.
+pub spec fn is_pinched(sizes: [Length], gap: Int, demands: [Demand], at: Int) -> Bool {
+  any demand in demands {
+    demand.start <= at < demand.end <= sizes.size
+      and span_length(sizes, gap, demand.start, demand.end) == demand.length
+      and any later in demands { demand.start < later.start <= at and demand.end < later.end }
+  }
+}
+
 // This fraction is no larger than some content makes the fractions, for their weights.
 pub spec fn keeps_up_with_content(
   tracks: [Track],
@@ -145,7 +155,8 @@ pub spec fn are_right(
     }
 }
 
-// No track is larger than its content calls for, or for a fraction, its share of the space.
+// No track is larger than its content calls for, or for a fraction, its share of the space. Only
+// spans that partly overlap can ask more of a fraction than that.
 pub spec fn has_no_excess(
   tracks: [Track],
   sizes: [Length],
@@ -161,6 +172,7 @@ pub spec fn has_no_excess(
       :fraction(weight) => if space is some(length) {
         fraction_is_needed(tracks, other, gap, demands, at, size)
           or is_share_of_space(tracks, sizes, gap, length, at)
+          or is_pinched(sizes, gap, demands, at)
       } else {
         keeps_up_with_content(tracks, other, gap, demands, size, weight)
       }

@@ -2,6 +2,7 @@
 
 import ./shares { fit_is_needed, fraction_is_needed, has_fraction, without_fractions }
 import ./sharing { Length, Pool, Slot }
+import ./squeezing { Need }
 
 part proofs/sizing
 
@@ -55,9 +56,24 @@ pub fn size_tracks(
 
   if space is some(length) {
     fill(tracks, edit sizes, gap, length, crossing)
+    spec filled = sizes
+    prove without_fractions(tracks, filled) == other
+    prove shares.has_no_excess(tracks, filled, gap, space, demands)
+    prove shares.are_plain_if_they_can_be(tracks, filled, gap, length, demands)
+    pull_in(tracks, edit sizes, gap, length, crossing)
+    prove without_fractions(tracks, sizes) == other
+    prove shares.has_no_excess(tracks, sizes, gap, space, demands)
+    prove shares.are_plain_if_they_can_be(tracks, sizes, gap, length, demands)
+    prove shares.overflows_only_if_forced(tracks, sizes, gap, length, demands)
+    prove every demand in fitted { is_met(tracks, sizes, gap, demand) } by {
+      prove sizes[demand.start..demand.end] == other[demand.start..demand.end]
+    }
   } else {
     meet_all(tracks, edit sizes, gap, crossing)
     restore_proportions(tracks, edit sizes, gap, crossing)
+    prove without_fractions(tracks, sizes) == other
+    prove shares.has_no_excess(tracks, sizes, gap, space, demands)
+    prove shares.are_in_proportion(tracks, sizes, gap, demands)
   }
 
   prove without_fractions(tracks, sizes) == other
@@ -122,13 +138,110 @@ fn fill(tracks: [Track], edit sizes: List<Length>, gap: Length, space: Length, c
   }
 }
 
+// Each demand was met without regard to the later ones, and rounded by itself, so the fractions may
+// have more than they need. If that takes the grid past the edge of the space, they give it back.
+fn pull_in(
+  tracks: [Track],
+  edit sizes: List<Length>,
+  gap: Length,
+  space: Length,
+  crossing: [Demand],
+) {
+  proved require every demand in crossing {
+    has_fraction(tracks, demand) and is_met(tracks, sizes, gap, demand)
+  }
+
+  proved require sizes.size == tracks.size > 0 and span_length(sizes, gap, 0, tracks.size) >= space
+  claim sizes.size == tracks.size and span_length(sizes, gap, 0, tracks.size) >= space
+  claim every at, track in tracks {
+    if track is not :fraction(_) { sizes[at] == (old sizes)[at] }
+  }
+
+  claim every demand in crossing { is_met(tracks, sizes, gap, demand) }
+  claim if span_length(old sizes, gap, 0, tracks.size) == space { sizes == old sizes }
+  claim shares.overflows_only_if_forced(tracks, sizes, gap, space, crossing)
+  claim every at, size in sizes {
+    size <= (old sizes)[at] or shares.is_pinched(sizes, gap, crossing, at)
+  }
+
+  room = Demand { start: 0, end: tracks.size, length: space }.without_gaps(gap)
+  if total(sizes) == room { return }
+
+  needs = needs_of(tracks, sizes, gap, crossing)
+  spec before = sizes
+  proof needs_stand_for_demands(needs, tracks, before, gap, crossing, before)
+  sizes = squeezing.squeeze(sizes, needs, Int(max(room, 0)))
+  proof only_fractions_changed(needs, tracks, before, gap, crossing, sizes)
+  proof needs_stand_for_demands(needs, tracks, before, gap, crossing, sizes)
+  prove every resized: List<Length> {
+    if without_fractions(tracks, resized) == without_fractions(tracks, sizes)
+        and every demand in crossing { is_met(tracks, resized, gap, demand) } {
+      resized.size == tracks.size and squeezing.hold_all(resized, needs)
+    }
+  } by {
+    others_are_the_same(tracks, sizes, resized)
+    needs_stand_for_demands(needs, tracks, before, gap, crossing, resized)
+  }
+
+  prove every at, size in sizes {
+    if size > before[at] { shares.is_pinched(sizes, gap, crossing, at) }
+  } by {
+    grown_is_pinched(needs, tracks, before, gap, crossing, sizes, at)
+  }
+}
+
+// A need for each demand, and one for each track that isn't a fraction, to keep it from being cut.
+fn needs_of(tracks: [Track], sizes: [Length], gap: Length, crossing: [Demand]) -> List<Need> {
+  proved require sizes.size == tracks.size
+  proved require every demand in crossing {
+    demand.end <= tracks.size and has_fraction(tracks, demand)
+  }
+
+  claim are_needs_for(result, tracks, sizes, gap, crossing)
+
+  var needs = crossing.map(demand => need_of(tracks, sizes, gap, demand))
+  for at, track in tracks {
+    invariant needs.size >= crossing.size
+      and every i, demand in crossing { is_need_of(needs[i], tracks, sizes, gap, demand) }
+    invariant every i in crossing.size..needs.size { is_kept_size(needs[i], tracks, sizes) }
+    invariant every done in 0..at {
+      tracks[done] is :fraction(_)
+        or any need in needs { need.start == done and is_kept_size(need, tracks, sizes) }
+    }
+
+    if track is not :fraction(_) {
+      needs.push(Need { start: at, end: at + 1, length: sizes[at] })
+    }
+  }
+
+  needs
+}
+
+// What a demand needs of its tracks up to its last fraction, so that only a fraction can be asked
+// to make up for it.
+fn need_of(tracks: [Track], sizes: [Length], gap: Length, demand: Demand) -> Need {
+  proved require demand.end <= tracks.size == sizes.size and has_fraction(tracks, demand)
+  claim is_need_of(result, tracks, sizes, gap, demand)
+
+  last = tracks[demand.start..demand.end].find_last_where(track => track is :fraction(_)) else never
+  end = demand.start + last + 1
+  length = demand.without_gaps(gap) - total(sizes[end..demand.end])
+  Need { start: demand.start, end, length: Int(max(length, 0)) }
+}
+
+fn total(sizes: [Length]) -> i128 {
+  claim result == sizes.sum()
+
+  var sum: i128 = 0
+  for size in sizes { sum += size }
+  sum
+}
+
 fn holds(sizes: [Length], gap: Length, demand: Demand) -> Bool {
   require demand.end <= sizes.size
   claim result == (span_length(sizes, gap, demand.start, demand.end) >= demand.length)
 
-  var total: i128 = 0
-  for size in sizes[demand.start..demand.end] { total += size }
-  total >= demand.without_gaps(gap)
+  total(sizes[demand.start..demand.end]) >= demand.without_gaps(gap)
 }
 
 fn meet_all(tracks: [Track], edit sizes: List<Length>, gap: Length, demands: [Demand]) {

@@ -1,13 +1,13 @@
 // Lays out far more items than a screen has, in the arrangements that make a plain search
 // quadratic, and prints how long each takes.
 
-import gridtracks { Area, Grid, Item, Span, Track }
+import gridtracks { Area, Grid, Item, Length, Span, Track }
 
 const many = 1_000_000
 
-fn time(label: Str, grid: Grid, items: [Item]) -> Int {
+fn time(label: Str, grid: Grid, items: [Item], height: Length? = none) -> Int {
   start = Clock.monotonic()
-  layout = grid.lay_out(items, width: 100_000_000)
+  layout = grid.lay_out(items, width: 100_000_000, height: height)
   row_count = layout.rows.sizes.size
   Console.print("{label}: {items.size} items, {row_count} rows, {Clock.monotonic() - start}")
   check(layout.rects.size == items.size and layout.columns.length() == 100_000_000)
@@ -30,6 +30,9 @@ fn main() {
 
   mixed = List.filled_by(many, i => card(1 + i % 3, 1 + i % 5))
   check(time("mixed spans", grid, mixed) > time("mixed spans, dense", dense, mixed))
+
+  shared_rows = Grid { ..grid, added_rows: :fraction(1) }
+  _ = time("mixed spans, in fractional rows that overflow", shared_rows, mixed, height: 1000)
 
   upward = List.filled_by(many, i => Item { place: :at(Area { row: many - 1 - i, column: 0 }) })
   check(time("positioned from the bottom up", grid, upward) == many)

@@ -58,3 +58,140 @@ proof fn whole_axis_follows_the_rate(
       and sharing.frozen_length(slots[..end]) == other[..end].sum()
   }
 }
+
+// The need is what the demand asks of its tracks up to its last fraction.
+spec fn is_need_of(need: Need, tracks: [Track], sizes: [Length], gap: Int, demand: Demand) -> Bool {
+  need.start == demand.start
+    and need.end <= demand.end <= tracks.size == sizes.size
+    and tracks[need.end - 1] is :fraction(_)
+    and (every at in need.end..demand.end { tracks[at] is not :fraction(_) })
+    and need.length == max(
+      0,
+      demand.length - gap * (demand.end - demand.start - 1) - sizes[need.end..demand.end].sum(),
+    )
+}
+
+spec fn is_kept_size(need: Need, tracks: [Track], sizes: [Length]) -> Bool {
+  need.start + 1 == need.end <= tracks.size == sizes.size
+    and tracks[need.start] is not :fraction(_)
+    and need.length == sizes[need.start]
+}
+
+spec fn are_needs_for(
+  needs: [Need],
+  tracks: [Track],
+  sizes: [Length],
+  gap: Int,
+  demands: [Demand],
+) -> Bool {
+  sizes.size == tracks.size
+    and needs.size >= demands.size
+    and (every i, demand in demands { is_need_of(needs[i], tracks, sizes, gap, demand) })
+    and (every i in demands.size..needs.size { is_kept_size(needs[i], tracks, sizes) })
+    and every at, track in tracks {
+      track is :fraction(_)
+        or any need in needs { need.start == at and is_kept_size(need, tracks, sizes) }
+    }
+}
+
+spec fn differ_only_in_fractions(tracks: [Track], sizes: [Length], resized: [Length]) -> Bool {
+  sizes.size == tracks.size == resized.size and every at, track in tracks {
+    if track is not :fraction(_) { resized[at] == sizes[at] }
+  }
+}
+
+proof fn others_are_the_same(tracks: [Track], sizes: [Length], resized: [Length]) {
+  require sizes.size == tracks.size
+  require without_fractions(tracks, resized) == without_fractions(tracks, sizes)
+  claim differ_only_in_fractions(tracks, sizes, resized)
+
+  prove every at in 0..sizes.size {
+    without_fractions(tracks, resized)[at] == without_fractions(tracks, sizes)[at]
+  }
+}
+
+proof fn need_stands_for_demand(
+  need: Need,
+  tracks: [Track],
+  sizes: [Length],
+  gap: Length,
+  demand: Demand,
+  resized: [Length],
+) {
+  spec given = resized[need.start..need.end].sum()
+
+  require is_need_of(need, tracks, sizes, gap, demand),
+    differ_only_in_fractions(tracks, sizes, resized)
+
+  claim is_met(tracks, resized, gap, demand) == (given >= need.length)
+  claim if given == need.length > 0 {
+    span_length(resized, gap, demand.start, demand.end) == demand.length
+  }
+
+  prove resized[need.end..demand.end] == sizes[need.end..demand.end]
+}
+
+proof fn needs_stand_for_demands(
+  needs: [Need],
+  tracks: [Track],
+  sizes: [Length],
+  gap: Length,
+  demands: [Demand],
+  resized: [Length],
+) {
+  require are_needs_for(needs, tracks, sizes, gap, demands),
+    differ_only_in_fractions(tracks, sizes, resized)
+  claim squeezing.hold_all(resized, needs)
+    == every demand in demands { is_met(tracks, resized, gap, demand) }
+
+  prove every i, demand in demands {
+    is_met(tracks, resized, gap, demand)
+      == (resized[needs[i].start..needs[i].end].sum() >= needs[i].length)
+  } by {
+    need_stands_for_demand(needs[i], tracks, sizes, gap, demand, resized)
+  }
+}
+
+proof fn only_fractions_changed(
+  needs: [Need],
+  tracks: [Track],
+  sizes: [Length],
+  gap: Length,
+  demands: [Demand],
+  squeezed: [Length],
+) {
+  require are_needs_for(needs, tracks, sizes, gap, demands), squeezed.size == sizes.size
+  require squeezing.hold_all(squeezed, needs)
+  require every at, size in squeezed {
+    size <= sizes[at] or squeezing.makes_up(squeezed, needs, at)
+  }
+
+  claim differ_only_in_fractions(tracks, sizes, squeezed)
+}
+
+proof fn grown_is_pinched(
+  needs: [Need],
+  tracks: [Track],
+  sizes: [Length],
+  gap: Length,
+  demands: [Demand],
+  squeezed: [Length],
+  at: Int,
+) {
+  require are_needs_for(needs, tracks, sizes, gap, demands),
+    differ_only_in_fractions(tracks, sizes, squeezed)
+  require 0 <= at < squeezed.size, squeezed[at] > 0, squeezing.makes_up(squeezed, needs, at)
+  claim shares.is_pinched(squeezed, gap, demands, at)
+
+  if needs.find_where(
+    need => need.end == at + 1
+      and squeezed[need.start..need.end].sum() == need.length
+      and squeezing.is_straddled(need.start + 1, need.end, needs)
+  ) is some(i)
+      and needs.find_where(later => needs[i].start < later.start <= at and at + 1 < later.end)
+        is some(j) {
+    prove i < demands.size and j < demands.size
+    need_stands_for_demand(needs[i], tracks, sizes, gap, demands[i], squeezed)
+    prove demands[i].end < demands[j].end
+  }
+}
