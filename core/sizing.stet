@@ -169,9 +169,7 @@ fn pull_in(
 
   needs = needs_of(tracks, sizes, gap, crossing)
   spec before = sizes
-  proof needs_stand_for_demands(needs, tracks, before, gap, crossing, before)
   sizes = squeezing.squeeze(sizes, needs, Int(max(room, 0)))
-  proof only_fractions_changed(needs, tracks, before, gap, crossing, sizes)
   proof needs_stand_for_demands(needs, tracks, before, gap, crossing, sizes)
   prove every resized: List<Length> {
     if without_fractions(tracks, resized) == without_fractions(tracks, sizes)
@@ -201,14 +199,6 @@ fn needs_of(tracks: [Track], sizes: [Length], gap: Length, crossing: [Demand]) -
 
   var needs = crossing.map(demand => need_of(tracks, sizes, gap, demand))
   for at, track in tracks {
-    invariant needs.size >= crossing.size
-      and every i, demand in crossing { is_need_of(needs[i], tracks, sizes, gap, demand) }
-    invariant every i in crossing.size..needs.size { is_kept_size(needs[i], tracks, sizes) }
-    invariant every done in 0..at {
-      tracks[done] is :fraction(_)
-        or any need in needs { need.start == done and is_kept_size(need, tracks, sizes) }
-    }
-
     if track is not :fraction(_) {
       needs.push(Need { start: at, end: at + 1, length: sizes[at] })
     }

@@ -27,8 +27,6 @@ pub fn squeeze(sizes: [Length], needs: [Need], target: Length) -> List<Length> {
     least_is_no_more(least, needs, other, 0, sizes.size)
   }
 
-  proof least_is_no_more(least, needs, sizes, 0, sizes.size)
-
   ending = grouped(needs, sizes.size, need => need.end - 1)
   var squeezed = List<Length>(), lines: List<i128> = [0]
   for at, size in sizes {

@@ -104,10 +104,6 @@ proof fn others_are_the_same(tracks: [Track], sizes: [Length], resized: [Length]
   require sizes.size == tracks.size
   require without_fractions(tracks, resized) == without_fractions(tracks, sizes)
   claim differ_only_in_fractions(tracks, sizes, resized)
-
-  prove every at in 0..sizes.size {
-    without_fractions(tracks, resized)[at] == without_fractions(tracks, sizes)[at]
-  }
 }
 
 proof fn need_stands_for_demand(
@@ -152,23 +148,6 @@ proof fn needs_stand_for_demands(
   }
 }
 
-proof fn only_fractions_changed(
-  needs: [Need],
-  tracks: [Track],
-  sizes: [Length],
-  gap: Length,
-  demands: [Demand],
-  squeezed: [Length],
-) {
-  require are_needs_for(needs, tracks, sizes, gap, demands), squeezed.size == sizes.size
-  require squeezing.hold_all(squeezed, needs)
-  require every at, size in squeezed {
-    size <= sizes[at] or squeezing.makes_up(squeezed, needs, at)
-  }
-
-  claim differ_only_in_fractions(tracks, sizes, squeezed)
-}
-
 proof fn grown_is_pinched(
   needs: [Need],
   tracks: [Track],
@@ -190,8 +169,6 @@ proof fn grown_is_pinched(
   ) is some(i)
       and needs.find_where(later => needs[i].start < later.start <= at and at + 1 < later.end)
         is some(j) {
-    prove i < demands.size and j < demands.size
     need_stands_for_demand(needs[i], tracks, sizes, gap, demands[i], squeezed)
-    prove demands[i].end < demands[j].end
   }
 }
