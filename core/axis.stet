@@ -8,7 +8,13 @@ import ./sizing { Overflow, span_length }
 pub data Axis { lines: List<Length>, sizes: List<Length> } where lines.size == sizes.size + 1
 
 // The distance from the first line to the last.
-pub fn Axis.length(self) -> Length { @lines[@sizes.size] }
+pub fn Axis.length(self) -> Length {
+  claim every gap: Length {
+    if is_lined_up(self, gap) { result == span_length(@sizes, gap, 0, @sizes.size) }
+  }
+
+  @lines[@sizes.size]
+}
 
 pub fn line_up(take sizes: List<Length>, gap: Length) -> Axis {
   claim if succeeds {
