@@ -65,7 +65,11 @@ If a spanning item needs more room, its fractions grow, or its fitted tracks if 
 
 Heights never affect the columns. So for text that wraps, lay out once, measure each item's height at its rectangle's width, and lay out again.
 
-`lay_out` fails with a `Problem` if `areas` is malformed, a name is unknown, an item doesn't fit in the columns or in `max_rows`, or the grid's size doesn't fit in an Int. Time and memory grow with the grid's cells, and a million cards take under a second. An item at an absurd row would exhaust memory, so set `max_rows` if positions or spans come from someone you don't trust.
+`lay_out` fails with a `Problem` if `areas` is malformed, a name is unknown, an item doesn't fit in the columns or in `max_rows`, or the grid's size doesn't fit in an Int.
+
+Memory grows with the grid's cells and its items, and a million cards take under a second. Two things take much longer, since they go over the same cells again and again. Dense filling searches the grid once for each different span, so 10,000 tall items with 3,500 different spans take about 2 seconds, against a twentieth of one in reading order. And each item pays for all its cells, even where it overlaps others.
+
+An item at an absurd row would exhaust memory, which ends your program. So if positions or spans come from someone you don't trust, set `max_rows`, and limit the number of items too.
 
 ## What's proved
 The claims are at the top of `lay_out`, in gridtracks.stet.
@@ -78,7 +82,7 @@ The claims are at the top of `lay_out`, in gridtracks.stet.
 - The declared rows are kept, and the last row that's added is one that an item needs. None is added past `max_rows`.
 
 **How large things are,** across and down:
-- Each rectangle starts on its grid lines, and its size is exactly its tracks plus the gaps between them. Each line's position is the sum of the tracks and gaps before it.
+- Each rectangle starts on its grid lines, and its size is exactly its tracks plus the gaps between them. Each line's position is the sum of the tracks and gaps before it, and `length()` is the sum of them all.
 - Fixed tracks have their declared sizes.
 - An item is at least as wide and as tall as its content, unless all its tracks that way are fixed.
 - A fitted track is no larger than an even share, rounded up, of what some item across it needs beyond gaps and fixed tracks. Items that cross a fraction don't count.
@@ -101,6 +105,6 @@ For fitted tracks, and for fractions with no space, these bounds are on each tra
 - That grids beyond those lengths and weights are accepted, up to what an Int holds.
 - That spans which are nested or apart get the smallest grid that holds them, fitted tracks included.
 - That when content takes one fraction past its share, the others share the rest by weight. That's tested for items of one cell. Under spans that partly overlap, rounding can leave a fraction a few units from that share.
-- That a fraction under two spans that partly overlap grows no more than it has to.
+- Which fractions give up length, and which take it, to keep spans that partly overlap inside the space. That has only worked examples.
 - That heights don't affect the columns, and that once items have their cells, their order doesn't affect the sizes.
 - The wording of each `Problem`, the example above, and that a million items are laid out.
