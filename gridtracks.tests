@@ -98,6 +98,12 @@ test "each refusal says what's wrong, and where" {
   expect "{Problem.wrong_name_count(2)}"
     == "row 2 of the areas needs one name or dot for each column"
   expect "{Problem.not_a_rectangle("side")}" == "the area 'side' isn't a rectangle"
+  expect "{Problem.unknown_gallery("main")}"
+    == "the gallery asks for the area 'main', which the grid lacks"
+  expect "{Problem.gallery_not_one_cell("head")}" == "the gallery 'head' covers more than one cell"
+  expect "{Problem.gallery_not_in_fraction("side", 0)}"
+    == "the gallery 'side' is in column 0, which isn't a fraction"
+  expect "{Problem.covers_gallery(7)}" == "item 7 would cover the gallery's cell"
   expect "{Problem.unknown_area(3, "foot")}"
     == "item 3 asks for the area 'foot', which the grid lacks"
   expect "{Problem.outside_columns(4)}" == "item 4 reaches past the last column"

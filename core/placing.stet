@@ -15,7 +15,7 @@ pub type Place =
   | at_to_end(Area)
   | named_to_end(Text)
 
-fn Place.runs_to_end(self) -> Bool { self is :at_to_end(_) | :named_to_end(_) }
+pub fn Place.runs_to_end(self) -> Bool { self is :at_to_end(_) | :named_to_end(_) }
 
 // What placing needs to know about the grid.
 pub data Frame {
@@ -230,18 +230,24 @@ fn mark_pinned(places: [Place], frame: Frame) -> Occupancy {
 
   var taken = Occupancy(frame.column_count)
   for item, place in places {
-    area = match place {
-      :auto(_) => continue
-      :at(asked) | :at_to_end(asked) => asked
-      :named(name) | :named_to_end(name) => frame.look_up(name, item)
-    }
-
-    frame.check_bounds(area, item)
+    area = frame.pinned_area(place, item) else continue
     taken.mark(area)
     if place.runs_to_end() { taken.close(area) }
   }
 
   taken
+}
+
+// The cells that an item asks for by name or position, or none if it's automatic.
+pub fn Frame.pinned_area(self, place: Place, item: Size) -> Area? {
+  area = match place {
+    :auto(_) => return none
+    :at(asked) | :at_to_end(asked) => asked
+    :named(name) | :named_to_end(name) => @look_up(name, item)
+  }
+
+  @check_bounds(area, item)
+  area
 }
 
 // This has to come before the area is marked, which takes memory for each row that it reaches.

@@ -1,0 +1,48 @@
+import ./cells { Span }
+import ./template
+
+const card = Place.auto(Span {})
+const tracks: List<Track> = [:fit, :fraction(1), :fraction(1)]
+const cell = Area { row: 1, column: 1 }
+
+fn page(max_rows: Size? = none) -> Frame {
+  names = template.read_areas(["head head tall", "side cards tall", "foot foot ."], 3)
+  Frame { column_count: 3, declared_rows: 3, names, max_rows }
+}
+
+fn cell_named(name: Text) -> Area { Gallery { name, least_width: 1 }.find_cell(page(), tracks) }
+
+test "a gallery is one named cell, in a fractional column" {
+  expect cell_named("cards") == cell
+  expect cell_named(each("main", ".", "")) fails :unknown_gallery(_)
+  expect cell_named(each("head", "tall")) fails :gallery_not_one_cell(_)
+  expect cell_named("side") fails :gallery_not_in_fraction("side", 0)
+}
+
+test "in the declared grid, every card is in the gallery's cell" {
+  wide = Place.auto(Span { rows: 2, columns: 9 })
+  expect declared_areas([card, :named("side"), wide], page(), cell)
+    == [cell, Area { row: 1, column: 0 }, cell]
+}
+
+test "no other item may cover the gallery's cell, even by running to the end" {
+  place: Place = each(
+    :named("cards"),
+    :named_to_end("head"),
+    :at(Area { row: 0, column: 0, rows: 3, columns: 3 }),
+    :at_to_end(Area { row: 0, column: 1 }),
+  )
+
+  expect declared_areas([:named("head"), place], page(), cell) fails :covers_gallery(1)
+}
+
+test "an item may run to the end beside the gallery, or from below it" {
+  place: Place = :named_to_end(each("side", "tall", "foot"))
+  expect declared_areas([place], page(), cell).size == 1
+}
+
+test "covering the gallery comes after an item's other problems, and before a later item's" {
+  expect declared_areas([:at(Area { ..cell, columns: 3 })], page(), cell) fails :outside_columns(0)
+  expect declared_areas([:at(cell)], page(max_rows: 1), cell) fails :too_many_rows(0)
+  expect declared_areas([:at(cell), :named("main")], page(), cell) fails :covers_gallery(0)
+}
