@@ -1,4 +1,3 @@
-import ./cells { Span }
 import ./template
 
 const card = Place.auto(Span {})
@@ -45,4 +44,54 @@ test "covering the gallery comes after an item's other problems, and before a la
   expect declared_areas([:at(Area { ..cell, columns: 3 })], page(), cell) fails :outside_columns(0)
   expect declared_areas([:at(cell)], page(max_rows: 1), cell) fails :too_many_rows(0)
   expect declared_areas([:at(cell), :named("main")], page(), cell) fails :covers_gallery(0)
+}
+
+test "cards are narrowed to the gallery, and flow from its top left" {
+  places: List<Place> = [card, :named("side"), :auto(Span { columns: 5 }), card]
+  cards = flow_cards(places, page(), cell, row_count: 3, column_count: 2)
+  expect cards.items == [0, 2, 3] and cards.row_count == 3
+  expect cards.areas == [
+    Area { row: 0, column: 0 },
+    Area { row: 1, column: 0, columns: 2 },
+    Area { row: 2, column: 0 },
+  ]
+}
+
+test "a gallery with no cards has one row, whatever the limit" {
+  expect flow_cards([], page(max_rows: 0), cell, row_count: 3, column_count: 2).row_count == 1
+}
+
+fn rows_for(card_count: Size, max_rows: Size) -> Int {
+  places = [Place.named("head")] + List.filled(card_count, card)
+  flow_cards(places, page(max_rows), cell, row_count: 3, column_count: 1).row_count
+}
+
+test "the rows that cards add can't take the whole grid past the limit" {
+  expect rows_for(2, max_rows: 4) == 2
+  expect rows_for(3, max_rows: 4) fails :too_many_rows(3)
+}
+
+test "a card that adds no row only has to be inside the limit itself" {
+  expect rows_for(1, max_rows: 2) == 1
+  expect rows_for(2, max_rows: 2) fails :too_many_rows(2)
+  expect rows_for(1, max_rows: 1) fails :too_many_rows(1)
+}
+
+test "other items grow with the gallery, or move past it" {
+  places: List<Place> = [
+    :named("head"),
+    :named("tall"),
+    card,
+    :named_to_end("side"),
+    :named("foot"),
+  ]
+  declared = declared_areas(places, page(), cell)
+  cards = Cards { items: [2], areas: [Area { row: 1, column: 2 }], row_count: 2 }
+  expect finished_areas(places, declared, cards, Area { ..cell, rows: 2, columns: 3 }, 4) == [
+    Area { row: 0, column: 0, columns: 4 },
+    Area { row: 0, column: 4, rows: 3 },
+    Area { row: 2, column: 3 },
+    Area { row: 1, column: 0, rows: 3 },
+    Area { row: 3, column: 0, columns: 4 },
+  ]
 }
