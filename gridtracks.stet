@@ -10,12 +10,16 @@ must not panic
 
 import ./core/axis
 import ./core/cells
+import ./core/dividing
+import ./core/galleries
 import ./core/placing
 import ./core/problem
 import ./core/shares
 import ./core/sharing
 import ./core/sizing { Demand, Overflow, modest_length, modest_track_count, span_length }
 import ./core/template
+
+part with_gallery
 
 pub type Length = sharing.Length
 pub type Weight = sizing.Weight
@@ -24,6 +28,8 @@ pub type Count = cells.Count
 pub type Span = cells.Span
 pub type Area = cells.Area
 pub type Place = placing.Place
+pub type Width = dividing.Width
+pub type Gallery = galleries.Gallery
 pub type Axis = axis.Axis
 pub type Problem = problem.Problem
 
@@ -43,6 +49,9 @@ pub data Grid {
   // How many rows the items may reach. Every row takes memory, so set this if positions or spans
   // come from someone you don't trust.
   max_rows: Size? = none,
+
+  // A cell of `areas` that holds all the automatic items, in as many columns as fit.
+  gallery: Gallery? = none,
 }
 
 // `width` and `height` are what the item's content needs.
@@ -58,25 +67,26 @@ pub data Layout { rects: List<Rect>, areas: List<Area>, columns: Axis, rows: Axi
 pub fn Grid.lay_out(self, items: [Item], width: Length? = none, height: Length? = none) -> Layout
     fails Problem {
   spec asked = items.map(item => item.place)
+  spec is_plain = @gallery is none
 
   claim terminates
-  claim if succeeds {
+  claim if succeeds and is_plain {
     placing.is_as_asked(asked, template.read_areas(@areas, @columns.size), result.areas)
   }
 
-  claim if succeeds { @follows_its_picture(asked, result.areas) }
+  claim if succeeds and is_plain { @follows_its_picture(asked, result.areas) }
   claim if succeeds {
     placing.reach_the_end(asked, result.areas, result.rows.sizes.size)
   }
 
   claim if succeeds { placing.autos_are_alone(asked, result.areas) }
   claim if succeeds and not @is_dense { placing.autos_are_in_order(asked, result.areas) }
-  claim if succeeds {
+  claim if succeeds and is_plain {
     placing.autos_are_first(asked, result.areas, @columns.size, @is_dense)
   }
 
   // The declared rows are kept, and the last row that's added is one that an item needs.
-  claim if succeeds {
+  claim if succeeds and is_plain {
     (declared, count) = (max(@rows.size, @areas.size), result.rows.sizes.size)
     count == declared
       or (count > declared
@@ -92,19 +102,19 @@ pub fn Grid.lay_out(self, items: [Item], width: Length? = none, height: Length? 
     axis.is_lined_up(result.columns, @column_gap) and axis.is_lined_up(result.rows, @row_gap)
   }
 
-  claim if succeeds { @keeps_fixed_tracks(result) }
+  claim if succeeds and is_plain { @keeps_fixed_tracks(result) }
   claim if succeeds {
     result.rects.size == items.size and @rects_cover_their_tracks(result)
   }
 
-  claim if succeeds { @holds_content(items, result) }
+  claim if succeeds and is_plain { @holds_content(items, result) }
 
   // Fractions leave none of the space unused.
   claim if succeeds and width is some(space) and @columns.any(track => track is :fraction(_)) {
     result.columns.length() >= space
   }
 
-  claim if succeeds and height is some(space) {
+  claim if succeeds and is_plain and height is some(space) {
     every row in 0..result.rows.sizes.size {
       if @row_track(row) is :fraction(_) { result.rows.length() >= space }
     }
@@ -112,7 +122,7 @@ pub fn Grid.lay_out(self, items: [Item], width: Length? = none, height: Length? 
 
   // No track is larger than its content or its share of the space calls for, and the grid passes
   // the edge of the space only as far as the content forces it.
-  claim if succeeds {
+  claim if succeeds and is_plain {
     shares.are_right(
       @columns,
       result.columns.sizes,
@@ -122,7 +132,7 @@ pub fn Grid.lay_out(self, items: [Item], width: Length? = none, height: Length? 
     )
   }
 
-  claim if succeeds {
+  claim if succeeds and is_plain {
     sizes = result.rows.sizes
     shares.are_right(
       @row_tracks(sizes.size),
@@ -139,33 +149,43 @@ pub fn Grid.lay_out(self, items: [Item], width: Length? = none, height: Length? 
   }
 
   // A valid grid is accepted, and a refusal names a problem that's really there.
-  claim if @is_valid(asked) and @is_modest(items, width, height) { succeeds }
-  claim if fails problem {
+  claim if is_plain and @is_valid(asked) and @is_modest(items, width, height) { succeeds }
+  claim if is_plain and fails problem {
     @has_problem(asked, problem) or (problem is :too_large and not @is_modest(items, width, height))
   }
+
+  if @gallery is some(gallery) { return @lay_out_with(gallery, items, width, height) }
 
   placing.Placement { areas, row_count } =
     placing.place_all(items.map(item => item.place), @frame())
   row_tracks = List.filled_by(row_count, row => @row_track(row))
+  prove row_tracks == @row_tracks(row_count)
+  columns = lay_out_axis(@columns, @column_gap, width, width_demands(items, areas))
+  rows = lay_out_axis(row_tracks, @row_gap, height, height_demands(items, areas))
 
-  widths = List.filled_by(items.size, i => Demand {
+  Layout { rects: areas.map(area => rect_of(area, columns, rows)), areas, columns, rows }
+}
+
+fn width_demands(items: [Item], areas: [Area]) -> List<Demand> {
+  proved require areas.size == items.size
+  claim result == widths_of(items, areas)
+
+  List.filled_by(items.size, i => Demand {
     start: areas[i].column,
     end: areas[i].end_column(),
     length: items[i].width,
   })
+}
 
-  heights = List.filled_by(items.size, i => Demand {
+fn height_demands(items: [Item], areas: [Area]) -> List<Demand> {
+  proved require areas.size == items.size
+  claim result == heights_of(items, areas)
+
+  List.filled_by(items.size, i => Demand {
     start: areas[i].row,
     end: areas[i].end_row(),
     length: items[i].height,
   })
-
-  prove widths == widths_of(items, areas) and heights == heights_of(items, areas)
-  prove row_tracks == @row_tracks(row_count)
-  columns = lay_out_axis(@columns, @column_gap, width, widths)
-  rows = lay_out_axis(row_tracks, @row_gap, height, heights)
-
-  Layout { rects: areas.map(area => rect_of(area, columns, rows)), areas, columns, rows }
 }
 
 fn Grid.frame(self) -> placing.Frame {

@@ -14,13 +14,14 @@ import ./sizing { Track }
 pub data Gallery { name: Text, least_width: Width, max_columns: Count = 1000 }
 
 // Finds the gallery's cell in the declared grid.
-pub fn Gallery.find_cell(self, frame: Frame, columns: [Track]) -> Area {
+pub fn find_cell(gallery: Gallery, frame: Frame, columns: [Track]) -> Area {
   proved require frame.holds_its_names() and frame.column_count == columns.size
 
-  cell = frame.names.get(@name) else fail Problem.unknown_gallery(@name)
-  if cell.rows > 1 or cell.columns > 1 { fail Problem.gallery_not_one_cell(@name) }
+  name = gallery.name
+  cell = frame.names.get(name) else fail Problem.unknown_gallery(name)
+  if cell.rows > 1 or cell.columns > 1 { fail Problem.gallery_not_one_cell(name) }
   if columns[cell.column] is not :fraction(_) {
-    fail Problem.gallery_not_in_fraction(@name, cell.column)
+    fail Problem.gallery_not_in_fraction(name, cell.column)
   }
 
   cell

@@ -9,7 +9,7 @@ fn page(max_rows: Size? = none) -> Frame {
   Frame { column_count: 3, declared_rows: 3, names, max_rows }
 }
 
-fn cell_named(name: Text) -> Area { Gallery { name, least_width: 1 }.find_cell(page(), tracks) }
+fn cell_named(name: Text) -> Area { find_cell(Gallery { name, least_width: 1 }, page(), tracks) }
 
 test "a gallery is one named cell, in a fractional column" {
   expect cell_named("cards") == cell

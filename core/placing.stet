@@ -60,7 +60,7 @@ pub fn place_all(places: [Place], frame: Frame) -> Placement {
   claim if fails problem { frame.has_problem(places, problem) }
 
   areas = flow(places, frame)
-  row_count = max(frame.declared_rows, areas.map(area => area.end_row()).max() else 0)
+  row_count = frame.rows_holding(areas)
   stretched = List.filled_by(areas.size, i => {
     if places[i].runs_to_end() {
       Area { ..areas[i], rows: row_count - areas[i].row }
@@ -75,6 +75,11 @@ pub fn place_all(places: [Place], frame: Frame) -> Placement {
   }
 
   Placement { areas: stretched, row_count }
+}
+
+// The declared rows, and as many more as the areas reach.
+pub fn Frame.rows_holding(self, areas: [Area]) -> Int {
+  max(@declared_rows, areas.map(area => area.end_row()).max() else 0)
 }
 
 // Finds cells for the automatic items, around all the others, even those later in the list.
