@@ -1,7 +1,7 @@
 // Lays out far more items than a screen has, in the arrangements that make a plain search
 // quadratic, and prints how long each takes.
 
-import gridtracks { Area, Grid, Item, Length, Span, Track }
+import gridtracks { Area, Gallery, Grid, Item, Length, Span, Track }
 
 const many = 1_000_000
 
@@ -47,5 +47,38 @@ fn main() {
     "every span different, dense",
     dense,
     List.filled_by(1200, i => card(1 + i / 12, 1 + i % 12)),
+  )
+
+  time_galleries(mixed)
+}
+
+fn time_galleries(mixed: [Item]) {
+  gallery = Gallery { name: "cards", least_width: 80, max_columns: 12 }
+  page = Grid {
+    columns: [:fit, :fraction(1)],
+    areas: ["head head", "side cards", "foot foot"],
+    column_gap: 8,
+    row_gap: 8,
+    gallery,
+  }
+
+  others = [
+    Item { place: :named("head") },
+    Item { place: :named("side"), width: 180, height: 500 },
+    Item { place: :named("foot") },
+  ]
+
+  cards = others + List.filled(many, card(1, 1))
+  check(time("a gallery of plain cards", page, cards) == many.ceil_div(12) + 2)
+
+  widest = Grid { ..page, gallery: Gallery { name: "cards", least_width: 80 } }
+  check(time("a gallery of 1,000 columns", widest, cards) == many / 1000 + 2)
+
+  narrowed = others + List.filled_by(many, i => Item { place: :auto(Span { columns: 12 + i }) })
+  dense = Grid { ..page, is_dense: true }
+  check(time("a dense gallery of narrowed cards", dense, narrowed) == many + 2)
+  check(
+    time("a gallery of mixed spans", page, others + mixed)
+      > time("a dense gallery of mixed spans", dense, others + mixed)
   )
 }
