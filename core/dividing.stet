@@ -2,6 +2,7 @@
 
 import ./cells { Count }
 import ./sharing { Length, Slot }
+import ./sizing { span_length }
 
 pub type Width = Length where it >= 1
 
@@ -18,19 +19,110 @@ pub fn divide(
   needs: [Need],
 ) -> List<Length> {
   proved require least <= width and every need in needs { need.width <= width }
+  claim 1 <= result.size <= most and span_length(result, gap, 0, result.size) == width
+  claim are_equal(result) and every size in result { size >= least }
+  claim every count in 1..=most {
+    (count <= result.size) == all_fit(count, width, gap, least, needs)
+  }
+
+  claim every need in needs { is_held_anywhere(result, gap, need) }
 
   var count = most_that_hold(Need { columns: 1, width: least }, width, gap, most)
-  for need in needs { count = most_that_hold(need, width, gap, count) }
+  for i, need in needs {
+    invariant count <= most
+    invariant every other in 1..=most {
+      (other <= count) == all_fit(other, width, gap, least, needs[..i])
+    }
 
-  sharing.grow_to(List.filled(count, Slot { size: 0, weight: 1 }), width - gap * (count - 1))
+    count = most_that_hold(need, width, gap, count)
+  }
+
+  prove all_fit(count, width, gap, least, needs)
+  sizes = equal_parts(width - gap * (count - 1), count)
+  prove every at, size in sizes { size >= least } by {
+    rounding_keeps_fit(sizes, gap, at, 1, least)
+  }
+
+  prove every need in needs { is_held_anywhere(sizes, gap, need) } by {
+    prove every start in 0..=count - min(need.columns, count) {
+      span_length(sizes, gap, start, start + min(need.columns, count)) >= need.width
+    } by {
+      rounding_keeps_fit(sizes, gap, start, min(need.columns, count), need.width)
+    }
+  }
+
+  sizes
+}
+
+fn equal_parts(length: Length, count: Count) -> List<Length> {
+  claim result.size == count and result.sum() == length and are_equal(result)
+
+  slots = List.filled(count, Slot { size: 0, weight: 1 })
+  sizes = sharing.grow_to(slots, length)
+  prove every end in 0..=count {
+    sharing.total_weight(slots[..end]) == end and sharing.frozen_length(slots[..end]) == 0
+  }
+
+  prove every end in 0..=count { has_share_up_to(sizes, end) } by {
+    prove sharing.is_share_up_to(slots, sizes, length, end)
+  }
+
+  sizes
 }
 
 // The most columns, up to `limit`, whose exact shares hold the need.
 fn most_that_hold(need: Need, width: Length, gap: Length, limit: Count) -> Count {
   proved require need.width <= width
+  claim result <= limit
+  claim every count in 1..=limit {
+    (count <= result) == fits(count, width, gap, need.columns, need.width)
+  }
 
   // With the gap after it, each of n columns has an nth of the width and one gap.
   available = (i128(width) + gap) * need.columns
   needed = i128(need.width) + gap
   if needed * limit <= available { limit } else { Count(available / needed) }
+}
+
+// With `count` columns, a span of exact shares and its gaps holds the content. Each side is
+// multiplied by `count`, so that nothing is rounded.
+pub spec fn fits(count: Int, width: Int, gap: Int, span: Int, content: Int) -> Bool {
+  spanned = min(span, count)
+  spanned * (width - gap * (count - 1)) + count * gap * (spanned - 1) >= count * content
+}
+
+pub spec fn all_fit(count: Int, width: Int, gap: Int, least: Int, needs: [Need]) -> Bool {
+  fits(count, width, gap, 1, least)
+    and every need in needs { fits(count, width, gap, need.columns, need.width) }
+}
+
+// Wherever the sizes are cut, those before the cut have their even shares, rounded down.
+pub spec fn are_equal(sizes: [Length]) -> Bool {
+  every end in 0..=sizes.size { has_share_up_to(sizes, end) }
+}
+
+spec fn has_share_up_to(sizes: [Length], end: Int) -> Bool {
+  0 <= end <= sizes.size
+    and sizes[..end].sum() * sizes.size <= sizes.sum() * end < (sizes[..end].sum() + 1) * sizes.size
+}
+
+// The rounded columns hold the need, whichever of them it starts in.
+pub spec fn is_held_anywhere(sizes: [Length], gap: Int, need: Need) -> Bool {
+  spanned = min(need.columns, sizes.size)
+  every start in 0..=sizes.size - spanned {
+    span_length(sizes, gap, start, start + spanned) >= need.width
+  }
+}
+
+// A run of columns loses less than a unit to rounding, and content is a whole number of units.
+proof fn rounding_keeps_fit(sizes: [Length], gap: Length, start: Int, span: Int, content: Int) {
+  require are_equal(sizes), 0 <= start < start + span <= sizes.size
+  require fits(sizes.size, span_length(sizes, gap, 0, sizes.size), gap, span, content)
+  claim span_length(sizes, gap, start, start + span) >= content
+
+  prove has_share_up_to(sizes, start) and has_share_up_to(sizes, start + span)
+
+  spec run = sizes[start..start + span].sum()
+  prove (run + 1) * sizes.size > sizes.sum() * span
+  prove sizes.sum() * span >= sizes.size * (content - gap * (span - 1))
 }
