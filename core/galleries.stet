@@ -5,9 +5,11 @@
 
 import ./cells { Area, Count, Span }
 import ./dividing { Width }
-import ./placing { Frame, Place }
+import ./placing { Frame, Place, asked_area }
 import ./problem { Problem }
 import ./sizing { Track }
+
+part proofs/galleries
 
 // A cell of the picture that holds all the automatic items, which are its cards. It's divided into
 // as many columns as fit, and its row is repeated as often as the cards need.
@@ -16,6 +18,14 @@ pub data Gallery { name: Text, least_width: Width, max_columns: Count = 1000 }
 // Finds the gallery's cell in the declared grid.
 pub fn find_cell(gallery: Gallery, frame: Frame, columns: [Track]) -> Area {
   proved require frame.holds_its_names() and frame.column_count == columns.size
+  claim if succeeds {
+    frame.names.get(gallery.name) == result
+      and result.rows == 1
+      and result.columns == 1
+      and columns.get(result.column) is some(:fraction(_))
+  }
+
+  claim if fails problem { is_bad_cell(gallery, frame.names, columns, problem) }
 
   name = gallery.name
   cell = frame.names.get(name) else fail Problem.unknown_gallery(name)
@@ -30,8 +40,17 @@ pub fn find_cell(gallery: Gallery, frame: Frame, columns: [Track]) -> Area {
 // Returns each item's cells in the declared grid, where every card is in the gallery's cell. An
 // item that runs to the end isn't stretched yet.
 pub fn declared_areas(places: [Place], frame: Frame, cell: Area) -> List<Area> {
+  proved require frame.holds_its_names() and cell.rows == 1 and cell.columns == 1
+  claim if succeeds { are_declared(places, frame, cell, result) }
+  claim if fails problem {
+    (frame.has_problem(places, problem) and problem is not :no_room(_))
+      or is_covered(places, frame.names, cell, problem)
+  }
+
   var areas = List<Area>()
   for item, place in places {
+    invariant are_declared(places[..item], frame, cell, areas)
+
     pinned = frame.pinned_area(place, item)
     if pinned is some(area) and covers(area, place.runs_to_end(), cell) {
       fail Problem.covers_gallery(item)
@@ -61,8 +80,31 @@ pub fn flow_cards(
   row_count: Size,
   column_count: Count,
 ) -> Cards {
+  proved require cell.row < row_count
+  claim if succeeds { result.are_for(places, column_count, frame.is_dense) }
+  claim if succeeds { result.row_count <= 1 + placing.auto_rows(places) }
+  claim if succeeds and frame.max_rows is some(most) {
+    (result.row_count == 1 or row_count + result.row_count - 1 <= most)
+      and every area in result.areas { cell.row + area.end_row() <= most }
+  }
+
+  claim if fails problem {
+    problem is :too_many_rows(item)
+      and places.get(item) is some(:auto(_))
+      and frame.max_rows is some(most)
+      and row_count + placing.auto_rows(places) > most
+  }
+
   var items = List<Size>(), narrowed = List<Place>()
   for item, place in places {
+    invariant are_cards_of(places[..item], items) and narrowed.size == items.size
+    invariant every card, at in items {
+      narrowed[card] is :auto(span)
+        and is_narrowed(span.rows, span.columns, places[at], column_count)
+    }
+
+    invariant placing.auto_rows(narrowed) == placing.auto_rows(places[..item])
+
     :auto(span) = place else continue
     items.push(item)
     narrowed.push(:auto(Span { ..span, columns: min(span.columns, column_count) }))
@@ -74,6 +116,8 @@ pub fn flow_cards(
     is_dense: frame.is_dense,
     max_rows: frame.max_rows.map(most => rows_allowed(most, cell, row_count)),
   }
+
+  prove placing.pinned_rows(narrowed, 1) == 1
 
   // A narrowed card always has room, so only the row limit can refuse it.
   placing.Placement { areas, row_count: rows } = placing.place_all(narrowed, inside) catch problem {
@@ -100,12 +144,34 @@ pub fn finished_areas(
   block: Area,
   row_count: Size,
 ) -> List<Area> {
+  proved require declared.size == places.size
+    and cards.items.size == cards.areas.size
+    and are_cards_of(places, cards.items)
+  proved require block.end_row() <= row_count and block.end_column() <= 1 << 56
+  proved require every area in cards.areas {
+    area.end_row() <= block.rows and area.end_column() <= block.columns
+  }
+
+  proved require every area in declared {
+    area.end_row() + block.rows - 1 <= row_count
+      and area.end_column() + block.columns - 1 <= 1 << 56
+  }
+
+  claim are_finished(result, places, declared, cards, block, row_count)
+
   var areas = List.filled_by(places.size, i => {
     area = expanded(declared[i], block)
     if places[i].runs_to_end() { Area { ..area, rows: row_count - area.row } } else { area }
   })
 
   for card, area in cards.areas {
+    invariant areas.size == places.size
+    invariant every i, place in places {
+      place is :auto(_) or is_expanded(areas[i], declared[i], place, block, row_count)
+    }
+
+    invariant every done in 0..card { is_moved(areas[cards.items[done]], cards.areas[done], block) }
+
     areas[cards.items[card]] = Area {
       ..area,
       row: block.row + area.row,
@@ -130,4 +196,145 @@ fn expanded(area: Area, block: Area) -> Area {
 // Where a declared line is, once track `at` has become `count` tracks.
 fn moved_line(line: Int, at: Size, count: Count) -> Int {
   if line <= at { line } else { line + count - 1 }
+}
+
+// The gallery's name really has this problem.
+pub spec fn is_bad_cell(
+  gallery: Gallery,
+  names: Map<Text, Area>,
+  columns: [Track],
+  problem: Problem,
+) -> Bool {
+  match problem {
+    :unknown_gallery(name) => name == gallery.name and not names.has(name)
+    :gallery_not_one_cell(name) =>
+      name == gallery.name and names.get(name) is some(area) and (area.rows > 1 or area.columns > 1)
+    :gallery_not_in_fraction(name, column) => name == gallery.name
+      and names.get(name) is some(area)
+      and area.column == column
+      and columns.get(column) is some(:fixed(_) | :fit)
+    else => false
+  }
+}
+
+// The item that the problem names would really cover the cell.
+pub spec fn is_covered(
+  places: [Place],
+  names: Map<Text, Area>,
+  cell: Area,
+  problem: Problem,
+) -> Bool {
+  problem is :covers_gallery(item)
+    and places.get(item) is some(place)
+    and asked_area(place, names) is some(area)
+    and would_cover(place, area, cell)
+}
+
+// An item with this place, which asks for this area, would lie on the cell.
+pub spec fn would_cover(place: Place, area: Area, cell: Area) -> Bool {
+  area.has(cell.row, cell.column) or (place.runs_to_end() and cell.is_in_path_of(area))
+}
+
+// Each card is in the cell. Every other item has the area that it asked for, which is allowed.
+pub spec fn are_declared(places: [Place], frame: Frame, cell: Area, areas: [Area]) -> Bool {
+  areas.size == places.size and every i, area in areas {
+    if places[i] is :auto(_) {
+      area == cell
+    } else {
+      asked_area(places[i], frame.names) == area
+        and area.end_column() <= frame.column_count
+        and area.end_row() <= (frame.max_rows else area.end_row())
+        and not would_cover(places[i], area, cell)
+    }
+  }
+}
+
+// The declared track that a finished one comes from, when track `at` has become `count` tracks.
+pub spec fn origin(track: Int, at: Int, count: Int) -> Int {
+  if track < at { track } else if track < at + count { at } else { track - (count - 1) }
+}
+
+// Each card is in the gallery, with the span that it asked for, or else all the gallery's columns.
+pub spec fn cards_are_inside(places: [Place], areas: [Area], block: Area) -> Bool {
+  areas.size == places.size and every i, area in areas {
+    if places[i] is :auto(_) {
+      is_narrowed(area.rows, area.columns, places[i], block.columns)
+        and block.has(area.row, area.column)
+        and block.has(area.end_row() - 1, area.end_column() - 1)
+    }
+  }
+}
+
+spec fn is_narrowed(rows: Int, columns: Int, place: Place, column_count: Int) -> Bool {
+  place is :auto(span) and rows == span.rows and columns == min(span.columns, column_count)
+}
+
+// Wherever in the gallery a card could start earlier, and still keep its order if that's asked for,
+// it would overlap an earlier card.
+pub spec fn cards_are_first(places: [Place], areas: [Area], block: Area, is_dense: Bool) -> Bool {
+  areas.size == places.size and every i, area in areas {
+    every hole: Area {
+      if places[i] is :auto(_)
+          and is_earlier_choice(hole, area, block)
+          and (is_dense or placing.follows_autos(hole, places, areas[..i])) {
+        any j in 0..i { places[j] is :auto(_) and hole.overlaps(areas[j]) }
+      }
+    }
+  }
+}
+
+spec fn is_earlier_choice(hole: Area, area: Area, block: Area) -> Bool {
+  hole.rows == area.rows
+    and hole.columns == area.columns
+    and block.has(hole.row, hole.column)
+    and hole.end_column() <= block.end_column()
+    and hole.starts_before(area)
+}
+
+// The gallery has one row, or else a card needs its last.
+pub spec fn needs_its_rows(places: [Place], areas: [Area], block: Area) -> Bool {
+  areas.size == places.size
+    and (block.rows == 1
+      or any i, area in areas { places[i] is :auto(_) and area.end_row() == block.end_row() })
+}
+
+// Every other item has just the tracks that come from those it asked for, or if it runs to the end,
+// those and the rows below.
+pub spec fn others_are_as_declared(
+  places: [Place],
+  names: Map<Text, Area>,
+  areas: [Area],
+  block: Area,
+  row_count: Int,
+) -> Bool {
+  areas.size == places.size and every i, area in areas {
+    places[i] is :auto(_)
+      or (asked_area(places[i], names) is some(asked)
+        and comes_from(area, asked, places[i], block, row_count))
+  }
+}
+
+spec fn comes_from(area: Area, asked: Area, place: Place, block: Area, row_count: Int) -> Bool {
+  end_row = if place.runs_to_end() { row_count - (block.rows - 1) } else { asked.end_row() }
+  run_comes_from(area.row, area.end_row(), asked.row, end_row, block.row, block.rows)
+    and run_comes_from(
+      area.column,
+      area.end_column(),
+      asked.column,
+      asked.end_column(),
+      block.column,
+      block.columns,
+    )
+}
+
+spec fn run_comes_from(
+  start: Int,
+  end: Int,
+  asked_start: Int,
+  asked_end: Int,
+  at: Int,
+  count: Int,
+) -> Bool {
+  origin(start - 1, at, count) < asked_start == origin(start, at, count)
+    and origin(end - 1, at, count) < asked_end == origin(end, at, count)
 }

@@ -314,7 +314,7 @@ pub spec fn most_rows(places: [Place], declared_rows: Int) -> Int {
   pinned_rows(places, declared_rows) + auto_rows(places)
 }
 
-spec fn pinned_rows(places: [Place], declared_rows: Int) -> Int {
+pub spec fn pinned_rows(places: [Place], declared_rows: Int) -> Int {
   claim result >= declared_rows and every place in places {
     if place is :at(area) | :at_to_end(area) { area.end_row() <= result }
   }
@@ -328,11 +328,11 @@ spec fn pinned_rows(places: [Place], declared_rows: Int) -> Int {
   max(declared_rows, ends.max() else 0)
 }
 
-spec fn auto_rows(places: [Place]) -> Int {
+pub spec fn auto_rows(places: [Place]) -> Int {
   places.sum(place => if place is :auto(span) { span.rows } else { 0 })
 }
 
-spec fn asked_area(place: Place, names: Map<Text, Area>) -> Area? {
+pub spec fn asked_area(place: Place, names: Map<Text, Area>) -> Area? {
   match place {
     :auto(_) => none
     :at(area) | :at_to_end(area) => area
@@ -381,7 +381,7 @@ spec fn is_obstructed(
 }
 
 // The area is read after each of the earlier items that's automatic.
-spec fn follows_autos(area: Area, places: [Place], earlier: [Area]) -> Bool {
+pub spec fn follows_autos(area: Area, places: [Place], earlier: [Area]) -> Bool {
   every i, other in earlier {
     if places.get(i) is some(:auto(_)) { other.starts_before(area) }
   }
