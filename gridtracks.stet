@@ -163,7 +163,7 @@ pub fn Grid.lay_out(self, items: [Item], width: Length? = none, height: Length? 
   columns = lay_out_axis(@columns, @column_gap, width, width_demands(items, areas))
   rows = lay_out_axis(row_tracks, @row_gap, height, height_demands(items, areas))
 
-  Layout { rects: areas.map(area => rect_of(area, columns, rows)), areas, columns, rows }
+  Layout { rects: rects_of(areas, columns, rows), areas, columns, rows }
 }
 
 fn width_demands(items: [Item], areas: [Area]) -> List<Demand> {
@@ -230,6 +230,34 @@ fn lay_out_axis(tracks: [Track], gap: Length, space: Length?, demands: [Demand])
   }
 
   axis.line_up(sizes, gap) catch Overflow(_) { fail Problem.too_large }
+}
+
+fn rects_of(areas: [Area], columns: Axis, rows: Axis) -> List<Rect> {
+  proved require axis.is_rising(columns) and axis.is_rising(rows) and every area in areas {
+    area.end_column() <= columns.sizes.size and area.end_row() <= rows.sizes.size
+  }
+
+  claim result.size == areas.size and every i, area in areas {
+    result[i].x == columns.lines[area.column] and result[i].y == rows.lines[area.row]
+  }
+
+  claim every gap: Length {
+    if axis.is_lined_up(columns, gap) {
+      every i, area in areas {
+        result[i].width == span_length(columns.sizes, gap, area.column, area.end_column())
+      }
+    }
+  }
+
+  claim every gap: Length {
+    if axis.is_lined_up(rows, gap) {
+      every i, area in areas {
+        result[i].height == span_length(rows.sizes, gap, area.row, area.end_row())
+      }
+    }
+  }
+
+  areas.map(area => rect_of(area, columns, rows))
 }
 
 fn rect_of(area: Area, columns: Axis, rows: Axis) -> Rect {

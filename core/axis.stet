@@ -21,7 +21,7 @@ pub fn line_up(take sizes: List<Length>, gap: Length) -> Axis {
     result.sizes == old sizes and is_lined_up(result, gap) and is_rising(result)
   }
 
-  claim if (old sizes).sum() + gap * (old sizes).size <= Int.max_value() { succeeds }
+  claim succeeds == (span_length(old sizes, gap, 0, (old sizes).size) <= Int.max_value())
 
   var lines: List<Length> = [0]
   for i, size in sizes {

@@ -126,3 +126,33 @@ proof fn rounding_keeps_fit(sizes: [Length], gap: Length, start: Int, span: Int,
   prove (run + 1) * sizes.size > sizes.sum() * span
   prove sizes.sum() * span >= sizes.size * (content - gap * (span - 1))
 }
+
+// The `sizes` are the `whole` ones, but with track `at` divided into one or more that fill it.
+pub spec fn is_divided(whole: [Length], sizes: [Length], gap: Int, at: Int) -> Bool {
+  end = at + sizes.size - whole.size + 1
+  0 <= at < whole.size <= sizes.size
+    and sizes[..at] == whole[..at]
+    and sizes[end..] == whole[at + 1..]
+    and span_length(sizes, gap, at, end) == whole[at]
+}
+
+// Where a declared line is, once track `at` has become `count` tracks.
+pub spec fn finished_line(line: Int, at: Int, count: Int) -> Int {
+  if line <= at { line } else { line + count - 1 }
+}
+
+pub proof fn spans_keep_their_lengths(
+  whole: [Length],
+  sizes: [Length],
+  gap: Int,
+  at: Int,
+  start: Int,
+  end: Int,
+) {
+  spec count = sizes.size - whole.size + 1
+
+  require is_divided(whole, sizes, gap, at), 0 <= start < end <= whole.size
+
+  claim span_length(sizes, gap, finished_line(start, at, count), finished_line(end, at, count))
+    == span_length(whole, gap, start, end)
+}

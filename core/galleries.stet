@@ -4,7 +4,7 @@
 // cells, which starts in the same row and column.
 
 import ./cells { Area, Count, Span }
-import ./dividing { Width }
+import ./dividing { Width, finished_line }
 import ./placing { Frame, Place, asked_area }
 import ./problem { Problem }
 import ./sizing { Track }
@@ -183,6 +183,9 @@ pub fn finished_areas(
 }
 
 fn expanded(area: Area, block: Area) -> Area {
+  proved require area.end_row() + block.rows - 1 <= 1 << 56
+    and area.end_column() + block.columns - 1 <= 1 << 56
+
   row = moved_line(area.row, block.row, block.rows)
   column = moved_line(area.column, block.column, block.columns)
   Area {
@@ -195,6 +198,8 @@ fn expanded(area: Area, block: Area) -> Area {
 
 // Where a declared line is, once track `at` has become `count` tracks.
 fn moved_line(line: Int, at: Size, count: Count) -> Int {
+  proved require line <= 1 << 56
+
   if line <= at { line } else { line + count - 1 }
 }
 

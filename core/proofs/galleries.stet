@@ -52,10 +52,6 @@ spec fn is_moved(area: Area, inside: Area, block: Area) -> Bool {
     and area.columns == inside.columns
 }
 
-pub spec fn finished_line(line: Int, at: Int, count: Int) -> Int {
-  if line <= at { line } else { line + count - 1 }
-}
-
 pub spec fn is_expanded(
   area: Area,
   declared: Area,
