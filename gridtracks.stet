@@ -143,6 +143,15 @@ pub fn Grid.lay_out(self, items: [Item], width: Length? = none, height: Length? 
     )
   }
 
+  // With a gallery, these stand in for the claims above that are only about a plain grid.
+  claim if succeeds and @gallery is some(gallery) {
+    any block: Area { @follows_gallery(gallery, block, items, result) }
+  }
+
+  claim if succeeds and @gallery is some(gallery) {
+    @keeps_cards_above(gallery, asked, result.rects)
+  }
+
   // No item takes the grid past `max_rows`.
   claim if succeeds and @max_rows is some(most) {
     result.rows.sizes.size <= max(most, max(@rows.size, @areas.size))
