@@ -145,7 +145,9 @@ pub fn Grid.lay_out(self, items: [Item], width: Length? = none, height: Length? 
 
   // With a gallery, these stand in for the claims above that are only about a plain grid.
   claim if succeeds and @gallery is some(gallery) {
-    any block: Area { @follows_gallery(gallery, block, items, result) }
+    any block: Area {
+      @follows_gallery(gallery, block, items, width, height, result)
+    }
   }
 
   claim if succeeds and @gallery is some(gallery) {
@@ -221,6 +223,11 @@ fn lay_out_axis(tracks: [Track], gap: Length, space: Length?, demands: [Demand])
   }
 
   claim if succeeds { shares.are_right(tracks, result.sizes, gap, space, demands) }
+  claim if succeeds { axis.is_lined_up(result, gap) and axis.is_rising(result) }
+  claim if succeeds {
+    sizing.keeps_fixed(tracks, result.sizes)
+      and every demand in demands { sizing.is_met(tracks, result.sizes, gap, demand) }
+  }
 
   claim if sizing.are_modest(tracks, space, demands)
       and gap <= modest_length

@@ -26,7 +26,9 @@ fn Grid.lay_out_with(
   }
 
   claim if succeeds {
-    any block: Area { @follows_gallery(gallery, block, items, result) }
+    any block: Area {
+      @follows_gallery(gallery, block, items, width, height, result)
+    }
   }
 
   claim if succeeds { @keeps_cards_above(gallery, asked, result.rects) }
@@ -53,12 +55,17 @@ fn Grid.lay_out_with(
   proof galleries.finished_areas_are_right(
     areas, places, frame, declared, cards, block, row_tracks.size,
   )
+  prove row_tracks == @finished_rows(block, row_tracks.size)
   rows = lay_out_axis(row_tracks, @row_gap, height, height_demands(items, areas))
 
   layout = Layout { rects: rects_of(areas, columns, rows), areas, columns, rows }
+  prove @rects_cover_their_tracks(layout)
   prove @has_gallery_in(gallery, block, asked, layout)
   prove @places_around(block, asked, layout)
-  prove @follows_gallery(gallery, block, items, layout)
+  prove declared == declared_cells(asked, frame.names, block)
+  prove @sizes_rows(block, items, height, layout)
+  proof content_is_held(self, block, items, declared, layout)
+  prove @follows_gallery(gallery, block, items, width, height, layout)
   proof cards_stay_above(self, gallery, block, asked, layout)
   layout
 }
@@ -84,6 +91,11 @@ fn Grid.divided_columns(
   }
 
   claim if succeeds and width is some(space) { result.length() >= space }
+  claim if succeeds {
+    @sizes_columns(gallery, cell.column, items, declared, width, result.sizes)
+  }
+
+  claim if succeeds { @holds_widths(cell.column, items, declared, result.sizes) }
 
   // The cards are all in one cell, so they count as the widest of them.
   var demands = width_demands(items, declared)
@@ -99,8 +111,21 @@ fn Grid.divided_columns(
     needs,
   )
   spec whole = sizes
+  spec equal = parts
   sizes.replace_range(cell.column, cell.end_column(), parts)
   proof dividing.spans_keep_their_lengths(whole, sizes, @column_gap, cell.column, 0, whole.size)
+  prove sizes[cell.column..cell.column + equal.size] == equal
+  prove are_as_many_as_fit(equal, whole[cell.column], @column_gap, gallery, items)
+  prove @sizes_columns(gallery, cell.column, items, declared, width, sizes)
+  prove every demand in widths_of(items, declared) {
+    sizing.is_met(@columns, whole, @column_gap, demand)
+  }
+
+  prove every item in items {
+    if card_need(item) is some(need) { dividing.is_held_anywhere(equal, @column_gap, need) }
+  }
+
+  proof widths_are_held(self, cell.column, items, declared, whole, sizes)
 
   // The grid is no wider than it was before the column was divided.
   axis.line_up(sizes, @column_gap) catch Overflow(_) { never }
@@ -117,10 +142,24 @@ spec fn Grid.follows_gallery(
   gallery: Gallery,
   block: Area,
   items: [Item],
+  width: Length?,
+  height: Length?,
   layout: Layout,
 ) -> Bool {
   places = items.map(item => item.place)
-  @has_gallery_in(gallery, block, places, layout) and @places_around(block, places, layout)
+  @has_gallery_in(gallery, block, places, layout)
+    and @places_around(block, places, layout)
+    and template.read_areas(@areas, @columns.size) returns names
+    and @sizes_columns(
+      gallery,
+      block.column,
+      items,
+      declared_cells(places, names, block),
+      width,
+      layout.columns.sizes,
+    )
+    and @sizes_rows(block, items, height, layout)
+    and @holds_content_around(block, items, layout)
 }
 
 // The block starts in the one cell that has the gallery's name. Its other tracks are all that's
@@ -153,6 +192,119 @@ spec fn Grid.places_around(self, block: Area, places: [Place], layout: Layout) -
           places, names, layout.areas, block, layout.rows.sizes.size,
         )
     }
+}
+
+// Each item's cells in the declared grid, where every card is in the gallery's cell.
+spec fn declared_cells(places: [Place], names: Map<Text, Area>, block: Area) -> [Area] {
+  places.map(place => placing.asked_area(place, names)
+    else Area { row: block.row, column: block.column })
+}
+
+// The `whole` columns are sized by the rules of a plain grid, with the least width as content. Then
+// column `at` is divided.
+spec fn Grid.sizes_columns(
+  self,
+  gallery: Gallery,
+  at: Size,
+  items: [Item],
+  declared: [Area],
+  width: Length?,
+  sizes: [Length],
+) -> Bool {
+  demands =
+    widths_of(items, declared) + [Demand { start: at, end: at + 1, length: gallery.least_width }]
+  any whole: List<Length> {
+    sizing.keeps_fixed(@columns, whole)
+      and shares.are_right(@columns, whole, @column_gap, width, demands)
+      and dividing.is_divided(whole, sizes, @column_gap, at)
+      and are_as_many_as_fit(
+        sizes[at..at + sizes.size - whole.size + 1],
+        whole[at],
+        @column_gap,
+        gallery,
+        items,
+      )
+  }
+}
+
+// The gallery's columns are equal, none is under the least width, and no more would fit.
+spec fn are_as_many_as_fit(
+  parts: [Length],
+  width: Int,
+  gap: Int,
+  gallery: Gallery,
+  items: [Item],
+) -> Bool {
+  dividing.are_equal(parts)
+    and (every part in parts { part >= gallery.least_width })
+    and parts.size <= gallery.max_columns
+    and every count in 1..=gallery.max_columns {
+      (count <= parts.size) == cards_fit(count, width, gap, gallery, items)
+    }
+}
+
+spec fn cards_fit(count: Int, width: Int, gap: Int, gallery: Gallery, items: [Item]) -> Bool {
+  dividing.fits(count, width, gap, 1, gallery.least_width) and every item in items {
+    if item.place is :auto(span) { dividing.fits(count, width, gap, span.columns, item.width) }
+  }
+}
+
+// Each row is the kind of track that it comes from, and is sized by the rules of a plain grid.
+spec fn Grid.sizes_rows(self, block: Area, items: [Item], height: Length?, layout: Layout) -> Bool {
+  sizes = layout.rows.sizes
+  tracks = @finished_rows(block, sizes.size)
+  sizing.keeps_fixed(tracks, sizes)
+    and shares.are_right(tracks, sizes, @row_gap, height, heights_of(items, layout.areas))
+    and if height is some(space) and (any track in tracks { track is :fraction(_) }) {
+      layout.rows.length() >= space
+    }
+}
+
+spec fn Grid.finished_rows(self, block: Area, count: Int) -> [Track] {
+  range_list(0, count).map(row => @finished_row(block, row))
+}
+
+spec fn Grid.finished_row(self, block: Area, row: Int) -> Track {
+  @rows.get(galleries.origin(row, block.row, block.rows)) else @added_rows
+}
+
+// Each rectangle is as wide and as tall as its content, unless all its tracks that way are fixed.
+spec fn Grid.holds_content_around(self, block: Area, items: [Item], layout: Layout) -> Bool {
+  layout.rects.size == items.size == layout.areas.size and every i, area in layout.areas {
+    (layout.rects[i].width >= items[i].width or every column in area.column..area.end_column() {
+      @columns.get(galleries.origin(column, block.column, block.columns)) is some(:fixed(_))
+    })
+      and (layout.rects[i].height >= items[i].height
+        or every row in area.row..area.end_row() { @finished_row(block, row) is :fixed(_) })
+  }
+}
+
+// Each card fits wherever in the gallery it starts, and each other item in its finished columns.
+spec fn Grid.holds_widths(
+  self,
+  at: Size,
+  items: [Item],
+  declared: [Area],
+  sizes: [Length],
+) -> Bool {
+  count = sizes.size - @columns.size + 1
+  declared.size == items.size and every i, area in declared {
+    if items[i].place is :auto(span) {
+      every start in at..=at + count - min(span.columns, count) {
+        span_length(sizes, @column_gap, start, start + min(span.columns, count)) >= items[i].width
+      }
+    } else {
+      span_length(
+        sizes,
+        @column_gap,
+        dividing.finished_line(area.column, at, count),
+        dividing.finished_line(area.end_column(), at, count),
+      ) >= items[i].width
+        or every column in area.column..area.end_column() {
+          @columns.get(column) is some(:fixed(_))
+        }
+    }
+  }
 }
 
 // No card reaches down to an item that was declared in a row below the gallery.
@@ -203,5 +355,97 @@ proof fn cards_stay_above(
 
   prove every i, place in places {
     if grid.starts_below(place, block.row) { layout.areas[i].row >= block.end_row() }
+  }
+}
+
+proof fn widths_are_held(
+  grid: Grid,
+  at: Size,
+  items: [Item],
+  declared: [Area],
+  whole: [Length],
+  sizes: [Length],
+) {
+  spec gap = grid.column_gap
+  spec count = sizes.size - whole.size + 1
+
+  require dividing.is_divided(whole, sizes, gap, at),
+    whole.size == grid.columns.size,
+    declared.size == items.size
+  require every demand in widths_of(items, declared) {
+    sizing.is_met(grid.columns, whole, gap, demand)
+  }
+
+  require every item in items {
+    if card_need(item) is some(need) { dividing.is_held_anywhere(sizes[at..at + count], gap, need) }
+  }
+
+  claim grid.holds_widths(at, items, declared, sizes)
+
+  prove every item in items {
+    if item.place is :auto(span) {
+      every start in at..=at + count - min(span.columns, count) {
+        span_length(sizes, gap, start, start + min(span.columns, count)) >= item.width
+      }
+    }
+  } by {
+    if item.place is :auto(span) {
+      spec spanned = min(span.columns, count)
+      prove every start in at..=at + count - spanned {
+        span_length(sizes, gap, start, start + spanned) >= item.width
+      } by {
+        prove span_length(sizes[at..at + count], gap, start - at, start - at + spanned)
+          >= item.width
+      }
+    }
+  }
+
+  prove every i, area in declared {
+    sizing.is_met(grid.columns, whole, gap, widths_of(items, declared)[i])
+      and span_length(
+        sizes,
+        gap,
+        dividing.finished_line(area.column, at, count),
+        dividing.finished_line(area.end_column(), at, count),
+      ) == span_length(whole, gap, area.column, area.end_column())
+  } by {
+    prove sizing.is_met(grid.columns, whole, gap, widths_of(items, declared)[i])
+    dividing.spans_keep_their_lengths(whole, sizes, gap, at, area.column, area.end_column())
+  }
+}
+
+proof fn content_is_held(grid: Grid, block: Area, items: [Item], declared: [Area], layout: Layout) {
+  spec places = items.map(item => item.place)
+
+  require grid.rects_cover_their_tracks(layout),
+    layout.columns.sizes.size == grid.columns.size + block.columns - 1
+  require grid.holds_widths(block.column, items, declared, layout.columns.sizes)
+  require galleries.cards_are_inside(places, layout.areas, block)
+  require every i, place in places {
+    place is :auto(_)
+      or galleries.is_expanded(layout.areas[i], declared[i], place, block, layout.rows.sizes.size)
+  }
+
+  require every demand in heights_of(items, layout.areas) {
+    sizing.is_met(
+      grid.finished_rows(block, layout.rows.sizes.size),
+      layout.rows.sizes,
+      grid.row_gap,
+      demand,
+    )
+  }
+
+  claim grid.holds_content_around(block, items, layout)
+
+  prove every i, area in layout.areas {
+    layout.rects[i].height >= items[i].height
+      or every row in area.row..area.end_row() { grid.finished_row(block, row) is :fixed(_) }
+  } by {
+    prove sizing.is_met(
+      grid.finished_rows(block, layout.rows.sizes.size),
+      layout.rows.sizes,
+      grid.row_gap,
+      heights_of(items, layout.areas)[i],
+    )
   }
 }
