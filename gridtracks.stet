@@ -160,9 +160,16 @@ pub fn Grid.lay_out(self, items: [Item], width: Length? = none, height: Length? 
   }
 
   // A valid grid is accepted, and a refusal names a problem that's really there.
-  claim if is_plain and @is_valid(asked) and @is_modest(items, width, height) { succeeds }
-  claim if is_plain and fails problem {
+  claim if @is_valid(asked) and @is_modest(items, width, height) { succeeds }
+  claim if fails problem {
     @has_problem(asked, problem) or (problem is :too_large and not @is_modest(items, width, height))
+  }
+
+  // Whether a gallery is sound doesn't depend on the width, so a new width can only run into a
+  // limit.
+  claim if succeeds and not is_plain { @is_sound(asked) }
+  claim if fails problem and not is_plain and @is_sound(asked) {
+    problem is :too_many_rows(_) | :too_large
   }
 
   if @gallery is some(gallery) { return @lay_out_with(gallery, items, width, height) }
@@ -359,8 +366,14 @@ spec fn Grid.holds_content(self, items: [Item], layout: Layout) -> Bool {
   }
 }
 
-// The picture is of rectangles, and every item has somewhere to go.
 spec fn Grid.is_valid(self, places: [Place]) -> Bool {
+  @is_sound(places)
+    and (@max_rows is not some(most)
+      or placing.most_rows(places, max(@rows.size, @areas.size)) <= most)
+}
+
+// The picture is of rectangles, and every item has somewhere to go.
+spec fn Grid.is_sound(self, places: [Place]) -> Bool {
   picture = template.picture_of(@areas)
   template.is_well_formed(picture, @columns.size)
     and (every name: Text {
@@ -368,11 +381,10 @@ spec fn Grid.is_valid(self, places: [Place]) -> Bool {
         any area: Area { template.draws(picture, name, area) }
       }
     })
-    and (@max_rows is not some(most)
-      or placing.most_rows(places, max(@rows.size, @areas.size)) <= most)
+    and (@gallery is not some(gallery) or @has_cell_for(gallery, places))
     and every place in places {
       match place {
-        :auto(span) => any column in 0..=@columns.size - span.columns {
+        :auto(span) => @gallery is not none or any column in 0..=@columns.size - span.columns {
           @stay_open(places, column, span.columns)
         }
         :at(area) | :at_to_end(area) => area.column + area.columns <= @columns.size
@@ -406,9 +418,10 @@ spec fn Grid.is_modest(self, items: [Item], width: Length?, height: Length?) -> 
     and (every track in @columns { track.is_modest() })
     and (every track in @rows { track.is_modest() })
     and @added_rows.is_modest()
+    and (@gallery is not some(gallery) or gallery.least_width <= modest_length)
 }
 
-// The picture has this problem, or else the item that it names does.
+// The picture has this problem, or else the gallery or the item that it names does.
 spec fn Grid.has_problem(self, places: [Place], problem: Problem) -> Bool {
   template.has_problem(template.picture_of(@areas), @columns.size, problem)
     or (template.read_areas(@areas, @columns.size) returns names
@@ -418,4 +431,5 @@ spec fn Grid.has_problem(self, places: [Place], problem: Problem) -> Bool {
         names,
         max_rows: @max_rows,
       }.has_problem(places, problem))
+    or (@gallery is some(gallery) and @has_gallery_problem(gallery, places, problem))
 }

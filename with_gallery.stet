@@ -11,6 +11,7 @@ fn Grid.lay_out_with(
 ) -> Layout {
   spec asked = items.map(item => item.place)
 
+  proved require @gallery == gallery
   claim if succeeds {
     placing.reach_the_end(asked, result.areas, result.rows.sizes.size)
   }
@@ -37,8 +38,17 @@ fn Grid.lay_out_with(
     result.rows.sizes.size <= max(most, max(@rows.size, @areas.size))
   }
 
+  claim if @is_valid(asked) and @is_modest(items, width, height) { succeeds }
+  claim if fails problem {
+    @has_problem(asked, problem) or (problem is :too_large and not @is_modest(items, width, height))
+  }
+
+  claim if succeeds { @is_sound(asked) }
+  claim if fails problem and @is_sound(asked) { problem is :too_many_rows(_) | :too_large }
+
   places = items.map(item => item.place)
   frame = @frame()
+  proof sound_by_names(self, gallery, places, frame)
   cell = galleries.find_cell(gallery, frame, @columns)
   declared = galleries.declared_areas(places, frame, cell)
   columns = @divided_columns(gallery, cell, items, declared, width)
@@ -56,6 +66,11 @@ fn Grid.lay_out_with(
     areas, places, frame, declared, cards, block, row_tracks.size,
   )
   prove row_tracks == @finished_rows(block, row_tracks.size)
+  prove if @is_modest(items, width, height) {
+    sizing.are_modest(row_tracks, height, heights_of(items, areas))
+      and row_tracks.size <= modest_track_count
+  }
+
   rows = lay_out_axis(row_tracks, @row_gap, height, height_demands(items, areas))
 
   layout = Layout { rects: rects_of(areas, columns, rows), areas, columns, rows }
@@ -96,6 +111,8 @@ fn Grid.divided_columns(
   }
 
   claim if succeeds { @holds_widths(cell.column, items, declared, result.sizes) }
+  claim if fails problem { problem is :too_large }
+  claim if gallery.least_width <= modest_length and @is_modest(items, width, none) { succeeds }
 
   // The cards are all in one cell, so they count as the widest of them.
   var demands = width_demands(items, declared)
@@ -329,6 +346,69 @@ spec fn Grid.starts_below(self, place: Place, row: Int) -> Bool {
       template.draws(template.picture_of(@areas), name, area) and area.row > row
     }
   }
+}
+
+// The gallery's name is on one cell of a fractional column, which no other item would cover.
+spec fn Grid.has_cell_for(self, gallery: Gallery, places: [Place]) -> Bool {
+  picture = template.picture_of(@areas)
+  any cell: Area {
+    template.draws(picture, gallery.name, cell)
+      and cell.rows == 1
+      and cell.columns == 1
+      and @columns.get(cell.column) is some(:fraction(_))
+      and every place in places {
+        match place {
+          :auto(_) => true
+          :at(area) | :at_to_end(area) => not galleries.would_cover(place, area, cell)
+          :named(name) | :named_to_end(name) => every area: Area {
+            if template.draws(picture, name, area) { not galleries.would_cover(place, area, cell) }
+          }
+        }
+      }
+  }
+}
+
+spec fn Grid.has_gallery_problem(
+  self,
+  gallery: Gallery,
+  places: [Place],
+  problem: Problem,
+) -> Bool {
+  template.read_areas(@areas, @columns.size) returns names
+    and (galleries.is_bad_cell(gallery, names, @columns, problem)
+      or (names.get(gallery.name) is some(cell)
+        and galleries.is_covered(places, names, cell, problem)))
+}
+
+// Once the picture is read, its names say whether the grid is sound.
+proof fn sound_by_names(grid: Grid, gallery: Gallery, places: [Place], frame: placing.Frame) {
+  spec picture = template.picture_of(grid.areas)
+
+  require grid.gallery == gallery, frame.holds_its_names(), frame.column_count == grid.columns.size
+  require template.is_well_formed(picture, grid.columns.size),
+    template.has_names_of(frame.names, picture)
+
+  claim grid.is_sound(places)
+    == (frame.names.get(gallery.name) is some(cell)
+      and cell.rows == 1
+      and cell.columns == 1
+      and grid.columns.get(cell.column) is some(:fraction(_))
+      and every place in places {
+        place is :auto(_)
+          or (placing.asked_area(place, frame.names) is some(area)
+            and area.end_column() <= grid.columns.size
+            and not galleries.would_cover(place, area, cell))
+      })
+
+  prove every name: Text {
+    every area: Area {
+      template.draws(picture, name, area) == (frame.names.get(name) == area)
+    }
+  } by {
+    template.drawn_has_name(picture, name, area)
+  }
+
+  prove every name: Text { template.has_name(picture, name) == frame.names.has(name) }
 }
 
 proof fn cards_stay_above(

@@ -202,3 +202,10 @@ pub proof fn draws_one_area(picture: [List<List<u8>>], name: [u8], area: Area, o
       and has_word(picture, other.end_row() - 1, other.end_column() - 1, name)
   }
 }
+
+pub proof fn drawn_has_name(picture: [List<List<u8>>], name: [u8], area: Area) {
+  about draws(picture, name, area)
+  claim if draws(picture, name, area) { has_name(picture, name) }
+
+  if draws(picture, name, area) { prove has_word(picture, area.row, area.column, name) }
+}
