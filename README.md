@@ -1,6 +1,6 @@
 # gridtracks
 
-A Stet package for grid layout. It places items by name, by position or in the first free cells, adds rows as needed, and sizes fixed, content-fitted and fractional tracks around them. You get a rectangle for each item, and the positions of the grid lines. It draws nothing, and uses no ports.
+A Stet package for grid layout. It places items by name, by position or in the first free cells, adds rows as needed, and sizes fixed, content-fitted and fractional tracks around them. One cell can be a gallery, whose cards follow the width. You get a rectangle for each item, and the positions of the grid lines. It draws nothing, and uses no ports.
 
 Add it to your project, where DIR is this folder:
 
@@ -69,19 +69,63 @@ Heights never affect the columns. So for text that wraps, lay out once, measure 
 
 Memory grows with the grid's cells and its items, and a million cards take under a second. Two things take much longer, since they go over the same cells again and again. Dense filling searches the grid once for each different span, so 10,000 tall items with 3,500 different spans take about 2 seconds, against a twentieth of one in reading order. And each item pays for all its cells, even where it overlaps others.
 
-An item at an absurd row would exhaust memory, which ends your program. So if positions or spans come from someone you don't trust, set `max_rows`, and limit the number of items too.
+An item at an absurd row would exhaust memory, which ends your program. So if positions or spans come from someone you don't trust, set `max_rows`, and limit the number of items too. A gallery's columns take memory as well, so don't let them choose its `max_columns`.
+
+## A gallery
+A gallery holds any number of cards, in as many columns as fit, and pushes down what's below it. It's a name that covers one cell of `areas`, in a fractional column. Every automatic item is then a card, and goes only there.
+
+```stet
+import layout/gridtracks { Gallery, Grid, Item }
+
+fn main() {
+  grid = Grid {
+    columns: [:fit, :fraction(1)],
+    rows: [:fixed(60), :fit, :fixed(40)],
+    areas: ["head head", "side cards", "foot foot"],
+    column_gap: 10,
+    row_gap: 10,
+    gallery: Gallery { name: "cards", least_width: 200 },
+  }
+
+  var items: List<Item> = [
+    Item { place: :named("head") },
+    Item { place: :named("side"), width: 180 },
+    Item { place: :named("foot") },
+  ]
+
+  for _ in 0..5 { items.push(Item { height: 100 }) }
+
+  for width in [830, 809, 300] {
+    layout = grid.lay_out(items, width: width)
+    Console.print("in {width}: columns {layout.columns.sizes}, foot at {layout.rects[2].y}")
+  }
+}
+```
+```text
+in 830: columns [180, 206, 207, 207], foot at 290
+in 809: columns [180, 304, 305], foot at 400
+in 300: columns [180, 200], foot at 620
+```
+
+- **Across,** your columns are sized first, and the gallery's needs `least_width` or its widest card. It's then divided into the most equal columns that are each at least `least_width` and hold every card, up to `max_columns`, which is 1,000 unless you set it. A card that spans more columns than that is narrowed to all of them.
+- **Down,** the gallery's row is repeated as often as the cards need, as the same kind of track.
+- **Other items** are still placed in the grid as you declared it, where the gallery is one column and one row. One in that column or row covers all that it becomes. The cells, sizes and lines that come back count the finished grid's tracks.
+
+`lay_out` also fails if the gallery's name is unknown, covers more than one cell or isn't in a fractional column, or if another item would cover its cell. `max_rows` applies to other items as you declared them. A card is refused if it reaches past that, or if the rows that it adds would take the whole grid past it.
+
+A million cards take about as long in a gallery as without one.
 
 ## What's proved
-The claims are at the top of `lay_out`, in gridtracks.stet.
+The claims are at the top of `lay_out`, in gridtracks.stet. Those about a gallery are spelled out in with_gallery.stet.
 
-**Where items go,** in every layout that `lay_out` returns:
+**Where items go,** in every layout that `lay_out` returns for a grid with no gallery:
 - An automatic item has the span that it asked for, stays inside the columns, and shares no cell with any other item.
 - Automatic items start in reading order, unless the grid is dense.
 - An automatic item has the first free cells. Anywhere earlier that its order allows, it would overlap an earlier item or one that isn't automatic.
 - Every other item has the cells that it asked for. For a name, those are just the cells that have it in `areas`. One that runs to the end also has those below, down to the last row.
 - The declared rows are kept, and the last row that's added is one that an item needs. None is added past `max_rows`.
 
-**How large things are,** across and down:
+**How large things are,** across and down. With a gallery, this is about the finished rows. Across, the rules for tracks are about the columns as you declared them, with the cards and the least width as content in the gallery's cell:
 - Each rectangle starts on its grid lines, and its size is exactly its tracks plus the gaps between them. Each line's position is the sum of the tracks and gaps before it, and `length()` is the sum of them all.
 - Fixed tracks have their declared sizes.
 - An item is at least as wide and as tall as its content, unless all its tracks that way are fixed.
@@ -94,17 +138,25 @@ The claims are at the top of `lay_out`, in gridtracks.stet.
 
 For fitted tracks, and for fractions with no space, these bounds are on each track. They don't say that the grid as a whole is the smallest that holds its spans.
 
+**With a gallery:**
+- Every card is inside the gallery, with the span that it asked for or narrowed to all the gallery's columns. It shares no cell with any other item, and has the gallery's first free cells, in reading order unless the grid is dense.
+- No card's rectangle reaches down past the top of an item that you declared below the gallery.
+- Every other item has just the tracks that come from those it asked for. One that runs to the end reaches the very last row.
+- The gallery has one row, or else a card needs its last. Each is the same kind of track as the declared one, and the other rows keep their kinds. None is added past `max_rows`.
+- The gallery has as many columns as fit, up to `max_columns`. They're equal but for rounding, none is under the least width, and with their gaps they fill the declared column exactly. Each card still holds its content after the rounding.
+- If a gallery is accepted at one width, any other width can only be refused as `too_many_rows` or `too_large`.
+
 **What's refused:**
-- A valid grid is accepted. That's one whose `areas` draws rectangles, whose names are known, whose positions are inside the columns, and where each automatic item has enough adjacent columns that nothing runs to the end in. The proof covers lengths up to 10 million, weights up to 1,000, and up to 100 million tracks each way. For that and for `max_rows`, it counts rows as if each automatic item had new ones to itself.
-- A refusal for a malformed picture, an unknown name, a position outside the columns or a position past `max_rows` is true of the row, name or item that it gives.
+- A valid grid is accepted. That's one whose `areas` draws rectangles, whose names are known, whose positions are inside the columns, and where each automatic item has enough adjacent columns that nothing runs to the end in. With a gallery, any card will do, but its name has to be on one cell of a fractional column that no other item would cover. The proof covers lengths up to 10 million, weights up to 1,000, and up to 100 million tracks each way. For that and for `max_rows`, it counts rows as if each automatic item had new ones to itself.
+- A refusal for a malformed picture, an unknown name, a gallery's cell, an item that would cover it, a position outside the columns or a position past `max_rows` is true of the row, name or item that it gives.
 
 **How a call ends.** `lay_out` never loops forever, and no input makes it panic. It can still run out of memory, which the proofs leave out. They take Stet's standard library as given, including how it splits a line into words.
 
 ## What's only tested
-- Just when an automatic item is refused. `no_room` is proved to come only if the item is too wide, or items that run to the end shut it out further down, and `too_many_rows` only if the count above passes `max_rows`. That such an item is accepted wherever it does fit is compared with a plain search, as is which problem is reported if there are several.
+- Just when an automatic item is refused. `no_room` is proved to come only if the item is too wide, or items that run to the end shut it out further down, and `too_many_rows` only if the count above passes `max_rows`. That such an item is accepted wherever it does fit is compared with a plain search, as are which card the row limit refuses, and which problem is reported if there are several.
 - That grids beyond those lengths and weights are accepted, up to what an Int holds.
 - That spans which are nested or apart get the smallest grid that holds them, fitted tracks included.
 - That when content takes one fraction past its share, the others share the rest by weight. That's tested for items of one cell. Under spans that partly overlap, rounding can leave a fraction a few units from that share.
 - Which fractions give up length, and which take it, to keep spans that partly overlap inside the space. That has only worked examples.
 - That heights don't affect the columns, and that once items have their cells, their order doesn't affect the sizes.
-- The wording of each `Problem`, the example above, and that a million items are laid out.
+- The wording of each `Problem`, the examples above, and that a million items are laid out, with a gallery and without.
