@@ -131,16 +131,7 @@ fn Grid.divided_columns(
   spec equal = parts
   sizes.replace_range(cell.column, cell.end_column(), parts)
   proof dividing.spans_keep_their_lengths(whole, sizes, @column_gap, cell.column, 0, whole.size)
-  prove sizes[cell.column..cell.column + equal.size] == equal
   prove are_as_many_as_fit(equal, whole[cell.column], @column_gap, gallery, items)
-  prove @sizes_columns(gallery, cell.column, items, declared, width, sizes)
-  prove every demand in widths_of(items, declared) {
-    sizing.is_met(@columns, whole, @column_gap, demand)
-  }
-
-  prove every item in items {
-    if card_need(item) is some(need) { dividing.is_held_anywhere(equal, @column_gap, need) }
-  }
 
   proof widths_are_held(self, cell.column, items, declared, whole, sizes)
 
@@ -399,16 +390,6 @@ proof fn sound_by_names(grid: Grid, gallery: Gallery, places: [Place], frame: pl
             and area.end_column() <= grid.columns.size
             and not galleries.would_cover(place, area, cell))
       })
-
-  prove every name: Text {
-    every area: Area {
-      template.draws(picture, name, area) == (frame.names.get(name) == area)
-    }
-  } by {
-    template.drawn_has_name(picture, name, area)
-  }
-
-  prove every name: Text { template.has_name(picture, name) == frame.names.has(name) }
 }
 
 proof fn cards_stay_above(
@@ -426,11 +407,6 @@ proof fn cards_stay_above(
   spec picture = template.picture_of(grid.areas)
   prove every cell: Area {
     if template.draws(picture, gallery.name, cell) { cell.row == block.row }
-  } by {
-    template.draws_one_area(picture, gallery.name, cell, Area {
-      row: block.row,
-      column: block.column,
-    })
   }
 
   prove every i, place in places {
@@ -462,24 +438,6 @@ proof fn widths_are_held(
 
   claim grid.holds_widths(at, items, declared, sizes)
 
-  prove every item in items {
-    if item.place is :auto(span) {
-      every start in at..=at + count - min(span.columns, count) {
-        span_length(sizes, gap, start, start + min(span.columns, count)) >= item.width
-      }
-    }
-  } by {
-    if item.place is :auto(span) {
-      spec spanned = min(span.columns, count)
-      prove every start in at..=at + count - spanned {
-        span_length(sizes, gap, start, start + spanned) >= item.width
-      } by {
-        prove span_length(sizes[at..at + count], gap, start - at, start - at + spanned)
-          >= item.width
-      }
-    }
-  }
-
   prove every i, area in declared {
     sizing.is_met(grid.columns, whole, gap, widths_of(items, declared)[i])
       and span_length(
@@ -489,7 +447,6 @@ proof fn widths_are_held(
         dividing.finished_line(area.end_column(), at, count),
       ) == span_length(whole, gap, area.column, area.end_column())
   } by {
-    prove sizing.is_met(grid.columns, whole, gap, widths_of(items, declared)[i])
     dividing.spans_keep_their_lengths(whole, sizes, gap, at, area.column, area.end_column())
   }
 }
@@ -516,16 +473,4 @@ proof fn content_is_held(grid: Grid, block: Area, items: [Item], declared: [Area
   }
 
   claim grid.holds_content_around(block, items, layout)
-
-  prove every i, area in layout.areas {
-    layout.rects[i].height >= items[i].height
-      or every row in area.row..area.end_row() { grid.finished_row(block, row) is :fixed(_) }
-  } by {
-    prove sizing.is_met(
-      grid.finished_rows(block, layout.rows.sizes.size),
-      layout.rows.sizes,
-      grid.row_gap,
-      heights_of(items, layout.areas)[i],
-    )
-  }
 }

@@ -37,7 +37,6 @@ pub fn divide(
     count = most_that_hold(need, width, gap, count)
   }
 
-  prove all_fit(count, width, gap, least, needs)
   sizes = equal_parts(width - gap * (count - 1), count)
   prove every at, size in sizes { size >= least } by {
     rounding_keeps_fit(sizes, gap, at, 1, least)
@@ -63,9 +62,7 @@ fn equal_parts(length: Length, count: Count) -> List<Length> {
     sharing.total_weight(slots[..end]) == end and sharing.frozen_length(slots[..end]) == 0
   }
 
-  prove every end in 0..=count { has_share_up_to(sizes, end) } by {
-    prove sharing.is_share_up_to(slots, sizes, length, end)
-  }
+  prove every end in 0..=count { has_share_up_to(sizes, end) }
 
   sizes
 }
@@ -122,9 +119,9 @@ proof fn rounding_keeps_fit(sizes: [Length], gap: Length, start: Int, span: Int,
 
   prove has_share_up_to(sizes, start) and has_share_up_to(sizes, start + span)
 
+  // One unit more would pass the run's exact share.
   spec run = sizes[start..start + span].sum()
   prove (run + 1) * sizes.size > sizes.sum() * span
-  prove sizes.sum() * span >= sizes.size * (content - gap * (span - 1))
 }
 
 // The `sizes` are the `whole` ones, but with track `at` divided into one or more that fill it.

@@ -165,12 +165,9 @@ pub fn finished_areas(
   })
 
   for card, area in cards.areas {
-    invariant areas.size == places.size
     invariant every i, place in places {
       place is :auto(_) or is_expanded(areas[i], declared[i], place, block, row_count)
     }
-
-    invariant every done in 0..card { is_moved(areas[cards.items[done]], cards.areas[done], block) }
 
     areas[cards.items[card]] = Area {
       ..area,

@@ -191,13 +191,12 @@ spec fn covers_up_to(
   }
 }
 
+// A name draws no more than one area.
 pub proof fn draws_one_area(picture: [List<List<u8>>], name: [u8], area: Area, other: Area) {
   about draws(picture, name, area), draws(picture, name, other)
   claim if draws(picture, name, area) and draws(picture, name, other) { area == other }
 
   if draws(picture, name, area) and draws(picture, name, other) {
-    prove has_word(picture, area.row, area.column, name)
-      and has_word(picture, other.row, other.column, name)
     prove has_word(picture, area.end_row() - 1, area.end_column() - 1, name)
       and has_word(picture, other.end_row() - 1, other.end_column() - 1, name)
   }

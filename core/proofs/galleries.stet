@@ -109,8 +109,10 @@ pub proof fn finished_areas_are_right(
   claim frame.is_dense or placing.autos_are_in_order(places, areas)
   claim cards_are_first(places, areas, block, frame.is_dense)
 
-  prove cards_are_inside(places, areas, block)
+  // No other item covers the gallery's cell, so none lies on the block that it becomes.
   prove every i, area in areas { places[i] is :auto(_) or not block.overlaps(area) }
+
+  // A hole in the block would be a hole in the cards' own grid.
   prove every card, item in cards.items {
     every hole: Area {
       if is_earlier_choice(hole, areas[item], block)
@@ -121,7 +123,5 @@ pub proof fn finished_areas_are_right(
   } by {
     spec inside = Area { ..hole, row: hole.row - block.row, column: hole.column - block.column }
     prove inside.starts_before(cards.areas[card])
-    prove frame.is_dense or every j in 0..card { cards.areas[j].starts_before(inside) }
-    prove any j in 0..card { inside.overlaps(cards.areas[j]) }
   }
 }
