@@ -1,7 +1,7 @@
 # Notes
 
 ## Open questions
-None.
+1. Should an item with a column go back to a hole above the automatic item before it? The ticket gives it "the highest row where its cells are free", but rule 3 keeps the reading order, and the ticket doesn't lift that. For now it goes back only with dense filling. So items given columns 2 and then 0 go in (0, 2) and (1, 0), and not (0, 2) and (0, 0).
 
 ## Rules that must always hold
 1. An item that I place by name or position is exactly where I put it, in the grid as I declared it. There a gallery is one column and one row.
@@ -11,12 +11,14 @@ None.
 5. A fixed track is the size that I declared, whatever is in it.
 6. An item gets at least its content's size, unless all of its tracks are fixed.
 7. Fractional tracks use all the space that remains. Rounding neither loses a unit nor adds one.
-8. An automatic item gets the first free cells, in the gallery if there is one, and no row is added that no item needs.
+8. An automatic item gets the first free cells, in the gallery if there is one, and in its column if it has one. No row is added that no item needs.
 9. No track is larger than its content or its share of the space calls for. If any sizes for the fractions hold the content in the space, the grid ends exactly at its edge. If none do, it passes the edge by as little as the fractions can. A gallery's least width counts as content.
 10. A valid grid is accepted, and no input causes a panic or an endless loop.
 11. Cards stay inside the gallery, and whatever I declared below it stays below every card.
 12. The gallery has as many columns as fit, none under its least width, and with their gaps they fill its declared column exactly.
 13. A gallery that's accepted at one width is accepted at every other, unless it passes the row limit or is too large to measure.
+14. An item that I give a column starts in that column, unless a gallery is too narrow for that.
+15. A card's column never gets it refused, except through the row limit.
 
 ## Other rules
 - A fractional track is never smaller than its content, as with `1fr` in CSS. The others share the rest, so a grid can come out larger than its space.
@@ -28,6 +30,8 @@ None.
 - Automatic items flow around all the others, even those that come later in the list.
 - Without a gallery, rows are only added at the end. So cards that don't fit above a footer in `areas` go on below it, and a sidebar that runs to the end crosses it.
 - Without a gallery, columns are never added. An automatic item that's wider than the columns left free by those that run to the end is refused, unless it fits above them.
+- An automatic item with a column takes the highest row where its cells are free, after the automatic item before it unless the grid is dense. Later automatic items go on from it, as from any other.
+- Without a gallery, an item whose column and span reach past the last column is refused for that, even in column 0. Or else it's refused for having no room, if items that run to the end shut it out of its columns, or else by the row limit. These are an automatic item's problems, in the order below.
 - Every declared track is kept, with its gap, even if it's empty. So is every row that `areas` draws.
 - `max_rows` limits the rows that items ask for. Declared rows may pass it, and an item that runs to the end still covers them.
 - Of several problems, one in `areas` is reported first, then the gallery's, then the first of the items that aren't automatic, and then the first automatic one.
@@ -43,6 +47,8 @@ None.
 - The declared columns are sized first. The cards count as one item in the gallery's cell, which needs the least width or the widest card's, whichever is more. It needs the least width even with no cards.
 - The gallery's column is then divided into equal columns. Their number is the largest, up to the greatest, at which an exact share is at least the least width, and every card's span of shares and gaps holds its content. Columns that no card uses are kept.
 - A card that spans more columns than the gallery has is narrowed to all of them, both for that count and when it's placed.
+- A card's column counts from the gallery's first. If the narrowed card would reach past the last, it moves left just far enough to fit. Its column has no effect on how many the gallery has.
+- The rows that cards' columns add count toward the grid's height like any others, so a grid that they make too tall for an Int is refused as too large to measure.
 - The gallery's row is repeated as often as the cards need, and appears at least once. Each copy is the same kind of track, and later rows move down and keep their own kinds.
 - Another item in the gallery's column covers all its columns, and one in its row covers all its rows. One that runs to the end reaches the very last row. The cells, sizes and lines that come back count the finished grid's tracks.
 - The gallery is refused if its name is unknown, or else if it covers more than one cell, or else if its column isn't a fraction.
