@@ -118,6 +118,25 @@ pub fn Occupancy.first_free(self, from: Cell, span: Span) -> Area? {
   }
 }
 
+// Returns the highest free area of this span that starts in `column`, at or after `from`. It only
+// looks at that area's columns, so it takes no longer in a wide grid.
+pub fn Occupancy.highest_free(self, from: Cell, span: Span, column: Size) -> Area? {
+  proved require from.row < deepest_row and column + span.columns <= @column_count()
+
+  var row: Int = if column < from.column { from.row + 1 } else { from.row }
+  loop {
+    top = row
+    for at in column..column + span.columns {
+      if @columns[at].is_closed_at(row + span.rows - 1) { return none }
+      row = @columns[at].skip_taken(row, row + span.rows)
+    }
+
+    if row == top {
+      return Area { row, column, rows: span.rows, columns: span.columns }
+    }
+  }
+}
+
 fn Column.mark(edit self, start: Size, end: Int) {
   require start < end
   claim every row: Int { @has(row) == ((old self).has(row) or start <= row < end) }

@@ -35,3 +35,23 @@ test "there's no room for an area that's wider than the columns" {
   expect drawn(["#."]).first_free(origin, Span { columns: 3 }) is none
   expect Occupancy(0).first_free(origin, Span {}) is none
 }
+
+test "the highest free area in a column has all its cells free" {
+  occupancy = drawn([".#.", "..#", "#..", "..."])
+  expect occupancy.highest_free(origin, Span {}, 1) == Area { row: 1, column: 1 }
+  expect occupancy.highest_free(origin, Span { columns: 2 }, 1)?.row == 2
+  expect occupancy.highest_free(origin, Span { rows: 2, columns: 2 }, 0)?.row == 3
+}
+
+test "a search that's past the column goes on in the next row" {
+  from = Cell { row: 1, column: 1 }
+  expect Occupancy(3).highest_free(from, Span {}, 0)?.row == 2
+  expect Occupancy(3).highest_free(from, Span {}, each(1, 2))?.row == 1
+}
+
+test "a closed column only has room above where it's closed" {
+  var occupancy = drawn(["#.."])
+  occupancy.close(Area { row: 2, column: 1 })
+  expect occupancy.highest_free(origin, Span { columns: 2 }, 0)?.row == 1
+  expect occupancy.highest_free(origin, Span { rows: 2, columns: 2 }, 0) is none
+}
