@@ -4,8 +4,8 @@ pub type Count = Size where it >= 1
 
 pub data Cell { row: Size, column: Size }
 
-// How many tracks an item spans.
-pub data Span { rows: Count = 1, columns: Count = 1 }
+// How many tracks an automatic item spans, and the column that it starts in, if it's given one.
+pub data Span { rows: Count = 1, columns: Count = 1, column: Size? = none }
 
 // A block of cells, by its top left cell and how many tracks it spans.
 pub data Area { row: Size, column: Size, rows: Count = 1, columns: Count = 1 }

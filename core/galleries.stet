@@ -107,7 +107,7 @@ pub fn flow_cards(
 
     :auto(span) = place else continue
     items.push(item)
-    narrowed.push(:auto(Span { ..span, columns: min(span.columns, column_count) }))
+    narrowed.push(:auto(fitted(span, column_count)))
   }
 
   inside = Frame {
@@ -126,6 +126,12 @@ pub fn flow_cards(
   }
 
   Cards { items, areas, row_count: rows }
+}
+
+// Narrows a card to the gallery, and then moves it left if it would reach past the last column.
+fn fitted(span: Span, column_count: Count) -> Span {
+  columns = min(span.columns, column_count)
+  Span { ..span, columns, column: span.column.map(column => min(column, column_count - columns)) }
 }
 
 // How many of the gallery's rows the cards may reach. Its first row is there already, so that's

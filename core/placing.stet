@@ -9,7 +9,7 @@ part proofs/placing
 // Where an item goes. One that runs to the end covers all the rows below it too, including those
 // that are added for other items, as a sidebar beside any number of cards does.
 pub type Place =
-  | auto(Span)   // In the first free cells that can hold it.
+  | auto(Span)   // In the first free cells that can hold it, in its column if it has one.
   | at(Area)     // In these cells.
   | named(Text)  // In the area with this name.
   | at_to_end(Area)
@@ -164,7 +164,7 @@ fn flow(places: [Place], frame: Frame) -> List<Area> {
       :named(name) | :named_to_end(name) => areas.push(frame.look_up(name, item))
       :auto(span) => {
         from = if frame.is_dense { dense_cursors.get(span) else origin } else { cursor }
-        area = taken.first_free(from, span) else {
+        area = frame.find_cells(taken, from, span, item) else {
           prove every column in 0..=frame.column_count - span.columns {
             is_shut(places, frame.names, column, span.columns)
           } by {
@@ -208,6 +208,15 @@ fn flow(places: [Place], frame: Frame) -> List<Area> {
   }
 
   areas
+}
+
+// The first free cells for an automatic item, at or after `from`, or none if it has no room.
+fn Frame.find_cells(self, taken: Occupancy, from: Cell, span: Span, item: Size) -> Area? {
+  proved require from.row < occupancy.deepest_row and taken.column_count() == @column_count
+
+  column = span.column else return taken.first_free(from, span)
+  if column + span.columns > @column_count { fail Problem.outside_columns(item) }
+  taken.highest_free(from, span, column)
 }
 
 // Marks the cells of the items that aren't automatic.

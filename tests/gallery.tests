@@ -92,6 +92,32 @@ test "a card that spans too many columns is narrowed to all of them" {
   expect card_corners(dense)[2] == (406, 70) and dense.rects[foot] == rect(0, 290, 830, 40)
 }
 
+test "a card starts in its column, or as near as the gallery's width allows" {
+  var items = items_with(3)
+  items[first_card + 1].place = :auto(Span { column: 2 })
+  expect card_corners(page.lay_out(items, width: 830)) == [(190, 70), (623, 70), (190, 180)]
+  expect card_corners(page.lay_out(items, width: 809)) == [(190, 70), (504, 70), (190, 180)]
+  expect card_corners(page.lay_out(items, width: 300)) == [(190, 70), (190, 180), (190, 290)]
+}
+
+test "a card that would reach past the gallery moves left just far enough" {
+  var items = items_with(1)
+  items[first_card].place = :auto(Span { columns: 2, column: each(2, 1 << 56) })
+  layout = page.lay_out(items, width: 830)
+  expect layout.rects[first_card] == rect(406, 70, 424, 100)
+  expect layout.areas[first_card] == Area { row: 1, column: 2, columns: 2 }
+  expect layout.columns.sizes == [180, 206, 207, 207]
+
+  items[first_card].place = :auto(Span { columns: 5, column: 1 })
+  expect page.lay_out(items, width: 830).rects[first_card] == rect(190, 70, 640, 100)
+}
+
+test "the row limit refuses a card that its column takes to a new row" {
+  var items = items_with(2)
+  items[first_card + 1].place = :auto(Span { column: 0 })
+  expect Grid { ..page, max_rows: 3 }.lay_out(items, width: 830) fails :too_many_rows(4)
+}
+
 test "with no cards, the gallery keeps its columns and one row" {
   layout = page.lay_out(items_with(0), width: 830)
   expect layout.columns.sizes == [180, 206, 207, 207] and layout.rows.sizes == [60, 0, 40]
