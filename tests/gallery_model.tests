@@ -63,7 +63,7 @@ fn Pin.place(self) -> Place {
   if @to_end { :at_to_end(area) } else { :at(area) }
 }
 
-type Request = card | block(Extent, Columns) | pinned(Pin)
+type Request = card | block(Extent, Columns) | in_column(Extent, Extent, Columns) | pinned(Pin)
 data Wish { request: Request, width: Small, height: Small }
 
 fn Wish.item(self) -> Item {
@@ -71,6 +71,11 @@ fn Wish.item(self) -> Item {
     :card => Item { width: @width, height: @height }
     :block(rows, columns) => Item {
       place: :auto(Span { rows, columns }),
+      width: @width * columns,
+      height: @height,
+    }
+    :in_column(rows, columns, number) => Item {
+      place: :auto(Span { rows, columns, column: number - 1 }),
       width: @width * columns,
       height: @height,
     }
@@ -154,9 +159,15 @@ fn lay_out_plainly(
     :auto(span) = item.place else continue
     if grid.is_dense { next = 0 }
     var area = Area { ..page.cell(), rows: span.rows, columns: min(span.columns, count) }
+    var wanted: Int? = span.column.map(column => page.column + column)
+    while wanted is some(column) and column + area.columns > page.column + count {
+      wanted = column - 1
+    }
+
     loop {
       area = Area { ..area, row: page.row + next / count, column: page.column + next % count }
       next += 1
+      if wanted is some(column) and area.column != column { continue }
       if cells_of(area).all(cell => cell.1 < page.column + count and not taken.has(cell)) { break }
     }
 

@@ -5,7 +5,7 @@ import gridtracks { Area, Grid, Item, Length, Place, Problem, Span, Track }
 type Position = Int where 0 <= it <= 4
 type Extent = Int where 1 <= it <= 3
 type ColumnCount = Int where 3 <= it <= 6
-type Kind = card | block | positioned | sidebar
+type Kind = card | block | in_column | positioned | sidebar
 
 data Wish { kind: Kind, row: Position, column: Position, rows: Extent, columns: Extent, width: u8 }
 
@@ -18,6 +18,7 @@ fn Wish.item(self, column_count: ColumnCount) -> Item {
   place: Place = match @kind {
     :card => :auto(Span {})
     :block => :auto(Span { rows: @rows, columns: @columns })
+    :in_column => :auto(Span { rows: @rows, columns: @columns, column: area.column })
     :positioned => :at(area)
     :sidebar => :at_to_end(Area { ..area, columns: 1 })
   }
@@ -71,6 +72,10 @@ fn place_plainly(grid: Grid, items: [Item], names: Map<Text, Area>) -> Placed {
   for i, item in items {
     if pinned_area(item.place, i, names) is some(area) { areas.push(area) }
     :auto(span) = item.place else continue
+    if span.column is some(column) and column + span.columns > column_count {
+      fail Problem.outside_columns(i)
+    }
+
     if grid.is_dense { next = 0 }
     while areas.size == i {
       area = Area {
@@ -81,7 +86,8 @@ fn place_plainly(grid: Grid, items: [Item], names: Map<Text, Area>) -> Placed {
       }
 
       if area.row == depth { fail Problem.no_room(i) }
-      if cells_of(area).all(cell => cell.1 < column_count and not taken.has(cell)) {
+      if (span.column is none or span.column == area.column)
+          and cells_of(area).all(cell => cell.1 < column_count and not taken.has(cell)) {
         check_bounds(grid, area, i)
         taken.extend(cells_of(area))
         areas.push(area)
@@ -112,6 +118,12 @@ fn outcome(grid: Grid, items: [Item]) -> Outcome {
 
 fn rows_used(areas: [Area]) -> Int { areas.map(area => area.row + area.rows).max() else 0 }
 
+// Items with columns are often shut out, which refuses the whole grid, so it's tried without them
+// too.
+fn without_columns(items: [Item]) -> List<Item> {
+  items.filter(item => item.place is not :auto(span) or span.column is none)
+}
+
 test "each item gets the first free cells" (
   wishes: List<Wish>,
   column_count: ColumnCount,
@@ -120,7 +132,9 @@ test "each item gets the first free cells" (
   // Repeating the wishes fills enough of the grid to leave holes.
   items = (wishes + wishes.reversed()).map(wish => wish.item(column_count))
   grid = Grid { columns: List.filled(column_count, Track.fit), is_dense }
-  expect outcome(grid, items) == plain_outcome(grid, items)
+  for some_items in [items, without_columns(items), items.filter(item => not runs_to_end(item))] {
+    expect outcome(grid, some_items) == plain_outcome(grid, some_items)
+  }
 }
 
 // Gives a name to each wish that doesn't overlap an earlier one.
@@ -150,7 +164,7 @@ type RowCount = Int where 0 <= it <= 14
 type Request = plain(Wish) | cards(Extent) | named(Position) | named_to_end(Position)
 
 // One bad item refuses a whole grid, so a grid has at most one.
-type Mistake = unknown_name | past_the_columns(Extent) | too_wide
+type Mistake = unknown_name | past_the_columns(Extent) | too_wide | too_far_right(Extent)
 
 test "named items, declared rows and max_rows agree with the plain search" (
   requests: List<Request>,
@@ -179,6 +193,7 @@ test "named items, declared rows and max_rows agree with the plain search" (
       :past_the_columns(columns) =>
         :at(Area { row: at, column: column_count + 1 - columns, columns })
       :too_wide => :auto(Span { columns: column_count + 1 })
+      :too_far_right(columns) => :auto(Span { columns, column: column_count + 1 - columns })
     }
 
     items.insert(min(at, items.size), Item { place })
@@ -192,6 +207,11 @@ test "named items, declared rows and max_rows agree with the plain search" (
     is_dense,
   }
 
+  compare_with_limits(grid, items, names)
+  compare_with_limits(grid, without_columns(items), names)
+}
+
+fn compare_with_limits(grid: Grid, items: [Item], names: Map<Text, Area>) {
   expect outcome(grid, items) == plain_outcome(grid, items, names)
 
   // A limit seldom lands on the very last row by chance.
