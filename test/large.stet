@@ -50,6 +50,43 @@ fn main() {
   )
 
   time_galleries(mixed)
+  time_columns(grid)
+}
+
+fn in_column(column: Int, rows: Int = 1, columns: Int = 1) -> Item {
+  Item { ..card(rows, columns), place: :auto(Span { rows, columns, column }) }
+}
+
+fn time_columns(grid: Grid) {
+  dense = Grid { ..grid, is_dense: true }
+  stacked = List.filled(many, in_column(5))
+  check(time("all in one column", grid, stacked) == many)
+  check(time("all in one column, dense", dense, stacked) == many)
+
+  mixed = List.filled_by(many, i => in_column(i % 8, 1 + i % 3, 1 + i % 5))
+  check(
+    time("mixed spans and columns", grid, mixed)
+      > time("mixed spans and columns, dense", dense, mixed)
+  )
+
+  // Each card is left of the one before, so in reading order it starts a row.
+  leftward = List.filled_by(many, i => in_column(999 - i % 1000))
+  gallery = Grid {
+    columns: [:fraction(1)],
+    areas: ["cards"],
+    gallery: Gallery { name: "cards", least_width: 80 },
+  }
+
+  check(time("leftward in 1,000 columns", gallery, leftward) == many - 999)
+  check(
+    time("leftward in 1,000 columns, dense", Grid { ..gallery, is_dense: true }, leftward) == 1000
+  )
+
+  moved = List.filled_by(many, i => in_column(1000 + i))
+  check(
+    time("a dense gallery of cards that move left", Grid { ..gallery, is_dense: true }, moved)
+      == many
+  )
 }
 
 fn time_galleries(mixed: [Item]) {
