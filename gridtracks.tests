@@ -88,6 +88,13 @@ test "max_rows refuses an item before any memory is spent on it" {
   expect grid.lay_out([Item {}, Item { place }]) fails :too_many_rows(1)
 }
 
+test "automatic items that reach past the rows that a list can hold are too large" {
+  grid = Grid { columns: [:fraction(1)], areas: ["cards"], is_dense: each(false, true) }
+  gallery: Gallery? = each(none, Gallery { name: "cards", least_width: 1 })
+  items = [Item {}, Item { place: :auto(Span { rows: 1 << 56 }) }]
+  expect Grid { ..grid, gallery }.lay_out(items) fails :too_large
+}
+
 test "max_rows limits what the items ask for, and not the declared rows" {
   grid = Grid { columns: [:fit], rows: [:fit, :fit, :fit], max_rows: 1 }
   layout = grid.lay_out([Item { place: :at_to_end(Area { row: 0, column: 0 }) }])

@@ -119,8 +119,9 @@ pub fn flow_cards(
 
   prove placing.pinned_rows(narrowed, 1) == 1
 
-  // A narrowed card always has room, so only the row limit can refuse it.
+  // A narrowed card always has room, so only the number of rows can refuse it.
   placing.Placement { areas, row_count: rows } = placing.place_all(narrowed, inside) catch problem {
+    if problem is :too_large { fail problem }
     :too_many_rows(card) = problem else never
     fail Problem.too_many_rows(items[card])
   }

@@ -2,14 +2,14 @@
 
 import ./cells { Area, Cell, Span }
 
-// No list is longer than this, so no marked cell is in this row.
+// No list is longer than this, so no grid has this row, and no marked cell is in it.
 pub const deepest_row = 1 << 56
 
 pub type Occupancy { columns: List<Column> }
 
-// `taken` has a flag for each row, down to the last one that was marked. All the rows from
-// `closed_from` on are taken too.
-type Column { taken: List<Bool> = [], closed_from: Size? = none }
+// `taken` has a flag for each row, down to the last one that was marked. All the rows above
+// `filled_to`, and all those from `closed_from` on, are taken too.
+type Column { taken: List<Bool> = [], filled_to: Size = 0, closed_from: Size? = none }
 
 pub fn Occupancy.new(column_count: Size) -> Occupancy {
   claim result.column_count() == column_count
@@ -31,6 +31,15 @@ pub fn Occupancy.mark(edit self, area: Area) {
     invariant at == area.column or area.end_row() <= deepest_row
 
     @columns[at].mark(area.row, area.end_row())
+  }
+}
+
+// Takes the area and all the cells above it. Unlike `mark`, this needs no memory for their rows.
+pub fn Occupancy.fill_to(edit self, area: Area) {
+  proved require area.end_column() <= @column_count() and area.end_row() <= deepest_row
+
+  for at in area.column..area.end_column() {
+    @columns[at].filled_to = max(area.end_row(), @columns[at].filled_to)
   }
 }
 
@@ -149,7 +158,8 @@ fn Column.mark(edit self, start: Size, end: Int) {
 
 fn Column.is_closed_at(self, row: Int) -> Bool { @closed_from is some(top) and top <= row }
 
-// Returns the row after the last marked one in `start..end`, or `start` if there's none.
+// Returns the row after the last marked one in `start..end`, or else after the last filled one, or
+// `start` if there's neither.
 fn Column.skip_taken(self, start: Size, end: Int) -> Int {
   require start < end
   claim result >= start
@@ -160,7 +170,7 @@ fn Column.skip_taken(self, start: Size, end: Int) -> Int {
     if @taken[row] { return row + 1 }
   }
 
-  start
+  if start < @filled_to { min(end, @filled_to) } else { start }
 }
 
 pub spec fn Occupancy.column_count(self) -> Int { @columns.size }
@@ -195,7 +205,9 @@ pub spec fn Occupancy.is_free(self, area: Area) -> Bool {
 }
 
 spec fn Column.has(self, row: Int) -> Bool {
-  (0 <= row < @taken.size and @taken[row]) or (@closed_from is some(top) and top <= row)
+  0 <= row < @filled_to
+    or (0 <= row < @taken.size and @taken[row])
+    or (@closed_from is some(top) and top <= row)
 }
 
 spec fn Column.is_free(self, start: Int, end: Int) -> Bool {

@@ -55,3 +55,12 @@ test "a closed column only has room above where it's closed" {
   expect occupancy.highest_free(origin, Span { columns: 2 }, 0)?.row == 1
   expect occupancy.highest_free(origin, Span { rows: 2, columns: 2 }, 0) is none
 }
+
+test "filling takes an area and the cells above it, and keeps what's marked below" {
+  var occupancy = drawn(["..", "..", "..", "#."])
+  occupancy.fill_to(Area { row: 1, column: 0 })
+  occupancy.fill_to(Area { row: 0, column: 0, columns: 2 })
+  expect occupancy.first_free(origin, Span {}) == Area { row: 1, column: 1 }
+  expect occupancy.highest_free(origin, Span {}, 0)?.row == 2
+  expect occupancy.highest_free(origin, Span { rows: 2 }, 0)?.row == 4
+}

@@ -199,7 +199,11 @@ fn flow(places: [Place], frame: Frame) -> List<Area> {
         proof no_row_is_skipped(area, places, frame, areas, depth)
         prove depth + span.rows <= most_rows(places, frame.declared_rows)
         frame.check_bounds(area, item)
-        taken.mark(area)
+        if area.end_row() > occupancy.deepest_row { fail Problem.too_large }
+
+        // In reading order, no later item can use the cells above this one. Items with columns can
+        // leave most of a wide grid empty, so keeping those cells apart would take far too long.
+        if frame.is_dense { taken.mark(area) } else { taken.fill_to(area) }
         areas.push(area)
         cursor = Cell { row: area.row, column: area.end_column() }
         if frame.is_dense { dense_cursors[span] = cursor }
