@@ -74,6 +74,13 @@ pub fn Grid.lay_out(self, items: [Item], width: Length? = none, height: Length? 
     placing.is_as_asked(asked, template.read_areas(@areas, @columns.size), result.areas)
   }
 
+  // An item starts in the column that it's given.
+  claim if succeeds and is_plain {
+    every i, place in asked {
+      if place is :auto(span) and span.column is some(column) { result.areas[i].column == column }
+    }
+  }
+
   claim if succeeds and is_plain { @follows_its_picture(asked, result.areas) }
   claim if succeeds {
     placing.reach_the_end(asked, result.areas, result.rows.sizes.size)
@@ -171,6 +178,9 @@ pub fn Grid.lay_out(self, items: [Item], width: Length? = none, height: Length? 
   claim if fails problem and not is_plain and @is_sound(asked) {
     problem is :too_many_rows(_) | :too_large
   }
+
+  // Whatever its column, only the row limit refuses a card.
+  claim if fails problem and not is_plain { galleries.spares_cards(asked, problem) }
 
   if @gallery is some(gallery) { return @lay_out_with(gallery, items, width, height) }
 
@@ -385,7 +395,7 @@ spec fn Grid.is_sound(self, places: [Place]) -> Bool {
     and every place in places {
       match place {
         :auto(span) => @gallery is not none or any column in 0..=@columns.size - span.columns {
-          @stay_open(places, column, span.columns)
+          span.may_start_in(column) and @stay_open(places, column, span.columns)
         }
         :at(area) | :at_to_end(area) => area.column + area.columns <= @columns.size
         :named(name) | :named_to_end(name) => template.has_name(picture, name)

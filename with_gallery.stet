@@ -43,6 +43,7 @@ fn Grid.lay_out_with(
     @has_problem(asked, problem) or (problem is :too_large and not @is_modest(items, width, height))
   }
 
+  claim if fails problem { galleries.spares_cards(asked, problem) }
   claim if succeeds { @is_sound(asked) }
   claim if fails problem and @is_sound(asked) { problem is :too_many_rows(_) | :too_large }
 

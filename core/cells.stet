@@ -61,6 +61,13 @@ pub spec fn Area.has_span(self, span: Span) -> Bool {
   @rows == span.rows and @columns == span.columns
 }
 
+// Whether an automatic item could have this area: it has the span, and starts in its column.
+pub spec fn Area.suits(self, span: Span) -> Bool { @has_span(span) and span.may_start_in(@column) }
+
+pub spec fn Span.may_start_in(self, column: Int) -> Bool {
+  @column is not some(given) or given == column
+}
+
 // Whether this area has any of the `columns` columns from `column` on.
 pub spec fn Area.is_in_columns(self, column: Int, columns: Int) -> Bool {
   @column < column + columns and column < @column + @columns

@@ -43,9 +43,11 @@ pub fn declared_areas(places: [Place], frame: Frame, cell: Area) -> List<Area> {
   proved require frame.holds_its_names() and cell.rows == 1 and cell.columns == 1
   claim if succeeds { are_declared(places, frame, cell, result) }
   claim if fails problem {
-    (frame.has_problem(places, problem) and problem is not :no_room(_))
+    (frame.has_problem(places, problem) and problem is not :no_room(_) | :too_large)
       or is_covered(places, frame.names, cell, problem)
   }
+
+  claim if fails problem { spares_cards(places, problem) }
 
   var areas = List<Area>()
   for item, place in places {
@@ -89,18 +91,18 @@ pub fn flow_cards(
   }
 
   claim if fails problem {
-    problem is :too_many_rows(item)
-      and places.get(item) is some(:auto(_))
-      and frame.max_rows is some(most)
-      and row_count + placing.auto_rows(places) > most
+    (problem is :too_many_rows(item)
+        and places.get(item) is some(:auto(_))
+        and frame.max_rows is some(most)
+        and row_count + placing.auto_rows(places) > most)
+      or (problem is :too_large and 1 + placing.auto_rows(places) > 1 << 56)
   }
 
   var items = List<Size>(), narrowed = List<Place>()
   for item, place in places {
     invariant are_cards_of(places[..item], items) and narrowed.size == items.size
     invariant every card, at in items {
-      narrowed[card] is :auto(span)
-        and is_narrowed(span.rows, span.columns, places[at], column_count)
+      places[at] is :auto(span) and narrowed[card] == Place.auto(fitted(span, column_count))
     }
 
     invariant placing.auto_rows(narrowed) == placing.auto_rows(places[..item])
@@ -239,6 +241,16 @@ pub spec fn is_covered(
     and would_cover(place, area, cell)
 }
 
+// If the problem names a card, it's the row limit.
+pub spec fn spares_cards(places: [Place], problem: Problem) -> Bool {
+  if problem is :unknown_area(item, _)
+      | :outside_columns(item)
+      | :covers_gallery(item)
+      | :no_room(item) {
+    places.get(item) is not some(:auto(_))
+  }
+}
+
 // An item with this place, which asks for this area, would lie on the cell.
 pub spec fn would_cover(place: Place, area: Area, cell: Area) -> Bool {
   area.has(cell.row, cell.column) or (place.runs_to_end() and cell.is_in_path_of(area))
@@ -263,11 +275,13 @@ pub spec fn origin(track: Int, at: Int, count: Int) -> Int {
   if track < at { track } else if track < at + count { at } else { track - (count - 1) }
 }
 
-// Each card is in the gallery, with the span that it asked for, or else all the gallery's columns.
+// Each card is in the gallery, with the span that it asked for, or else all the gallery's columns,
+// and as near as it can be to any column that it asked for.
 pub spec fn cards_are_inside(places: [Place], areas: [Area], block: Area) -> Bool {
   areas.size == places.size and every i, area in areas {
     if places[i] is :auto(_) {
       is_narrowed(area.rows, area.columns, places[i], block.columns)
+        and keeps_column(area.column - block.column, area.columns, places[i], block.columns)
         and block.has(area.row, area.column)
         and block.has(area.end_row() - 1, area.end_column() - 1)
     }
@@ -278,12 +292,24 @@ spec fn is_narrowed(rows: Int, columns: Int, place: Place, column_count: Int) ->
   place is :auto(span) and rows == span.rows and columns == min(span.columns, column_count)
 }
 
-// Wherever in the gallery a card could start earlier, and still keep its order if that's asked for,
-// it would overlap an earlier card.
+// A card that's given a column starts there if it fits, and otherwise ends in the last column.
+spec fn keeps_column(column: Int, columns: Int, place: Place, column_count: Int) -> Bool {
+  if place is :auto(span) and span.column is some(given) {
+    if given + columns <= column_count { column == given } else { column + columns == column_count }
+  }
+}
+
+// A card with no column could start in any, and one with a column only where it does.
+spec fn may_move(place: Place, area: Area, hole: Area) -> Bool {
+  place is :auto(span) and (span.column is none or hole.column == area.column)
+}
+
+// Wherever in the gallery a card could start earlier, in its column if it has one, and still keep
+// its order if that's asked for, it would overlap an earlier card.
 pub spec fn cards_are_first(places: [Place], areas: [Area], block: Area, is_dense: Bool) -> Bool {
   areas.size == places.size and every i, area in areas {
     every hole: Area {
-      if places[i] is :auto(_)
+      if may_move(places[i], area, hole)
           and is_earlier_choice(hole, area, block)
           and (is_dense or placing.follows_autos(hole, places, areas[..i])) {
         any j in 0..i { places[j] is :auto(_) and hole.overlaps(areas[j]) }

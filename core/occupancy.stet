@@ -37,10 +37,15 @@ pub fn Occupancy.mark(edit self, area: Area) {
 // Takes the area and all the cells above it. Unlike `mark`, this needs no memory for their rows.
 pub fn Occupancy.fill_to(edit self, area: Area) {
   proved require area.end_column() <= @column_count() and area.end_row() <= deepest_row
-
-  for at in area.column..area.end_column() {
-    @columns[at].filled_to = max(area.end_row(), @columns[at].filled_to)
+  claim @column_count() == (old self).column_count() and @covers(area)
+  claim @keeps_all_of(old self)
+  claim every other: Area {
+    @is_free(other)
+      == ((old self).is_free(other)
+        and not (other.row < area.end_row() and other.is_in_columns(area.column, area.columns)))
   }
+
+  for at in area.column..area.end_column() { @columns[at].fill_to(area.end_row()) }
 }
 
 // Takes the area's columns in every row from its top down, however many rows there come to be.
@@ -131,11 +136,44 @@ pub fn Occupancy.first_free(self, from: Cell, span: Span) -> Area? {
 // looks at that area's columns, so it takes no longer in a wide grid.
 pub fn Occupancy.highest_free(self, from: Cell, span: Span, column: Size) -> Area? {
   proved require from.row < deepest_row and column + span.columns <= @column_count()
+  claim if result is some(area) {
+    area.has_span(span)
+      and area.column == column
+      and @is_free(area)
+      and not area.is_before(from.row, from.column)
+  }
+
+  // No free area is passed over.
+  claim every other: Area {
+    if other.has_span(span)
+        and other.column == column
+        and @is_free(other)
+        and not other.is_before(from.row, from.column) {
+      result is some(area) and area.row <= other.row
+    }
+  }
 
   var row: Int = if column < from.column { from.row + 1 } else { from.row }
+  spec first_row = row
   loop {
+    decreases deepest_row - row
+    invariant first_row <= row <= deepest_row
+    invariant every other: Area {
+      if other.has_span(span) and other.column == column and first_row <= other.row < row {
+        not @is_free(other)
+      }
+    }
+
     top = row
     for at in column..column + span.columns {
+      invariant top <= row <= deepest_row
+      invariant row > top or every c in column..at { @columns[c].is_free(row, row + span.rows) }
+      invariant every other: Area {
+        if other.has_span(span) and other.column == column and first_row <= other.row < row {
+          not @is_free(other)
+        }
+      }
+
       if @columns[at].is_closed_at(row + span.rows - 1) { return none }
       row = @columns[at].skip_taken(row, row + span.rows)
     }
@@ -154,6 +192,12 @@ fn Column.mark(edit self, start: Size, end: Int) {
 
   if @taken.size < end { @taken.grow_to(end, false) }
   @taken[start..end].fill(true)
+}
+
+fn Column.fill_to(edit self, end: Size) {
+  claim every row: Int { @has(row) == ((old self).has(row) or 0 <= row < end) }
+
+  @filled_to = max(end, @filled_to)
 }
 
 fn Column.is_closed_at(self, row: Int) -> Bool { @closed_from is some(top) and top <= row }

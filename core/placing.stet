@@ -135,6 +135,7 @@ fn flow(places: [Place], frame: Frame) -> List<Area> {
       taken.is_free(other)
         or other.end_column() > frame.column_count
         or is_obstructed(other, places, frame.names, areas)
+        or (not frame.is_dense and not follows_autos(other, places, areas))
     }
 
     // The searches can start at their cursors, since nothing that they could use is before those.
@@ -144,10 +145,13 @@ fn flow(places: [Place], frame: Frame) -> List<Area> {
       }
     }
 
-    invariant every other: Area {
-      if dense_cursors.get(Span { rows: other.rows, columns: other.columns }) is some(from)
-          and other.is_before(from.row, from.column) {
-        not taken.is_free(other)
+    invariant every span: Span {
+      every other: Area {
+        if dense_cursors.get(span) is some(from)
+            and other.suits(span)
+            and other.is_before(from.row, from.column) {
+          not taken.is_free(other)
+        }
       }
     }
 
@@ -166,7 +170,7 @@ fn flow(places: [Place], frame: Frame) -> List<Area> {
         from = if frame.is_dense { dense_cursors.get(span) else origin } else { cursor }
         area = frame.find_cells(taken, from, span, item) else {
           prove every column in 0..=frame.column_count - span.columns {
-            is_shut(places, frame.names, column, span.columns)
+            if span.may_start_in(column) { is_shut(places, frame.names, column, span.columns) }
           } by {
             no_room_means_shut(places, frame.names, areas, span, column)
           }
@@ -187,16 +191,16 @@ fn flow(places: [Place], frame: Frame) -> List<Area> {
         }
 
         prove every other: Area {
-          if other.has_span(span)
+          if other.suits(span)
               and other.starts_before(area)
               and (frame.is_dense or follows_autos(other, places, areas)) {
             not taken.is_free(other)
           }
         }
 
-        prove passes_no_hole(area, places, frame, areas)
+        prove passes_no_hole(area, span, places, frame, areas)
         spec depth = pinned_depth + auto_rows(places[..item])
-        proof no_row_is_skipped(area, places, frame, areas, depth)
+        proof no_row_is_skipped(area, span, places, frame, areas, depth)
         prove depth + span.rows <= most_rows(places, frame.declared_rows)
         frame.check_bounds(area, item)
         if area.end_row() > occupancy.deepest_row { fail Problem.too_large }
@@ -217,6 +221,20 @@ fn flow(places: [Place], frame: Frame) -> List<Area> {
 // The first free cells for an automatic item, at or after `from`, or none if it has no room.
 fn Frame.find_cells(self, taken: Occupancy, from: Cell, span: Span, item: Size) -> Area? {
   proved require from.row < occupancy.deepest_row and taken.column_count() == @column_count
+  claim fails == reaches_past(span, @column_count)
+  claim if fails problem { problem == Problem.outside_columns(item) }
+  claim if succeeds and result is some(area) {
+    area.suits(span) and taken.is_free(area) and not area.is_before(from.row, from.column)
+  }
+
+  claim every other: Area {
+    if succeeds
+        and other.suits(span)
+        and taken.is_free(other)
+        and not other.is_before(from.row, from.column) {
+      result is some(area) and not other.starts_before(area)
+    }
+  }
 
   column = span.column else return taken.first_free(from, span)
   if column + span.columns > @column_count { fail Problem.outside_columns(item) }
@@ -296,11 +314,18 @@ pub spec fn Frame.has_problem(self, places: [Place], problem: Problem) -> Bool {
     :unknown_area(item, name) => places.get(item) is some(:named(asked) | :named_to_end(asked))
       and asked == name
       and not @names.has(name)
-    :outside_columns(item) =>
-      places.get(item) is some(:at(area) | :at_to_end(area)) and area.end_column() > @column_count
+    :outside_columns(item) => match places.get(item) {
+      some(:at(area) | :at_to_end(area)) => area.end_column() > @column_count
+      some(:auto(span)) => reaches_past(span, @column_count)
+      else => false
+    }
     :no_room(item) => places.get(item) is some(:auto(span))
-      and every column in 0..=@column_count - span.columns {
-        is_shut(places, @names, column, span.columns)
+      and if span.column is some(given) {
+        not reaches_past(span, @column_count) and is_shut(places, @names, given, span.columns)
+      } else {
+        every column in 0..=@column_count - span.columns {
+          is_shut(places, @names, column, span.columns)
+        }
       }
     :too_many_rows(item) => places.get(item) is some(place)
       and @max_rows is some(most)
@@ -309,8 +334,14 @@ pub spec fn Frame.has_problem(self, places: [Place], problem: Problem) -> Bool {
       } else {
         most_rows(places, @declared_rows) > most
       }
+    :too_large => most_rows(places, @declared_rows) > occupancy.deepest_row
     else => false
   }
+}
+
+// The span is given a column, and from there it doesn't fit in this many.
+spec fn reaches_past(span: Span, column_count: Int) -> Bool {
+  span.column is some(column) and column + span.columns > column_count
 }
 
 // An item that runs to the end is in one of these columns.
@@ -401,10 +432,15 @@ pub spec fn follows_autos(area: Area, places: [Place], earlier: [Area]) -> Bool 
 }
 
 // Something is in the way wherever else this area could have gone first.
-spec fn passes_no_hole(area: Area, places: [Place], frame: Frame, earlier: [Area]) -> Bool {
+spec fn passes_no_hole(
+  area: Area,
+  span: Span,
+  places: [Place],
+  frame: Frame,
+  earlier: [Area],
+) -> Bool {
   every hole: Area {
-    if hole.rows == area.rows
-        and hole.columns == area.columns
+    if hole.suits(span)
         and hole.end_column() <= frame.column_count
         and hole.starts_before(area)
         and (frame.is_dense or follows_autos(hole, places, earlier)) {
@@ -415,15 +451,15 @@ spec fn passes_no_hole(area: Area, places: [Place], frame: Frame, earlier: [Area
 
 spec fn autos_pass_no_hole(places: [Place], frame: Frame, areas: [Area]) -> Bool {
   areas.size <= places.size and every i, area in areas {
-    if places[i] is :auto(_) { passes_no_hole(area, places, frame, areas[..i]) }
+    if places[i] is :auto(span) { passes_no_hole(area, span, places, frame, areas[..i]) }
   }
 }
 
-// Each item has the cells that it asked for, or if it's automatic, the span.
+// Each item has the cells that it asked for, or if it's automatic, the span and any column.
 pub spec fn is_as_asked(places: [Place], names: Map<Text, Area>, areas: [Area]) -> Bool {
   areas.size == places.size and every i, area in areas {
     match places[i] {
-      :auto(span) => area.rows == span.rows and area.columns == span.columns
+      :auto(span) => area.suits(span)
       :at(asked) => area == asked
       :named(name) => names.get(name) == area
       :at_to_end(asked) => extends_down(area, asked)
@@ -461,8 +497,9 @@ pub spec fn autos_are_in_order(places: [Place], areas: [Area]) -> Bool {
   }
 }
 
-// Each automatic item has the first free cells. Wherever it could start earlier, and still keep its
-// order if that's asked for, it would overlap an earlier item or one that isn't automatic.
+// Each automatic item has the first free cells. Wherever it could start earlier, in its column if
+// it has one, and still keep its order if that's asked for, it would overlap an earlier item or one
+// that isn't automatic.
 pub spec fn autos_are_first(
   places: [Place],
   areas: [Area],
@@ -472,7 +509,7 @@ pub spec fn autos_are_first(
   areas.size == places.size and every i, area in areas {
     every hole: Area {
       if places[i] is :auto(span)
-          and hole.has_span(span)
+          and hole.suits(span)
           and hole.end_column() <= column_count
           and hole.starts_before(area)
           and (is_dense or follows_autos(hole, places, areas[..i])) {

@@ -18,6 +18,7 @@ pub spec fn Cards.are_for(self, places: [Place], column_count: Int, is_dense: Bo
     and @areas.size == @items.size
     and (every card, area in @areas {
       is_narrowed(area.rows, area.columns, places[@items[card]], column_count)
+        and keeps_column(area.column, area.columns, places[@items[card]], column_count)
         and area.end_column() <= column_count
         and area.end_row() <= @row_count
     })
@@ -28,18 +29,19 @@ pub spec fn Cards.are_for(self, places: [Place], column_count: Int, is_dense: Bo
     and (is_dense or every j, later in @areas {
       every i in 0..j { @areas[i].starts_before(later) }
     })
-    and leave_no_hole(@areas, column_count, is_dense)
+    and @leave_no_hole(places, column_count, is_dense)
 }
 
-spec fn leave_no_hole(areas: [Area], column_count: Int, is_dense: Bool) -> Bool {
-  every card, area in areas {
+spec fn Cards.leave_no_hole(self, places: [Place], column_count: Int, is_dense: Bool) -> Bool {
+  are_cards_of(places, @items) and @areas.size == @items.size and every card, area in @areas {
     every hole: Area {
-      if hole.rows == area.rows
+      if may_move(places[@items[card]], area, hole)
+          and hole.rows == area.rows
           and hole.columns == area.columns
           and hole.end_column() <= column_count
           and hole.starts_before(area)
-          and (is_dense or every j in 0..card { areas[j].starts_before(hole) }) {
-        any j in 0..card { hole.overlaps(areas[j]) }
+          and (is_dense or every j in 0..card { @areas[j].starts_before(hole) }) {
+        any j in 0..card { hole.overlaps(@areas[j]) }
       }
     }
   }
@@ -115,7 +117,8 @@ pub proof fn finished_areas_are_right(
   // A hole in the block would be a hole in the cards' own grid.
   prove every card, item in cards.items {
     every hole: Area {
-      if is_earlier_choice(hole, areas[item], block)
+      if may_move(places[item], areas[item], hole)
+          and is_earlier_choice(hole, areas[item], block)
           and (frame.is_dense or placing.follows_autos(hole, places, areas[..item])) {
         any j in 0..item { places[j] is :auto(_) and hole.overlaps(areas[j]) }
       }

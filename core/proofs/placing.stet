@@ -13,17 +13,28 @@ proof fn no_room_means_shut(
   spec deep = Area { row: occupancy.deepest_row, column, rows: span.rows, columns: span.columns }
 
   require are_above(places, names, earlier, occupancy.deepest_row)
-  require is_obstructed(deep, places, names, earlier)
 
-  claim is_shut(places, names, column, span.columns)
+  claim follows_autos(deep, places, earlier)
+  claim if is_obstructed(deep, places, names, earlier) {
+    is_shut(places, names, column, span.columns)
+  }
 }
 
 // An area that's below all the others could have gone just under them.
-proof fn no_row_is_skipped(area: Area, places: [Place], frame: Frame, earlier: [Area], depth: Int) {
+proof fn no_row_is_skipped(
+  area: Area,
+  span: Span,
+  places: [Place],
+  frame: Frame,
+  earlier: [Area],
+  depth: Int,
+) {
   require depth >= 0,
+    area.suits(span),
     are_above(places, frame.names, earlier, depth),
     area.end_column() <= frame.column_count
-  require passes_no_hole(area, places, frame, earlier), not hits_pinned(area, places, frame.names)
+  require passes_no_hole(area, span, places, frame, earlier),
+    not hits_pinned(area, places, frame.names)
   claim area.row <= depth
 
   if area.row > depth {
