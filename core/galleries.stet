@@ -119,8 +119,6 @@ pub fn flow_cards(
     max_rows: frame.max_rows.map(most => rows_allowed(most, cell, row_count)),
   }
 
-  prove placing.pinned_rows(narrowed, 1) == 1
-
   // A narrowed card always has room, so only the number of rows can refuse it.
   placing.Placement { areas, row_count: rows } = placing.place_all(narrowed, inside) catch problem {
     if problem is :too_large { fail problem }

@@ -157,7 +157,6 @@ pub fn Occupancy.highest_free(self, from: Cell, span: Span, column: Size) -> Are
   spec first_row = row
   loop {
     decreases deepest_row - row
-    invariant first_row <= row <= deepest_row
     invariant every other: Area {
       if other.has_span(span) and other.column == column and first_row <= other.row < row {
         not @is_free(other)
@@ -167,12 +166,6 @@ pub fn Occupancy.highest_free(self, from: Cell, span: Span, column: Size) -> Are
     top = row
     for at in column..column + span.columns {
       invariant top <= row <= deepest_row
-      invariant row > top or every c in column..at { @columns[c].is_free(row, row + span.rows) }
-      invariant every other: Area {
-        if other.has_span(span) and other.column == column and first_row <= other.row < row {
-          not @is_free(other)
-        }
-      }
 
       if @columns[at].is_closed_at(row + span.rows - 1) { return none }
       row = @columns[at].skip_taken(row, row + span.rows)

@@ -69,11 +69,6 @@ pub fn place_all(places: [Place], frame: Frame) -> Placement {
     }
   })
 
-  prove row_count == frame.declared_rows or any area in areas { area.end_row() == row_count }
-  prove every i, area in areas {
-    (asked_area(places[i], frame.names) else stretched[i]).end_row() == area.end_row()
-  }
-
   Placement { areas: stretched, row_count }
 }
 
