@@ -156,7 +156,8 @@ pub fn Occupancy.highest_free(self, from: Cell, span: Span, column: Size) -> Are
   var row: Int = if column < from.column { from.row + 1 } else { from.row }
   spec first_row = row
   loop {
-    decreases deepest_row - row
+    // The search only moves down. `stet add` needs this to see that it ends.
+    decreases Int.max_value() - row
     invariant every other: Area {
       if other.has_span(span) and other.column == column and first_row <= other.row < row {
         not @is_free(other)
