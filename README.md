@@ -51,6 +51,7 @@ Lengths are whole numbers in a unit of your choice, such as pixels or 64ths of o
 | An item's `place` | Where it goes |
 |-|-|
 | `:auto(Span { rows: 2, columns: 3 })` | The first free cells after the previous automatic item, or if the grid `is_dense`, anywhere. The default is one cell. |
+| `:auto(Span { column: 1 })` | The same, but starting in that column. It may span `rows` and `columns` too. |
 | `:at(Area { row: 1, column: 0, columns: 2 })` | Those cells. It may overlap other items that aren't automatic. |
 | `:named("header")` | The cells with that name in the grid's `areas`, which has a line for each row and a word for each column. A dot names nothing. |
 | `:at_to_end(…)`, `:named_to_end(…)` | The same, and on down to the last row, however many are added. |
@@ -67,9 +68,39 @@ Heights never affect the columns. So for text that wraps, lay out once, measure 
 
 `lay_out` fails with a `Problem` if `areas` is malformed, a name is unknown, an item doesn't fit in the columns or in `max_rows`, or the grid's size doesn't fit in an Int.
 
-Memory grows with the grid's cells and its items, and a million cards take under a second. Two things take much longer, since they go over the same cells again and again. Dense filling searches the grid once for each different span, so 10,000 tall items with 3,500 different spans take about 2 seconds, against a twentieth of one in reading order. And each item pays for all its cells, even where it overlaps others.
+Memory grows with the grid's cells and its items, and a million cards take under a second. Two things take much longer, since they go over the same cells again and again. Dense filling searches the grid once for each different span and column, so 10,000 tall items with 3,500 different spans take about 2 seconds, against a twentieth of one in reading order. And each item pays for all its cells, even where it overlaps others.
 
 An item at an absurd row would exhaust memory, which ends your program. So if positions or spans come from someone you don't trust, set `max_rows`, and limit the number of items too. A gallery's columns take memory as well, so don't let them choose its `max_columns`.
+
+## Choosing a column
+Give an automatic item a `column`, and it takes the highest row where its cells are free, starting in that column. In this form, that keeps a checkbox with no label among the fields.
+
+```stet
+import layout/gridtracks { Grid, Item, Span }
+
+fn main() {
+  form = Grid { columns: [:fit, :fraction(1)], column_gap: 10, row_gap: 10 }
+  label = Item { width: 80, height: 20 }
+  field = Item { height: 20 }
+  checkbox = Item { place: :auto(Span { column: 1 }), height: 20 }
+
+  layout = form.lay_out([label, field, checkbox, label, field], width: 400)
+  for rect in layout.rects { Console.print("{rect.width} x {rect.height} at {rect.x}, {rect.y}") }
+}
+```
+```text
+80 x 20 at 0, 0
+310 x 20 at 90, 0
+310 x 20 at 90, 30
+80 x 20 at 0, 60
+310 x 20 at 90, 60
+```
+
+It's still an automatic item. It flows around those placed by name or position, and later ones go on from it. It also keeps its reading order, so it only goes back to a hole before the previous automatic item if the grid `is_dense`.
+
+Without a gallery, it's refused as `outside_columns` if its column and span reach past the last column, and as `no_room` if items that run to the end shut it out. `max_rows` applies as usual.
+
+A million items with columns take about as long as a million without.
 
 ## A gallery
 A gallery holds any number of cards, in as many columns as fit, and pushes down what's below it. It's a name that covers one cell of `areas`, in a fractional column. Every automatic item is then a card, and goes only there.
@@ -108,6 +139,7 @@ in 300: columns [180, 200], foot at 620
 ```
 
 - **Across,** your columns are sized first, and the gallery's needs `least_width` or its widest card. It's then divided into the most equal columns that are each at least `least_width` and hold every card, up to `max_columns`, which is 1,000 unless you set it. A card that spans more columns than that is narrowed to all of them.
+- **A card's `column`** counts from the gallery's first. If the card would reach past the last, it moves left just far enough to fit, and isn't refused. Its column has no effect on how many the gallery has.
 - **Down,** the gallery's row is repeated as often as the cards need, as the same kind of track.
 - **Other items** are still placed in the grid as you declared it, where the gallery is one column and one row. One in that column or row covers all that it becomes. The cells, sizes and lines that come back count the finished grid's tracks.
 
@@ -119,9 +151,9 @@ A million cards take about as long in a gallery as without one.
 The claims are at the top of `lay_out`, in gridtracks.stet. Those about a gallery are spelled out in with_gallery.stet.
 
 **Where items go,** in every layout that `lay_out` returns for a grid with no gallery:
-- An automatic item has the span that it asked for, stays inside the columns, and shares no cell with any other item.
+- An automatic item has the span that it asked for, stays inside the columns, and shares no cell with any other item. If you give it a column, it starts there.
 - Automatic items start in reading order, unless the grid is dense.
-- An automatic item has the first free cells. Anywhere earlier that its order allows, it would overlap an earlier item or one that isn't automatic.
+- An automatic item has the first free cells. Anywhere earlier that its order and its column allow, it would overlap an earlier item or one that isn't automatic.
 - Every other item has the cells that it asked for. For a name, those are just the cells that have it in `areas`. One that runs to the end also has those below, down to the last row.
 - The declared rows are kept, and the last row that's added is one that an item needs. None is added past `max_rows`.
 
@@ -139,7 +171,9 @@ The claims are at the top of `lay_out`, in gridtracks.stet. Those about a galler
 For fitted tracks, and for fractions with no space, these bounds are on each track. They don't say that the grid as a whole is the smallest that holds its spans.
 
 **With a gallery:**
-- Every card is inside the gallery, with the span that it asked for or narrowed to all the gallery's columns. It shares no cell with any other item, and has the gallery's first free cells, in reading order unless the grid is dense.
+- Every card is inside the gallery, with the span that it asked for or narrowed to all the gallery's columns. It shares no cell with any other item, and has the gallery's first free cells, in its column if it has one, and in reading order unless the grid is dense.
+- A card that you give a column starts there if it fits, and otherwise ends in the gallery's last column.
+- Whatever its column, no refusal names a card but `too_many_rows`. The grid as a whole can still be `too_large`.
 - No card's rectangle reaches down past the top of an item that you declared below the gallery.
 - Every other item has just the tracks that come from those it asked for. One that runs to the end reaches the very last row.
 - The gallery has one row, or else a card needs its last. Each is the same kind of track as the declared one, and the other rows keep their kinds. None is added past `max_rows`.
@@ -147,16 +181,16 @@ For fitted tracks, and for fractions with no space, these bounds are on each tra
 - If a gallery is accepted at one width, any other width can only be refused as `too_many_rows` or `too_large`.
 
 **What's refused:**
-- A valid grid is accepted. That's one whose `areas` draws rectangles, whose names are known, whose positions are inside the columns, and where each automatic item has enough adjacent columns that nothing runs to the end in. With a gallery, any card will do, but its name has to be on one cell of a fractional column that no other item would cover. The proof covers lengths up to 10 million, weights up to 1,000, and up to 100 million tracks each way. For that and for `max_rows`, it counts rows as if each automatic item had new ones to itself.
-- A refusal for a malformed picture, an unknown name, a gallery's cell, an item that would cover it, a position outside the columns or a position past `max_rows` is true of the row, name or item that it gives.
+- A valid grid is accepted. That's one whose `areas` draws rectangles, whose names are known, whose positions are inside the columns, and where each automatic item has enough adjacent columns that nothing runs to the end in, starting in its column if it has one. With a gallery, any card will do, but its name has to be on one cell of a fractional column that no other item would cover. The proof covers lengths up to 10 million, weights up to 1,000, and up to 100 million tracks each way. For that and for `max_rows`, it counts rows as if each automatic item had new ones to itself.
+- A refusal for a malformed picture, an unknown name, a gallery's cell, an item that would cover it, a position or a given column that reaches outside the columns, or a position past `max_rows` is true of the row, name or item that it gives.
 
 **How a call ends.** `lay_out` never loops forever, and no input makes it panic. It can still run out of memory, which the proofs leave out. They take Stet's standard library as given, including how it splits a line into words.
 
 ## What's only tested
-- Just when an automatic item is refused. `no_room` is proved to come only if the item is too wide, or items that run to the end shut it out further down, and `too_many_rows` only if the count above passes `max_rows`. That such an item is accepted wherever it does fit is compared with a plain search, as are which card the row limit refuses, and which problem is reported if there are several.
+- Just when an automatic item is refused. `no_room` is proved to come only if an item with no column is too wide, or items that run to the end shut the item out further down, and `too_many_rows` only if the count above passes `max_rows`. That such an item is accepted wherever it does fit is compared with a plain search, as are which card the row limit refuses, and which problem is reported if there are several.
 - That grids beyond those lengths and weights are accepted, up to what an Int holds.
 - That spans which are nested or apart get the smallest grid that holds them, fitted tracks included.
 - That when content takes one fraction past its share, the others share the rest by weight. That's tested for items of one cell. Under spans that partly overlap, rounding can leave a fraction a few units from that share.
 - Which fractions give up length, and which take it, to keep spans that partly overlap inside the space. That has only worked examples.
 - That heights don't affect the columns, and that once items have their cells, their order doesn't affect the sizes.
-- The wording of each `Problem`, the examples above, and that a million items are laid out, with a gallery and without.
+- The wording of each `Problem`, the examples above, and that a million items are laid out, with a gallery and without, and with columns and without.
