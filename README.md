@@ -157,7 +157,7 @@ The claims are at the top of `lay_out`, in gridtracks.stet. Those about a galler
 - Every other item has the cells that it asked for. For a name, those are just the cells that have it in `areas`. One that runs to the end also has those below, down to the last row.
 - The declared rows are kept, and the last row that's added is one that an item needs. None is added past `max_rows`.
 
-**How large things are,** across and down. With a gallery, this is about the finished rows. Across, the rules for tracks are about the columns as you declared them, with the cards and the least width as content in the gallery's cell:
+**How large things are,** across and down:
 - Each rectangle starts on its grid lines, and its size is exactly its tracks plus the gaps between them. Each line's position is the sum of the tracks and gaps before it, and `length()` is the sum of them all.
 - Fixed tracks have their declared sizes.
 - An item is at least as wide and as tall as its content, unless all its tracks that way are fixed.
@@ -165,10 +165,12 @@ The claims are at the top of `lay_out`, in gridtracks.stet. Those about a galler
 - If there's a fraction, the grid is at least as large as the space that you pass.
 - The grid passes the edge of the space only if it has to, and only as far. With the fixed and fitted tracks as they are, no other sizes for the fractions would hold the content in less.
 - If there's room for the gaps and the other tracks, and the fractions' exact shares of what remains would hold all the content, the grid ends exactly at the edge of the space. Each fraction is then within one unit of its share.
-- Otherwise, with a space, a fraction is no larger than its share, rounded up, of what some item across it needs. Or else the grid ends exactly at the edge, and it's no larger than its share of what remains. The exception is a fraction under two spans that partly overlap, if the first of them fits exactly.
+- Otherwise, with a space, only an upper limit is proved. A fraction is no larger than its share, rounded up, of what some item across it needs, or of the remaining space if the grid ends exactly at the edge. Under two spans that partly overlap, it may pass that limit if the first fits exactly.
 - With no space, each fraction is within one unit of its share, at the lowest rate that holds all the content.
 
-For fitted tracks, and for fractions with no space, these bounds are on each track. They don't say that the grid as a whole is the smallest that holds its spans.
+These limits are on each track. For fitted tracks, and for fractions with no space, they don't say that the whole grid is the smallest that holds its spans. And once content takes a fraction past its share of the space, they don't say that the others share the rest by weight.
+
+With a gallery, the rules for tracks apply to the finished rows, and to the columns as you declared them. There the cards and the least width count as content in the gallery's column.
 
 **With a gallery:**
 - Every card is inside the gallery, with the span that it asked for or narrowed to all the gallery's columns. It shares no cell with any other item, and has the gallery's first free cells, in its column if it has one, and in reading order unless the grid is dense.
@@ -181,16 +183,25 @@ For fitted tracks, and for fractions with no space, these bounds are on each tra
 - If a gallery is accepted at one width, any other width can only be refused as `too_many_rows` or `too_large`.
 
 **What's refused:**
-- A valid grid is accepted. That's one whose `areas` draws rectangles, whose names are known, whose positions are inside the columns, and where each automatic item has enough adjacent columns that nothing runs to the end in, starting in its column if it has one. With a gallery, any card will do, but its name has to be on one cell of a fractional column that no other item would cover. The proof covers lengths up to 10 million, weights up to 1,000, and up to 100 million tracks each way. For that and for `max_rows`, it counts rows as if each automatic item had new ones to itself.
+- A valid grid is accepted. The proof covers every grid where:
+  - `areas` has a word for each column and draws rectangles, names are known, and positions are inside the columns.
+  - Without a gallery, each automatic item has enough adjacent columns, from its own if it's given one, that are clear of items that run to the end.
+  - With a gallery, its name is on one cell of a fractional column, which no other item would cover. Any card will do.
+  - Lengths are at most 10 million, weights at most 1,000, and declared columns at most 100 million.
+  - The rows would stay within `max_rows` and 100 million, even if each automatic item had new rows to itself. A tighter `max_rows` is only tested.
 - A refusal for a malformed picture, an unknown name, a gallery's cell, an item that would cover it, a position or a given column that reaches outside the columns, or a position past `max_rows` is true of the row, name or item that it gives.
 
-**How a call ends.** `lay_out` never loops forever, and no input makes it panic. It can still run out of memory, which the proofs leave out. They take Stet's standard library as given, including how it splits a line into words.
+**How a call ends.** `lay_out` never panics, and never loops forever. That leaves out:
+- Time and memory. A call can run out of memory, or take far too long, as REVIEWS.md shows.
+- Building its arguments. A negative length, row or column, or a span or weight of 0, panics in your own code before the call. So check numbers that come from outside.
+
+The proofs take Stet's standard library as given, including how it splits a line into words.
 
 ## What's only tested
-- Just when an automatic item is refused. `no_room` is proved to come only if an item with no column is too wide, or items that run to the end shut the item out further down, and `too_many_rows` only if the count above passes `max_rows`. That such an item is accepted wherever it does fit is compared with a plain search, as are which card the row limit refuses, and which problem is reported if there are several.
+- Just when an automatic item is refused, in a grid that the proof above doesn't cover. Tests compare that with a plain search, along with which card the row limit refuses, and which problem is reported if there are several.
 - That grids beyond those lengths and weights are accepted, up to what an Int holds.
 - That spans which are nested or apart get the smallest grid that holds them, fitted tracks included.
-- That when content takes one fraction past its share, the others share the rest by weight. That's tested for items of one cell. Under spans that partly overlap, rounding can leave a fraction a few units from that share.
+- That when content takes one fraction past its share, the others share the rest by weight. That's tested for items of one cell. Where spans partly overlap, a fraction can be far from that share, and can even get nothing (bug 1 in REVIEWS.md).
 - Which fractions give up length, and which take it, to keep spans that partly overlap inside the space. That has only worked examples.
 - That heights don't affect the columns, and that once items have their cells, their order doesn't affect the sizes.
-- The wording of each `Problem`, the examples above, and that a million items are laid out, with a gallery and without, and with columns and without.
+- The wording of each `Problem`, the examples above, and that a million items are laid out, with a gallery and without, and with columns and without. The times above were measured, and no test compares them. Dense filling can be much slower with columns (bug 2 in REVIEWS.md).
