@@ -32,3 +32,28 @@ Three bugs. None was found in where items go, or in which problem is reported.
 - **Should a bad number be a `Problem`?** A span of 0 or a width of -1 panics in the caller, as the value is built, before `lay_out` can refuse it.
 - **May a card's column make the grid `too_large`?** Two cards 2^62 tall are accepted side by side, but refused if both are given column 0. NOTES.md allows that, though rule 15 says that only the row limit may refuse them. No real screen would meet it.
 - **The open question in NOTES.md** is as it describes: items given columns 2 and then 0 go in (0, 2) and (1, 0). SPEC.md's reading order supports that.
+
+## 2027-01-06, at ba78a41
+Two more bugs, both about time, and no new wrong answer. The code hasn't changed since the review above, so its bugs still stand, and the numbers here go on from them.
+
+### What I tried
+- 60,000 grids that mix fixed, fitted and weighted tracks, with a space and without, against a model in exact fractions. With spans that are nested or apart, no track was more than 1.3 units from it.
+- 60,000 more, where spans may partly overlap. Given a width, adding a unit to it or to one item's content never changed a track's size by more than a unit.
+- The sizes in 40,000 random galleries, against the ticket's rule for their columns and the same tracks in grids with no gallery. All agreed exactly.
+- The large tests from before each of the last two tickets, on the code then and now. The row counts were the same, and the times about the same.
+- Pictures with a million names, masonry in rows of one unit with a footer and without, a million items of random sizes, and a million positioned items. None took more than a few seconds, apart from those below.
+- The demo, and a web page that installed the package. The page was released, and its test got the README's gallery right, with a weight of 2^50 too.
+
+### Bugs, worst first
+**4. A few thousand items of different sizes take minutes in a fine, dense grid.**
+- Input: pictures packed on a canvas, with a track for each pixel. There are 2,048 columns of `:fixed(1)`, `added_rows: :fixed(1)` and `is_dense`. Item i, of 8,000, is automatic with no column, and spans `8 + i * 7919 % 241` rows and `8 + i * 104729 % 251` columns.
+- Right answer: the same layout, in seconds. A separate program placed them in 1.1 seconds, in the same 69,894 rows. For the first 2,000 I compared every item's cells, and they agreed. README.md does warn about many different spans, but its example is 2 seconds for 10,000 items.
+- It took 316 seconds, against 0.08 in reading order. The first 1,000 took 2.4 seconds, 2,000 took 13, and 4,000 took 58. Unlike bug 2, this needs neither columns nor a million items.
+
+**5. One tall automatic item can add over a minute, even in reading order.** This is minor, since it takes a very large grid.
+- Input: 1,000 columns of `:fraction(1)`. Item i, of a million, is at `Area { row: i, column: i % 1000 }`, as on a rota. One more item is `:auto(Span { rows: 1000, columns: 2 })`.
+- Right answer: the same layout, of 1,000,002 rows, in a few seconds. README.md names two things that take much longer, dense filling and items that overlap, and this has neither. The last item has only 2,000 cells.
+- It took 74 seconds, against 0.9 without the last item. With 100,000 positioned items it took 3.7 seconds.
+
+### For the owner to decide
+- **Should a grid with no automatic items pay for its empty cells?** Take a sheet of 4,096 fixed columns, whose only item is a row of totals at `Area { row: 999_999, column: 0, columns: 4096 }`. It took 3.5 GB, though the answer is one rectangle and about a million tracks. README.md says that memory grows with the cells, but running out ends the caller's program, and a `max_rows` of a million lets this through.
