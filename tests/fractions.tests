@@ -1,6 +1,6 @@
 // Checks how large fractions come out under spanning items, against shares that aren't rounded.
 
-import gridtracks { Area, Axis, Grid, Item, Length, Track }
+import gridtracks { Area, Axis, Grid, Item, Length, Span, Track }
 
 type Column = Int where 0 <= it <= 5
 type Sizing = fixed(u8) | fit | even | light(Column) | heavy(u8)
@@ -199,4 +199,38 @@ test "spans that partly overlap stay inside a space that holds them, whichever i
     == [50, 50, 20]
   expect grid.lay_out([across(0, 1, 60), across(1, 2, 100)], width: 120).columns.sizes
     == [20, 50, 50]
+}
+
+fn widths(grid: Grid, items: [Item], space: Length) -> List<Length> {
+  grid.lay_out(items, width: space).columns.sizes
+}
+
+test "under spans that partly overlap, the other fractions share what's left" {
+  (grid, wide) = (even_columns(4), across(1, 2, 1000))
+  expect widths(grid, [across(0, 1, 400), wide], 1200) == [100, 500, 500, 100]
+  expect widths(grid, [across(2, 3, 400), wide], 1200) == [100, 500, 500, 100]
+  expect widths(grid, [across(0, 1, 650), wide], 1200) == [150, 500, 500, 50]
+}
+
+test "they share it by weight, after the gaps and the fixed tracks" {
+  grid = Grid {
+    columns: [:fraction(1), :fraction(1), :fraction(2), :fixed(50), :fraction(3)],
+    column_gap: 10,
+  }
+
+  expect widths(grid, [across(0, 1, 310), across(1, 2, 910)], 1190) == [50, 300, 600, 50, 150]
+}
+
+test "rows share it in the same way" {
+  tall = Item { place: :auto(Span { rows: 2 }) }
+  wide = Item { place: :auto(Span { columns: 2 }) }
+  items = [Item { ..tall, height: 400 }, Item {}, Item { ..tall, height: 1000 }, Item {}, wide]
+  layout = Grid { columns: [:fit, :fit], added_rows: :fraction(1) }.lay_out(items, height: 1200)
+  expect layout.areas.map(area => (area.row, area.column))
+    == [(0, 0), (0, 1), (1, 1), (2, 0), (3, 0)]
+  expect layout.rows.sizes == [100, 500, 500, 100]
+}
+
+test "staying inside the space comes before evenness" {
+  expect widths(even_columns(3), [across(0, 1, 100), across(1, 2, 100)], 140) == [40, 60, 40]
 }
