@@ -234,3 +234,107 @@ test "rows share it in the same way" {
 test "staying inside the space comes before evenness" {
   expect widths(even_columns(3), [across(0, 1, 100), across(1, 2, 100)], 140) == [40, 60, 40]
 }
+
+// Each column is its entry in `sizes` divided by `scale`, so nothing is rounded.
+data Exact { sizes: List<i128>, scale: i128 }
+
+// The most even sizes that hold the items, with the other tracks as they are in `sizes`. The
+// largest fraction can't be under the highest rate that an item asks of those still open, and that
+// item then needs all of its own at that rate.
+fn most_even(grid: Grid, items: [Item], sizes: [Length]) -> Exact {
+  var open: List<Int> = grid.columns.map(track => weight_of(track))
+  var exact = Exact {
+    sizes: List.filled_by(sizes.size, i => if open[i] > 0 { i128(0) } else { i128(sizes[i]) }),
+    scale: 1,
+  }
+
+  loop {
+    var fullest: Area? = none, length: i128 = 0, weight: i128 = 1
+    for item in items {
+      :at(area) = item.place else continue
+      own_weight = open[area.column..area.end_column()].sum()
+      var own_length = exact.scale * (item.width - grid.column_gap * (area.columns - 1))
+      for size in exact.sizes[area.column..area.end_column()] { own_length -= size }
+      if own_weight > 0 and own_length * weight > length * own_weight {
+        (fullest, length, weight) = (area, own_length, own_weight)
+      }
+    }
+
+    area = fullest else return exact
+    exact = Exact { sizes: exact.sizes.map(size => size * weight), scale: exact.scale * weight }
+    for column in area.column..area.end_column() {
+      exact.sizes[column] += length * open[column]
+      open[column] = 0
+    }
+  }
+}
+
+// The smallest space that the most even sizes fit.
+fn least_even_space(grid: Grid, items: [Item]) -> Length {
+  even = most_even(grid, items, widths(grid, items, 0))
+  Int((even.sizes.sum() + even.scale - 1) / even.scale) + grid.column_gap * (grid.columns.size - 1)
+}
+
+test "where the most even sizes fit the space, the fractions get them" (
+  sizings: [Sizing; 6],
+  spans: [(Column, Column, u8); 4],
+  gap: Column,
+  spare: u8,
+) {
+  grid = Grid { columns: sizings.map(sizing => sizing.track()), column_gap: gap }
+  if not grid.columns.any(track => track is :fraction(_)) { return }
+  items = spans.map(((from, to, width)) => across(from, to, 4 * Int(width)))
+  others = widths(grid, items, 0)
+  least = least_even_space(grid, items)
+
+  crossing = items.filter(item => item.width > 0 and crosses_a_fraction(grid, item))
+  overlap = crossing.any(a => crossing.any(b => partly_overlap(a, b)))
+  for space in [least, least + spare, least + 8 * Int(spare)] {
+    sizes = widths(grid, items, space)
+    even = most_even(grid, items + [across(0, 5, space)], others)
+
+    // Each span can cost a unit where they're rounded one at a time, or where it's only rounding
+    // that lets the plain shares hold them.
+    plain = widths(grid, items.filter(item => not crossing.has(item)), space)
+    units = if overlap and sizes != plain { 1 } else { 1 + crossing.size }
+    for column, size in sizes {
+      expect (even.scale * size - even.sizes[column]).abs() < even.scale * units
+    }
+  }
+}
+
+fn crosses_a_fraction(grid: Grid, item: Item) -> Bool {
+  item.place is :at(area)
+    and grid.columns[area.column..area.end_column()].any(track => track is :fraction(_))
+}
+
+test "no fraction keeps length that nothing needs, while an equal one has less" (
+  spans: [(Column, Column, u8); 4],
+  spare: u8,
+) {
+  items = spans.map(((from, to, width)) => across(from, to, 4 * Int(width)))
+  grid = even_columns(6)
+  sizes = widths(grid, items, least_even_space(grid, items) + spare)
+  for rich, more in sizes {
+    for poor, less in sizes {
+      if more <= less + 2 { continue }
+      var moved = copy sizes
+      moved[rich] -= 1
+      moved[poor] += 1
+      expect items.any(
+        item => item.place is :at(area) and moved[area.column..area.end_column()].sum() < item.width
+      )
+    }
+  }
+}
+
+test "what's rounded off under many spans doesn't add up in the fraction that takes the rest" {
+  var items = List<Item>()
+  for i in 0..200 {
+    items.push(Item { place: :at(Area { row: 0, column: 3 * i, columns: 2 }), width: 101 })
+    items.push(Item { place: :at(Area { row: 0, column: 3 * i + 1, columns: 2 }), width: 80 })
+  }
+
+  // Each three columns are 50.5, 50.5 and 29.5 wide.
+  expect widths(even_columns(601), items, 26_120).last() == 20
+}
