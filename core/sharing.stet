@@ -82,6 +82,10 @@ pub fn Pool.share(self, weight: Int) -> i128 { i128(@length) * weight / @weight 
 pub fn Pool.is_fuller_than(self, other: Pool) -> Bool {
   claim result == (@length * other.weight > other.length * @weight)
 
+  if Int.of(@weight) is some(own) and Int.of(other.weight) is some(others) {
+    return i128(@length) * others > i128(other.length) * own
+  }
+
   // The heavier pool is scaled down to the other's weight, since scaling up could overflow.
   if @weight >= other.weight {
     (i128(@length).mul_div(other.weight, @weight, :ceiling) else never) > other.length
@@ -174,6 +178,14 @@ fn divide(slots: [Slot], pool: Pool) -> List<Length> {
   }
 
   sizes
+}
+
+pub fn total(sizes: [Length]) -> i128 {
+  claim result == sizes.sum()
+
+  var sum: i128 = 0
+  for size in sizes { sum += size }
+  sum
 }
 
 pub spec fn total_weight(slots: [Slot]) -> Int { slots.sum(slot => slot.weight) }

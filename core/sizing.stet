@@ -1,7 +1,7 @@
 // Sizes the tracks of one axis. Columns and rows are sized separately, by the same rules.
 
 import ./shares { fit_is_needed, fraction_is_needed, has_fraction, without_fractions }
-import ./sharing { Length, Pool, Slot }
+import ./sharing { Length, Pool, Slot, total }
 import ./squeezing { Need }
 
 part proofs/sizing
@@ -217,14 +217,6 @@ fn need_of(tracks: [Track], sizes: [Length], gap: Length, demand: Demand) -> Nee
   end = demand.start + last + 1
   length = demand.without_gaps(gap) - total(sizes[end..demand.end])
   Need { start: demand.start, end, length: Int(max(length, 0)) }
-}
-
-fn total(sizes: [Length]) -> i128 {
-  claim result == sizes.sum()
-
-  var sum: i128 = 0
-  for size in sizes { sum += size }
-  sum
 }
 
 fn holds(sizes: [Length], gap: Length, demand: Demand) -> Bool {
