@@ -1,7 +1,8 @@
 # Notes
 
 ## Open questions
-1. Should an item with a column go back to a hole above the automatic item before it? The ticket gives it "the highest row where its cells are free", but rule 3 keeps the reading order, and the ticket doesn't lift that. For now it goes back only with dense filling. So items given columns 2 and then 0 go in (0, 2) and (1, 0), and not (0, 2) and (0, 0).
+1. When the most even sizes would pass the edge, should the fractions be as even as the space allows? The ticket only says that staying inside comes first. For now they start from the most even sizes, and the later ones give way. So two items 12 wide, across the first three and the last three of four equal columns, get 0, 4, 8 and 0 in a space of 12, and not 0, 6, 6 and 0.
+2. Should a gallery keep its old columns where the most even sizes change its width? The ticket asks both for those sizes and for the same cells as before, and rule 12 ties a gallery's columns to its width. For now it follows its new width, so its cards can move, and `max_rows` can then refuse other ones. That only happens under spans that partly overlap.
 
 ## Rules that must always hold
 1. An item that I place by name or position is exactly where I put it, in the grid as I declared it. There a gallery is one column and one row.
@@ -18,7 +19,8 @@
 12. The gallery has as many columns as fit, none under its least width, and with their gaps they fill its declared column exactly.
 13. A gallery that's accepted at one width is accepted at every other, unless it passes the row limit or is too large to measure.
 14. An item that I give a column starts in that column, unless a gallery is too narrow for that.
-15. A card's column never gets it refused, except through the row limit.
+15. A card's column never gets it refused, except through the row limit or by making the whole grid too large to measure.
+16. Where the most even sizes that hold the content fit my space, my fractions get them, to within rounding. The one that's largest for its weight is as small as it can be, then the next largest, and so on.
 
 ## Other rules
 - A fractional track is never smaller than its content, as with `1fr` in CSS. The others share the rest, so a grid can come out larger than its space.
@@ -37,8 +39,8 @@
 - Of several problems, one in `areas` is reported first, then the gallery's, then the first of the items that aren't automatic, and then the first automatic one.
 - Without a fraction, spare space is left unused after the last track.
 - A spanning item's extra length goes first to the tracks that are smallest for their weight. CSS shares it out evenly instead.
-- Narrow spans are sized before wide ones, and those that cross a fraction come last. Once items have their cells, their order doesn't affect the sizes. Spans that partly overlap may get a larger grid than the smallest that could hold them, if they're on fitted tracks or there's no space to fill.
-- Staying inside the space comes before the fractions' proportions. Two items 100 wide that share the middle of three even columns get 40, 60 and 40 in a space of 140, and 0, 100 and 0 in one of 100 or less.
+- On fitted tracks, narrow spans are sized before wide ones. Spans that cross a fraction come last. Once items have their cells, their order doesn't affect the sizes. Spans that partly overlap may get a larger grid than the smallest that could hold them, if they're on fitted tracks or there's no space to fill.
+- Staying inside the space comes before evenness. Two items 100 wide that share the middle of three even columns get 40, 60 and 40 in a space of 140, and 0, 100 and 0 in one of 100 or less.
 - When a length is shared, what's rounded off one track is carried to the next, so 100 in three is 33, 33 and 34.
 
 ### With a gallery

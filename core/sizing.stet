@@ -1,5 +1,6 @@
 // Sizes the tracks of one axis. Columns and rows are sized separately, by the same rules.
 
+import ./evening
 import ./shares { fit_is_needed, fraction_is_needed, has_fraction, without_fractions }
 import ./sharing { Length, Pool, Slot, total }
 import ./squeezing { Need }
@@ -93,6 +94,7 @@ fn fill(tracks: [Track], edit sizes: List<Length>, gap: Length, space: Length, c
   }
 
   proved require keeps_fixed(tracks, sizes) and tracks.any(track => track is :fraction(_))
+  proved require sizes == without_fractions(tracks, sizes)
   claim keeps_fixed(tracks, sizes) and none_shrank(old sizes, sizes)
   claim every demand in crossing { is_met(tracks, sizes, gap, demand) }
   claim span_length(sizes, gap, 0, tracks.size) >= space
@@ -132,14 +134,89 @@ fn fill(tracks: [Track], edit sizes: List<Length>, gap: Length, space: Length, c
 
   if crossing.all(demand => holds(plain, gap, demand)) {
     sizes = plain
+  } else if partly_overlap(crossing, tracks.size) {
+    even_out(tracks, edit sizes, gap, space, crossing)
   } else {
+    // Where spans are nested or apart, meeting the narrow ones first is as even, and is quicker.
     meet_all(tracks, edit sizes, gap, crossing)
     meet(tracks, edit sizes, gap, whole)
   }
 }
 
-// Each demand was met without regard to the later ones, and rounded by itself, so the fractions may
-// have more than they need. If that takes the grid past the edge of the space, they give it back.
+// Whether some content starts inside other content's span, and goes on past its end.
+fn partly_overlap(demands: [Demand], track_count: Size) -> Bool {
+  proved require every demand in demands { demand.end <= track_count }
+
+  var furthest = List.filled(track_count, 0)
+  for demand in demands {
+    if demand.length > 0 {
+      furthest[demand.start] = max(furthest[demand.start], demand.end)
+    }
+  }
+
+  demands.any(
+    demand => demand.length > 0
+      and furthest[demand.start + 1..demand.end].any(end => end > demand.end)
+  )
+}
+
+// Gives the empty fractions the most even sizes that hold the demands and fill the space.
+fn even_out(
+  tracks: [Track],
+  edit sizes: List<Length>,
+  gap: Length,
+  space: Length,
+  crossing: [Demand],
+) {
+  spec other = old sizes
+
+  proved require every demand in crossing {
+    demand.end <= tracks.size and has_fraction(tracks, demand)
+  }
+
+  proved require sizes.size == tracks.size and tracks.any(track => track is :fraction(_))
+  proved require sizes == without_fractions(tracks, sizes)
+  claim sizes.size == tracks.size and without_fractions(tracks, sizes) == other
+  claim every demand in crossing { is_met(tracks, sizes, gap, demand) }
+  claim span_length(sizes, gap, 0, tracks.size) >= space
+  claim every at, size in sizes {
+    size == other[at]
+      or fraction_is_needed(tracks, other, gap, crossing, at, size)
+      or shares.is_share_of_space(tracks, sizes, gap, space, at)
+  }
+
+  weights: List<Length> = tracks.map(track => if track is :fraction(weight) { weight } else { 0 })
+  needs = crossing.map(demand => need_of_fractions(tracks, sizes, gap, demand))
+  whole = Demand { start: 0, end: tracks.size, length: space }
+  room = need_of_fractions(tracks, sizes, gap, whole)
+  even = evening.most_even(weights, needs, room.length)
+  sizes = List.filled_by(tracks.size, at => if weights[at] > 0 { even[at] } else { sizes[at] })
+
+  prove are_added(tracks, weights, other, even, sizes)
+  prove without_fractions(tracks, sizes) == other
+  proof fractions_meet_demand(tracks, weights, other, even, sizes, gap, whole, room)
+  prove every i, demand in crossing {
+    is_met(tracks, sizes, gap, demand) and every at, size in even {
+      if size > 0 and evening.allows(weights, needs[i], at, size) {
+        shares.demand_rate(tracks, other, gap, demand).allows(size, weights[at])
+      }
+    }
+  } by {
+    fractions_meet_demand(tracks, weights, other, even, sizes, gap, demand, needs[i])
+  }
+}
+
+// What a demand needs of its fractions, beyond its gaps and its other tracks. That may be nothing.
+fn need_of_fractions(tracks: [Track], sizes: [Length], gap: Length, demand: Demand) -> Need {
+  proved require demand.end <= tracks.size == sizes.size and has_fraction(tracks, demand)
+  claim is_need_of_fractions(result, without_fractions(tracks, sizes), gap, demand)
+
+  length = fractions_pool(tracks, sizes, gap, demand)?.length else 0
+  Need { start: demand.start, end: demand.end, length }
+}
+
+// The most even sizes may add up to more than others that would hold the demands. If they take the
+// grid past the edge of the space, the fractions give length back.
 fn pull_in(
   tracks: [Track],
   edit sizes: List<Length>,

@@ -190,7 +190,7 @@ fn even_columns(count: Size) -> Grid { Grid { columns: List.filled(count, Track.
 test "rounding doesn't push the grid past its space when one fraction is full" {
   full = Item { place: :at(Area { row: 0, column: 6 }), width: 100 }
   items = [across(0, 3, 42), across(4, 5, 21), across(2, 4, 31), full]
-  expect even_columns(7).lay_out(items, width: 163).columns.sizes == [10, 11, 10, 11, 11, 10, 100]
+  expect even_columns(7).lay_out(items, width: 163).columns.sizes == [10, 11, 10, 11, 10, 11, 100]
 }
 
 test "spans that partly overlap stay inside a space that holds them, whichever is on the left" {

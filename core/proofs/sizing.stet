@@ -172,3 +172,71 @@ proof fn grown_is_pinched(
     need_stands_for_demand(needs[i], tracks, sizes, gap, demands[i], squeezed)
   }
 }
+
+spec fn is_need_of_fractions(need: Need, other: [Length], gap: Int, demand: Demand) -> Bool {
+  need.start == demand.start
+    and need.end == demand.end
+    and need.length == max(0, demand.length - span_length(other, gap, demand.start, demand.end))
+}
+
+// The sizes are the fractions' `even` ones, and the `other` tracks'.
+spec fn are_added(
+  tracks: [Track],
+  weights: [Length],
+  other: [Length],
+  even: [Length],
+  sizes: [Length],
+) -> Bool {
+  tracks.size == weights.size == other.size == even.size == sizes.size
+    and every at, track in tracks {
+      weights[at] == shares.fraction_weight(track) and sizes[at] == other[at] + even[at]
+    }
+}
+
+proof fn sums_are_added(
+  tracks: [Track],
+  weights: [Length],
+  other: [Length],
+  even: [Length],
+  sizes: [Length],
+  start: Int,
+  end: Int,
+) {
+  require are_added(tracks, weights, other, even, sizes), 0 <= start <= end <= tracks.size
+  claim sizes[start..end].sum() == other[start..end].sum() + even[start..end].sum()
+  claim weights[start..end].sum() == tracks[start..end].sum(track => shares.fraction_weight(track))
+  decreases end - start
+
+  if start < end {
+    sums_are_added(tracks, weights, other, even, sizes, start, end - 1)
+  }
+}
+
+proof fn fractions_meet_demand(
+  tracks: [Track],
+  weights: [Length],
+  other: [Length],
+  even: [Length],
+  sizes: [Length],
+  gap: Length,
+  demand: Demand,
+  need: Need,
+) {
+  spec given = even[need.start..need.end].sum()
+
+  require are_added(tracks, weights, other, even, sizes), demand.end <= tracks.size
+  require is_need_of_fractions(need, other, gap, demand), given >= need.length
+
+  claim span_length(sizes, gap, demand.start, demand.end) >= demand.length
+  claim if given == need.length > 0 {
+    span_length(sizes, gap, demand.start, demand.end) == demand.length
+  }
+
+  claim every at, size in even {
+    if size > 0 and evening.allows(weights, need, at, size) {
+      need.length > 0 and shares.demand_rate(tracks, other, gap, demand).allows(size, weights[at])
+    }
+  }
+
+  sums_are_added(tracks, weights, other, even, sizes, demand.start, demand.end)
+}
