@@ -95,6 +95,15 @@ test "automatic items that reach past the rows that a list can hold are too larg
   expect Grid { ..grid, gallery }.lay_out(items) fails :too_large
 }
 
+test "an item that follows a very tall one is refused at once" {
+  grid = Grid { columns: [:fit], is_dense: each(false, true) }
+  next = Item { place: :auto(each(Span {}, Span { column: 0 })) }
+  expect grid.lay_out([Item { place: :auto(Span { rows: 1 << 56 }) }, next]) fails :too_large
+
+  items = [Item { place: :auto(Span { rows: 1 << 40 }) }, next]
+  expect Grid { ..grid, max_rows: 1 << 40 }.lay_out(items) fails :too_many_rows(1)
+}
+
 test "max_rows limits what the items ask for, and not the declared rows" {
   grid = Grid { columns: [:fit], rows: [:fit, :fit, :fit], max_rows: 1 }
   layout = grid.lay_out([Item { place: :at_to_end(Area { row: 0, column: 0 }) }])
