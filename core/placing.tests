@@ -43,3 +43,32 @@ test "an item may fit above one that runs to the end, but not below it" {
   expect corners(placed([side, tall], 2)) == [(1, 0), (0, 1)]
   expect placed([side, wide, wide], 2, is_dense: each(false, true)) fails :no_room(2)
 }
+
+type Extent = Int where 1 <= it <= 3
+type Height = few(Extent) | very_many(Extent)
+
+// A search that went down a row at a time, anywhere, would never finish this.
+test "in reading order, items of any height are placed or refused at once" (
+  wishes: List<(Height, Extent, Extent?)>,
+) {
+  places = wishes.map(((height, columns, column)) => {
+    rows = match height {
+      :few(count) => Int(count)
+      :very_many(count) => count << 53
+    }
+
+    Place.auto(Span { rows, columns, column: column.map(number => Size(number - 1)) })
+  })
+
+  var last_row = 0
+  for count in 1..=places.size {
+    :auto(span) = places[count - 1] else never
+    areas = placed(places[..count], 5) catch problem {
+      expect problem is :too_large and last_row + span.rows > 1 << 56
+      return
+    }
+
+    expect areas[count - 1].row <= last_row
+    last_row = max(last_row, areas[count - 1].end_row())
+  }
+}
