@@ -27,7 +27,7 @@
 - A named area with no item in it doesn't keep its cells, so automatic items flow into it. An empty item placed there keeps them out.
 - Items that are placed by name or position may overlap each other, so that a badge can lie on a picture.
 - Fitted tracks don't depend on the space, and don't give way to keep the grid inside it. Items 60 and 100 wide that share the middle of three fitted columns get 30, 50 and 50, even in a space of 120.
-- `max_rows` has no default. Without it, an item at row 2^40 ends the caller's program for lack of memory. An automatic item that reaches past row 2^56 is refused as too large.
+- `max_rows` has no default. Without it, an item at row 2^40 ends the caller's program for lack of memory. An automatic item that reaches past row 2^56 is refused as too large, and without a gallery, so is a positioned one.
 - Only a single dot in `areas` names nothing. `...` is a name like any other, so `"... a ..."` is refused as not a rectangle.
 - Automatic items flow around all the others, even those that come later in the list.
 - Without a gallery, rows are only added at the end. So cards that don't fit above a footer in `areas` go on below it, and a sidebar that runs to the end crosses it.

@@ -104,6 +104,11 @@ test "an item that follows a very tall one is refused at once" {
   expect Grid { ..grid, max_rows: 1 << 40 }.lay_out(items) fails :too_many_rows(1)
 }
 
+test "a positioned item that reaches past the rows that a list can hold is too large" {
+  far = Item { place: :at(Area { row: 1, column: 0, rows: 1 << 56 }) }
+  expect Grid { columns: [:fit] }.lay_out([far]) fails :too_large
+}
+
 test "max_rows limits what the items ask for, and not the declared rows" {
   grid = Grid { columns: [:fit], rows: [:fit, :fit, :fit], max_rows: 1 }
   layout = grid.lay_out([Item { place: :at_to_end(Area { row: 0, column: 0 }) }])

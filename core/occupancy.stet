@@ -19,19 +19,14 @@ pub fn Occupancy.new(column_count: Size) -> Occupancy {
 }
 
 pub fn Occupancy.mark(edit self, area: Area) {
-  proved require area.end_column() <= @column_count()
+  proved require area.end_column() <= @column_count() and area.end_row() <= deepest_row
   claim @column_count() == (old self).column_count() and @covers(area)
   claim @keeps_all_of(old self)
-  claim area.end_row() <= deepest_row
   claim every other: Area {
     @is_free(other) == ((old self).is_free(other) and not other.overlaps(area))
   }
 
-  for at in area.column..area.end_column() {
-    invariant at == area.column or area.end_row() <= deepest_row
-
-    @columns[at].mark(area.row, area.end_row())
-  }
+  for at in area.column..area.end_column() { @columns[at].mark(area.row, area.end_row()) }
 }
 
 // Takes the area and all the cells above it. Unlike `mark`, this needs no memory for their rows.
@@ -178,12 +173,12 @@ pub fn Occupancy.highest_free(self, from: Cell, span: Span, column: Size) -> Are
   }
 }
 
-fn Column.mark(edit self, start: Size, end: Int) {
+// Rows that go on from the filled ones take no memory, however many they are.
+fn Column.mark(edit self, start: Size, end: Size) {
   require start < end
   claim every row: Int { @has(row) == ((old self).has(row) or start <= row < end) }
 
-  claim end <= deepest_row
-
+  if start <= @filled_to { return @fill_to(end) }
   if @taken.size < end { @taken.grow_to(end, false) }
   @taken[start..end].fill(true)
 }
@@ -196,19 +191,20 @@ fn Column.fill_to(edit self, end: Size) {
 
 fn Column.is_closed_at(self, row: Int) -> Bool { @closed_from is some(top) and top <= row }
 
-// Returns the row after the last marked one in `start..end`, or else after the last filled one, or
-// `start` if there's neither.
+// Returns the row after the last marked one in `start..end`, or after all the filled ones if that's
+// lower, or `start` if there's neither.
 fn Column.skip_taken(self, start: Size, end: Int) -> Int {
   require start < end
   claim result >= start
-  claim result == start or (result <= min(end, deepest_row) and @has(result - 1))
+  claim result <= max(start, deepest_row)
+    and every row in start..result { not @is_free(row, row + end - start) }
   claim if not @is_closed_at(end - 1) { (result == start) == @is_free(start, end) }
 
   for row in reverse start..min(end, @taken.size) {
-    if @taken[row] { return row + 1 }
+    if @taken[row] { return max(row + 1, @filled_to) }
   }
 
-  if start < @filled_to { min(end, @filled_to) } else { start }
+  max(start, @filled_to)
 }
 
 pub spec fn Occupancy.column_count(self) -> Int { @columns.size }

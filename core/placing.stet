@@ -262,6 +262,7 @@ fn mark_pinned(places: [Place], frame: Frame) -> Occupancy {
   var taken = Occupancy(frame.column_count)
   for item, place in places {
     area = frame.pinned_area(place, item) else continue
+    if area.end_row() > occupancy.deepest_row { fail Problem.too_large }
     taken.mark(area)
     if place.runs_to_end() { taken.close(area) }
   }
