@@ -2,6 +2,7 @@
 // should take a few seconds at most, so that leaves room for a slow machine.
 
 import gridtracks { Area, Grid, Item, Layout, Span, Track }
+import random
 import tasks
 
 fn timed(label: Str, grid: Grid, items: [Item]) -> Layout {
@@ -30,6 +31,7 @@ fn main() {
   pack_pictures()
   pack_bookings()
   fit_into_rota()
+  for seed in 0..24 { lay_out_drawn(seed) }
 }
 
 fn pack_pictures() {
@@ -62,4 +64,29 @@ fn fit_into_rota() {
   items.push(Item { place: :auto(Span { rows: 1000, columns: 2 }) })
   layout = timed("a tall item in a rota", even_columns(1000), items)
   check(layout.rows.sizes.size == 1_000_002 and starts_in(layout.areas[1_000_000], 999_002, 0))
+}
+
+// Draws a grid whose automatic items have some 50 million cells between them. The seeds go through
+// each mix of dense filling, given columns and positioned items to flow around.
+fn lay_out_drawn(seed: Int) {
+  var rng = random.new(u64(seed))
+  (is_dense, has_columns, has_positioned) = (seed % 2 == 1, seed / 2 % 2 == 1, seed / 4 % 2 == 1)
+  column_count = 300 + rng.below(1700)
+  most_rows = [2, 30, 1000][seed / 8]
+  most_columns = 20 + rng.below(280)
+
+  var items = List<Item>()
+  for _ in 0..200_000_000 / ((1 + most_rows) * (1 + most_columns)) {
+    (rows, columns) = (1 + rng.below(most_rows), 1 + rng.below(most_columns))
+    column: Size? = if has_columns { rng.below(column_count + 1 - columns) } else { none }
+    items.push(Item { place: :auto(Span { rows, columns, column }) })
+  }
+
+  if has_positioned {
+    for row in 0..100_000 {
+      items.push(Item { place: :at(Area { row, column: rng.below(column_count) }) })
+    }
+  }
+
+  _ = timed("seed {seed}", Grid { ..even_columns(column_count), is_dense }, items)
 }
