@@ -1,15 +1,19 @@
 // Keeps track of which cells are taken, and finds free ones. There's no last row.
 
-import ./cells { Area, Cell, Span }
+import ./cells { Area, Cell, Count, Span }
+import ./flags { Flags, either, first_unset, stretched, with_bits }
 
 // No list is longer than this, so no grid has this row, and no marked cell is in it.
 pub const deepest_row = 1 << 56
 
+// No area starts in this row or below it, so one that's blocked until here is blocked for good.
+const never_clear = deepest_row + 1
+
 pub type Occupancy { columns: List<Column> }
 
-// `taken` has a flag for each row, down to the last one that was marked. All the rows above
-// `filled_to`, and all those from `closed_from` on, are taken too.
-type Column { taken: List<Bool> = [], filled_to: Size = 0, closed_from: Size? = none }
+// `taken` has the rows that were marked. All those above `filled_to`, and all those from
+// `closed_from` on, are taken too.
+type Column { taken: Flags = Flags.new(), filled_to: Size = 0, closed_from: Size? = none }
 
 pub fn Occupancy.new(column_count: Size) -> Occupancy {
   claim result.column_count() == column_count
@@ -57,130 +61,166 @@ pub fn Occupancy.close(edit self, area: Area) {
   }
 }
 
-// Returns the first free area of this span, in reading order, that starts at or after `from`.
+// Returns the first free area that suits the span, in reading order, that starts at or after
+// `from`. If the span has a column, only that area's columns are looked at.
 pub fn Occupancy.first_free(self, from: Cell, span: Span) -> Area? {
   proved require from.row < deepest_row
+  proved require span.column is not some(column) or column + span.columns <= @column_count()
   claim if result is some(area) {
-    area.rows == span.rows
-      and area.columns == span.columns
-      and @is_free(area)
-      and (area.row > from.row or (area.row == from.row and area.column >= from.column))
+    area.suits(span) and @is_free(area) and not area.is_before(from.row, from.column)
   }
 
   // No free area is passed over.
   claim every other: Area {
-    if other.has_span(span) and @is_free(other) and not other.is_before(from.row, from.column) {
+    if other.suits(span) and @is_free(other) and not other.is_before(from.row, from.column) {
       result is some(area) and not other.starts_before(area)
     }
   }
 
-  var row: Int = from.row, first: Int = from.column
+  left = span.column else 0
+  right = span.column else (@columns.size - span.columns)
+  first_row = Band { top: from.row, end: from.row + 1 }
+  if @search(span, first_row, max(left, from.column), right) is :found(area) { return area }
+
+  var top = first_row.end
+  while top < never_clear {
+    decreases never_clear - top
+    invariant top > from.row and @are_blocked(span, from.row + 1, top, left, right + 1)
+
+    // `stet add` needs the `max` to see that the search ends.
+    band = Band { top, end: min(top + 64, never_clear) }
+    match @search(span, band, left, right) {
+      :found(area) => return area
+      :blocked(until) => top = max(until, band.end)
+    }
+  }
+
+  none
+}
+
+// The rows in `top..end`, where an area might start. There's a bit for each in one word, so they're
+// all tried at once.
+data Band { top: Size, end: Int } where top < end <= min(top + 64, never_clear)
+
+// If nothing is found, nothing can start in any row before `until`, which may be far below the
+// band.
+type Search = found(Area) | blocked(until: Int)
+
+// Finds the first free area that starts in the band, and in a column from `left` to `right`.
+fn Occupancy.search(self, span: Span, band: Band, left: Size, right: Int) -> Search {
+  proved require right + span.columns <= @columns.size
+  claim match result {
+    :found(area) => @is_first(area, span, band, left, right + 1)
+    :blocked(until) => until >= band.end and @are_blocked(span, band.top, until, left, right + 1)
+  }
+
+  var best: Area? = none, next = never_clear, column: Int = left
+  while column <= right {
+    invariant left <= column
+    invariant if best is some(area) {
+      area.row > band.top and @is_first(area, span, band, left, min(column, right + 1))
+    } else {
+      next >= band.end and @are_blocked(span, band.top, next, left, column)
+    }
+
+    // An area that's further right only comes first if it's higher.
+    higher = Band { ..band, end: best?.row else band.end }
+    match @probe(span, higher, column) {
+      :open(row) => {
+        area = Area { row, column, rows: span.rows, columns: span.columns }
+        if row == band.top { return :found(area) }
+        best = area
+        column += 1
+      }
+      :blocked(last, until) => {
+        next = min(next, until)
+        column = last + 1
+      }
+    }
+  }
+
+  if best is some(area) { :found(area) } else { :blocked(next) }
+}
+
+// The highest row where an area can start. Or else it can't start in any row before `until`, and
+// nor can one that's further right, as far as column `last`.
+type Probe = open(row: Size) | blocked(last: Size, until: Int)
+
+// Tries the area that starts in this column, in each row of the band. Whatever is in a wide area's
+// way is likely to be wide too, or at its edge, so a few columns are tried before them all.
+inline fn Occupancy.probe(self, span: Span, band: Band, column: Size) -> Probe {
+  proved require column + span.columns <= @columns.size
+  claim @is_right(result, span, band, column)
+  claim if result is :open(row) {
+    @is_free(Area { row, column, rows: span.rows, columns: span.columns })
+  }
+
+  var stride = max(1, span.columns / 2)
   loop {
-    // The search only moves on. `stet add` needs this to see that it ends.
-    invariant first >= 0 and (row > from.row or (row == from.row and first == from.column))
+    decreases stride
+    invariant 1 <= stride <= span.columns
 
-    // Nothing was free in the rows that have been searched or skipped.
-    invariant every other: Area {
-      if other.has_span(span)
-          and other.is_before(row, first)
-          and not other.is_before(from.row, from.column) {
-        not @is_free(other)
-      }
-    }
-
-    // If nothing fits in a whole row, nothing will until one of its blocked columns clears.
-    var next_row: Int? = if first > 0 { row + 1 } else { none }
-    var start = first
-    for at in first..@columns.size {
-      invariant first <= start <= at and at - start < span.columns
-
-      // The columns from `start` are a run that's free for the span's whole height.
-      invariant every c in start..at { @columns[c].is_free(row, row + span.rows) }
-
-      invariant if next_row is some(next) {
-        row < next <= deepest_row and (first == 0 or next == row + 1)
-      } else {
-        first == 0
-      }
-
-      invariant every other: Area {
-        if other.has_span(span)
-            and first <= other.column < start
-            and row <= other.row < (next_row else other.row + 1) {
-          not @is_free(other)
-        }
-      }
-
-      clear_row = @columns[at].skip_taken(row, row + span.rows)
-      if @columns[at].is_closed_at(row + span.rows - 1) {
-        start = at + 1
-      } else if clear_row > row {
-        start = at + 1
-        next_row = min(clear_row, next_row else clear_row)
-      } else if at + 1 - start == span.columns {
-        return Area { row, column: start, rows: span.rows, columns: span.columns }
-      }
-    }
-
-    row = try next_row
-    first = 0
+    probe = @sample(span, band, column, stride)
+    if stride == 1 or probe is :blocked(_, _) { return probe }
+    stride = max(1, stride / 4)
   }
 }
 
-// Returns the highest free area of this span that starts in `column`, at or after `from`. It only
-// looks at that area's columns, so it takes no longer in a wide grid.
-pub fn Occupancy.highest_free(self, from: Cell, span: Span, column: Size) -> Area? {
-  proved require from.row < deepest_row and column + span.columns <= @column_count()
-  claim if result is some(area) {
-    area.has_span(span)
-      and area.column == column
-      and @is_free(area)
-      and not area.is_before(from.row, from.column)
+// Probes just the area's edges, and the columns that are `stride` apart. It goes from right to
+// left, so that what it finds is in the way of as many later areas as it can be.
+inline fn Occupancy.sample(self, span: Span, band: Band, column: Size, stride: Count) -> Probe {
+  proved require column + span.columns <= @columns.size
+  claim @is_right(result, span, band, column)
+  claim if stride == 1 and result is :open(row) {
+    @is_free(Area { row, column, rows: span.rows, columns: span.columns })
   }
 
-  // No free area is passed over.
-  claim every other: Area {
-    if other.has_span(span)
-        and other.column == column
-        and @is_free(other)
-        and not other.is_before(from.row, from.column) {
-      result is some(area) and area.row <= other.row
-    }
-  }
-
-  var row: Int = if column < from.column { from.row + 1 } else { from.row }
-  spec first_row = row
+  var blocked: u64 = 0, at = column + span.columns - 1
   loop {
-    // The search only moves down. `stet add` needs this to see that it ends.
-    decreases Int.max_value() - row
-    invariant every other: Area {
-      if other.has_span(span) and other.column == column and first_row <= other.row < row {
-        not @is_free(other)
+    decreases at - column
+    invariant column <= at < column + span.columns
+    invariant every row in band.top..band.end {
+      if has_bit(blocked, row - band.top) {
+        any c in at + 1..column + span.columns { not @columns[c].is_free(row, row + span.rows) }
+      } else {
+        stride > 1
+          or every c in at + 1..column + span.columns { @columns[c].is_free(row, row + span.rows) }
       }
     }
 
-    top = row
-    for at in column..column + span.columns {
-      invariant top <= row <= deepest_row
-
-      if @columns[at].is_closed_at(row + span.rows - 1) { return none }
-      row = @columns[at].skip_taken(row, row + span.rows)
-    }
-
-    if row == top {
-      return Area { row, column, rows: span.rows, columns: span.columns }
-    }
+    (clear, starts) = @columns[at].blocked_starts(band, span.rows)
+    blocked = either(blocked, starts)
+    row = band.top + first_unset(blocked)
+    if row >= band.end { return :blocked(at, max(clear, band.end)) }
+    if at == column { return :open(row) }
+    at = max(column, at - stride)
   }
+}
+
+// Where this many rows can't start: in any row from the band's top to just before the first result,
+// nor in a row of the band whose bit is set in the second.
+inline fn Column.blocked_starts(self, band: Band, rows: Count) -> (Int, u64) {
+  claim every row in band.top..min(result.0, never_clear) { not @is_free(row, row + rows) }
+  claim every row in band.top..band.end {
+    has_bit(result.1, row - band.top) == not @is_free(row, row + rows)
+  }
+
+  bottom = band.top + rows - 1
+  if @is_closed_at(bottom) { return (never_clear, u64.max_value()) }
+  clear = max(@filled_to, @taken.after_last(band.top, bottom))
+  if clear >= band.end { return (clear, u64.max_value()) }
+
+  // Each start that's lower by a row reaches one more, from `bottom` on.
+  var starts = with_bits(stretched(@taken.word_from(bottom), rows), 0, clear - band.top)
+  if @closed_from is some(row) { starts = with_bits(starts, row - bottom, 64) }
+  (clear, starts)
 }
 
 // Rows that go on from the filled ones take no memory, however many they are.
 fn Column.mark(edit self, start: Size, end: Size) {
-  require start < end
   claim every row: Int { @has(row) == ((old self).has(row) or start <= row < end) }
 
-  if start <= @filled_to { return @fill_to(end) }
-  if @taken.size < end { @taken.grow_to(end, false) }
-  @taken[start..end].fill(true)
+  if start <= @filled_to { @fill_to(end) } else { @taken.set(start, end) }
 }
 
 fn Column.fill_to(edit self, end: Size) {
@@ -191,20 +231,40 @@ fn Column.fill_to(edit self, end: Size) {
 
 fn Column.is_closed_at(self, row: Int) -> Bool { @closed_from is some(top) and top <= row }
 
-// Returns the row after the last marked one in `start..end`, or after all the filled ones if that's
-// lower, or `start` if there's neither.
-fn Column.skip_taken(self, start: Size, end: Int) -> Int {
-  require start < end
-  claim result >= start
-  claim result <= max(start, deepest_row)
-    and every row in start..result { not @is_free(row, row + end - start) }
-  claim if not @is_closed_at(end - 1) { (result == start) == @is_free(start, end) }
-
-  for row in reverse start..min(end, @taken.size) {
-    if @taken[row] { return max(row + 1, @filled_to) }
+// No area of this size is free, that starts in rows `top..end` and columns `left..right`.
+spec fn Occupancy.are_blocked(self, span: Span, top: Int, end: Int, left: Int, right: Int) -> Bool {
+  every area: Area {
+    if area.has_span(span) and top <= area.row < end and left <= area.column < right {
+      not @is_free(area)
+    }
   }
+}
 
-  max(start, @filled_to)
+// The area is the first that's free, of those that start in the band and in columns `left..right`.
+spec fn Occupancy.is_first(
+  self,
+  area: Area,
+  span: Span,
+  band: Band,
+  left: Int,
+  right: Int,
+) -> Bool {
+  area.has_span(span)
+    and @is_free(area)
+    and band.top <= area.row < band.end
+    and left <= area.column < right
+    and @are_blocked(span, band.top, area.row, left, right)
+    and @are_blocked(span, area.row, area.row + 1, left, area.column)
+}
+
+// Whatever the probe rules out is really blocked.
+spec fn Occupancy.is_right(self, probe: Probe, span: Span, band: Band, column: Int) -> Bool {
+  match probe {
+    :open(row) =>
+      band.top <= row < band.end and @are_blocked(span, band.top, row, column, column + 1)
+    :blocked(last, until) =>
+      last >= column and until >= band.end and @are_blocked(span, band.top, until, column, last + 1)
+  }
 }
 
 pub spec fn Occupancy.column_count(self) -> Int { @columns.size }
@@ -239,9 +299,7 @@ pub spec fn Occupancy.is_free(self, area: Area) -> Bool {
 }
 
 spec fn Column.has(self, row: Int) -> Bool {
-  0 <= row < @filled_to
-    or (0 <= row < @taken.size and @taken[row])
-    or (@closed_from is some(top) and top <= row)
+  0 <= row < @filled_to or @taken.has(row) or (@closed_from is some(top) and top <= row)
 }
 
 spec fn Column.is_free(self, start: Int, end: Int) -> Bool {

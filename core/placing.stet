@@ -231,9 +231,11 @@ fn Frame.find_cells(self, taken: Occupancy, from: Cell, span: Span, item: Size) 
     }
   }
 
-  column = span.column else return taken.first_free(from, span)
-  if column + span.columns > @column_count { fail Problem.outside_columns(item) }
-  taken.highest_free(from, span, column)
+  if span.column is some(column) and column + span.columns > @column_count {
+    fail Problem.outside_columns(item)
+  }
+
+  taken.first_free(from, span)
 }
 
 // Marks the cells of the items that aren't automatic.
