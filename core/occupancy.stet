@@ -298,6 +298,13 @@ pub spec fn Occupancy.is_free(self, area: Area) -> Bool {
   }
 }
 
+// No area that suits the span is free, before this cell.
+pub spec fn Occupancy.has_none_before(self, span: Span, cell: Cell) -> Bool {
+  every area: Area {
+    if area.suits(span) and area.is_before(cell.row, cell.column) { not @is_free(area) }
+  }
+}
+
 spec fn Column.has(self, row: Int) -> Bool {
   0 <= row < @filled_to or @taken.has(row) or (@closed_from is some(top) and top <= row)
 }
@@ -314,4 +321,16 @@ pub proof fn free_avoids_taken(occupancy: Occupancy, free: Area, taken: Area) {
 pub proof fn free_avoids_closed(occupancy: Occupancy, free: Area, closed: Area) {
   require occupancy.is_free(free), occupancy.is_closed(closed)
   claim not free.is_in_path_of(closed)
+}
+
+pub proof fn wider_is_no_earlier(occupancy: Occupancy, narrow: Span, wide: Span, cell: Cell) {
+  require narrow.rows == wide.rows, narrow.column == wide.column, narrow.columns <= wide.columns
+  require occupancy.has_none_before(narrow, cell)
+  claim occupancy.has_none_before(wide, cell)
+
+  prove every area: Area {
+    if area.suits(wide) and area.is_before(cell.row, cell.column) { not occupancy.is_free(area) }
+  } by {
+    prove not occupancy.is_free(Area { ..area, columns: narrow.columns })
+  }
 }

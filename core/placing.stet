@@ -1,6 +1,7 @@
 // Gives every item its cells.
 
 import ./cells { Area, Cell, Span }
+import ./cursors { Cursors }
 import ./occupancy { Occupancy, free_avoids_closed, free_avoids_taken }
 import ./problem { Problem }
 
@@ -28,8 +29,6 @@ pub data Frame {
 
 // There's an area for each place, in the same order.
 pub data Placement { areas: List<Area>, row_count: Size }
-
-const origin = Cell { row: 0, column: 0 }
 
 pub fn place_all(places: [Place], frame: Frame) -> Placement {
   proved require frame.holds_its_names()
@@ -106,11 +105,8 @@ fn flow(places: [Place], frame: Frame) -> List<Area> {
     if asked_area(place, frame.names) is some(area) { area.end_row() <= pinned_depth }
   }
 
-  var areas = List<Area>(), cursor = origin
-
-  // Cells are never freed, so a dense search can resume where the last one for its span ended.
-  // Starting each from the origin would take quadratic time.
-  var dense_cursors = Map<Span, Cell>()
+  var areas = List<Area>(), cursor = Cell { row: 0, column: 0 }
+  var dense_cursors = Cursors()
   for item, place in places {
     invariant covers_pinned(taken, places, frame.names)
     invariant is_as_asked(places[..item], frame.names, areas)
@@ -140,18 +136,7 @@ fn flow(places: [Place], frame: Frame) -> List<Area> {
       }
     }
 
-    invariant every span: Span {
-      every other: Area {
-        if dense_cursors.get(span) is some(from)
-            and other.suits(span)
-            and other.is_before(from.row, from.column) {
-          not taken.is_free(other)
-        }
-      }
-    }
-
-    invariant cursor.row < occupancy.deepest_row
-      and every _, from in dense_cursors { from.row < occupancy.deepest_row }
+    invariant dense_cursors.pass_nothing_free(taken) and cursor.row < occupancy.deepest_row
     invariant autos_pass_no_hole(places, frame, areas)
 
     invariant every area in areas {
@@ -162,7 +147,7 @@ fn flow(places: [Place], frame: Frame) -> List<Area> {
       :at(area) | :at_to_end(area) => areas.push(area)
       :named(name) | :named_to_end(name) => areas.push(frame.look_up(name, item))
       :auto(span) => {
-        from = if frame.is_dense { dense_cursors.get(span) else origin } else { cursor }
+        from = if frame.is_dense { dense_cursors.start_for(span) } else { cursor }
         area = frame.find_cells(taken, from, span, item) else {
           prove every column in 0..=frame.column_count - span.columns {
             if span.may_start_in(column) { is_shut(places, frame.names, column, span.columns) }
@@ -205,7 +190,7 @@ fn flow(places: [Place], frame: Frame) -> List<Area> {
         if frame.is_dense { taken.mark(area) } else { taken.fill_to(area) }
         areas.push(area)
         cursor = Cell { row: area.row, column: area.end_column() }
-        if frame.is_dense { dense_cursors[span] = cursor }
+        if frame.is_dense { dense_cursors.record(span, cursor) }
       }
     }
   }
