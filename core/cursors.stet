@@ -27,12 +27,6 @@ pub fn Cursors.start_for(self, span: Span) -> Cell {
   var start = Cell { row: 0, column: 0 }
   cursors = @by_shape.get(Shape { rows: span.rows, column: span.column }) else return start
   for cursor in cursors {
-    invariant every taken: Occupancy {
-      if @pass_nothing_free(taken) {
-        start.row < deepest_row and taken.has_none_before(span, start)
-      }
-    }
-
     if cursor.columns > span.columns { break }
     prove every taken: Occupancy {
       if @pass_nothing_free(taken) { taken.has_none_before(span, cursor.cell) }

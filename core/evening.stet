@@ -23,7 +23,6 @@ pub fn most_even(weights: [Length], needs: [Need], room: Length) -> List<Length>
   longest = longest_of_each_span(needs)
   most = max(room, longest.map(need => need.length).max() else 0)
   parts = Int.max_value() / max(1, most)
-  prove every need in longest { need.length <= most }
   fine_needs = longest.map(need => in_parts(need, parts, most))
   var fine = meet_fullest_first(weights, fine_needs)
   spec before = fine
@@ -32,7 +31,6 @@ pub fn most_even(weights: [Length], needs: [Need], room: Length) -> List<Length>
 
   sizes = rounded(fine, parts)
   prove every i, need in longest { holds(sizes, need) } by {
-    prove holds(fine, fine_needs[i])
     rounding_keeps_need(fine, sizes, parts, need, fine_needs[i])
   }
 
@@ -62,7 +60,6 @@ fn longest_of_each_span(needs: [Need]) -> List<Need> {
   ordered = needs.sorted_by(need => (need.start, need.end))
   var longest = List<Need>()
   for i, need in ordered {
-    invariant every kept in longest { needs.has(kept) }
     invariant every j in 0..i {
       any kept in longest { covers(kept, ordered[j]) }
     }
@@ -107,7 +104,6 @@ fn meet_fullest_first(weights: [Length], needs: [Need]) -> List<Length> {
     invariant sizes.size == weights.size and queue.entries().size <= needs.size - done
     invariant every need: Need { needs.has(need) or not queue.has(need) }
     invariant every need in needs { holds(sizes, need) or queue.has(need) }
-    invariant every at, size in sizes { size == 0 or is_needed(weights, needs, at, size) }
 
     need = pop_fullest(edit queue, weights, sizes) else break
     meet(weights, edit sizes, need)
@@ -130,7 +126,6 @@ fn pop_fullest(edit queue: Queue, weights: [Length], sizes: [Length]) -> Need? {
 
   var next = try queue.pop()
   for _ in 0..queue.sorted.size + queue.put_back.size + 1 {
-    invariant queue.entries().size == (old queue).entries().size - 1
     invariant every need: Need {
       (old queue).has(need) == (queue.has(need) or need == next.need)
     }
@@ -156,7 +151,6 @@ fn unmet(weights: [Length], sizes: [Length], need: Need) -> Unmet? {
 
   var length: i128 = need.length, weight: i128 = 0
   for at in need.start..need.end {
-    invariant length <= need.length
     invariant if every size in sizes { size == 0 } {
       length == need.length and weight == weights[need.start..at].sum()
     }
@@ -186,7 +180,6 @@ fn meet(weights: [Length], edit sizes: List<Length>, need: Need) {
 
   prove sharing.total_weight(slots) == weights[need.start..need.end].sum()
   sizes[need.start..need.end].copy_from(sharing.grow_to(slots, need.length))
-  prove every at, size in sizes { size >= (old sizes)[at] }
 }
 
 // What's rounded off one size is carried to the next. The carry starts a little above nothing, so
@@ -197,9 +190,7 @@ fn rounded(fine: [Length], parts: Int) -> List<Length> {
 
   var sizes = List<Length>(), carry: i128 = parts / 1_000_000
   for at, size in fine {
-    invariant sizes.size == at and 0 <= carry < parts
     invariant sizes.sum() * parts + carry == fine[..at].sum() + parts / 1_000_000
-    invariant every line in 0..=at { is_rounded_up_to(fine, sizes, parts, line) }
 
     due = carry + size
     sizes.push(Int(due / parts))

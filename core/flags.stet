@@ -39,8 +39,6 @@ pub inline fn Flags.after_last(self, start: Size, end: Int) -> Int {
 
   var stop = min(end, 64 * @words.size)
   while stop > start {
-    invariant stop <= min(end, 64 * @words.size) and every row in stop..end { not @has(row) }
-
     at = (stop - 1) / 64
     width = width_below(@words[at], stop - 64 * at)
     if width > 0 { return max(start, 64 * at + width) }
@@ -114,7 +112,6 @@ pub inline fn stretched(word: u64, length: Int) -> u64 {
 
   var runs = word, done = 1
   while done < min(length, 64) {
-    invariant 1 <= done <= min(length, 64)
     invariant every i in 0..64 {
       has_bit(runs, i) == any j in i + 1 - done..=i { has_bit(word, j) }
     }

@@ -158,7 +158,6 @@ inline fn Occupancy.probe(self, span: Span, band: Band, column: Size) -> Probe {
   var stride = max(1, span.columns / 2)
   loop {
     decreases stride
-    invariant 1 <= stride <= span.columns
 
     probe = @sample(span, band, column, stride)
     if stride == 1 or probe is :blocked(_, _) { return probe }

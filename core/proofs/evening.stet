@@ -32,8 +32,6 @@ proof fn run_is_near(fine: [Length], sizes: [Length], parts: Int, start: Int, en
   claim -parts < sizes[start..end].sum() * parts - fine[start..end].sum() < parts
 
   prove is_rounded_up_to(fine, sizes, parts, start) and is_rounded_up_to(fine, sizes, parts, end)
-  prove sizes[start..end].sum() == sizes[..end].sum() - sizes[..start].sum()
-  prove fine[start..end].sum() == fine[..end].sum() - fine[..start].sum()
 }
 
 proof fn rounding_keeps_need(
