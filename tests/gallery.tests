@@ -179,3 +179,26 @@ test "a grid that's too wide to measure is refused before its cards are" {
   items[first_card].width = Int.max_value()
   expect Grid { ..page, max_rows: 3 }.lay_out(items) fails :too_large
 }
+
+test "rounding may cost the gallery a column when the width grows by a unit" {
+  grid = Grid { columns: [:fraction(2), :fraction(1), :fraction(2)], areas: [". cards ."], gallery }
+  (width, count) = each((1997, 2), (1998, 1), (1999, 2))
+  expect grid.lay_out([], width: width).columns.sizes.size == 2 + count
+}
+
+test "under spans that partly overlap, the gallery's columns follow its most even width" {
+  grid = Grid {
+    columns: [:fraction(1), :fraction(1), :fraction(1), :fraction(1)],
+    areas: ["cards . . ."],
+    gallery: Gallery { ..gallery, least_width: 100 },
+  }
+
+  spans = [
+    Item { place: :at(Area { row: 1, column: 0, columns: 2 }), width: 400 },
+    Item { place: :at(Area { row: 2, column: 1, columns: 2 }), width: 1000 },
+  ]
+
+  layout = grid.lay_out(spans + [Item {}, Item {}], width: 1200)
+  expect layout.columns.sizes == [100, 500, 500, 100]
+  expect layout.areas[2..] == [Area { row: 0, column: 0 }, Area { row: 1, column: 0 }]
+}
