@@ -64,11 +64,13 @@ Lengths are whole numbers in a unit of your choice, such as pixels or 64ths of o
 
 If a spanning item needs more room, its fractions grow, or its fitted tracks if it has no fraction. Content can make the grid larger than the space that you pass, so read its size from `layout.columns.length()` and `layout.rows.length()`. `layout.areas` has each item's cells. Column i starts at `layout.columns.lines[i]` and is `layout.columns.sizes[i]` wide, and the last line is the far edge.
 
+Given a space, the fractions get the most even sizes that hold the content and use it up. The one that's largest for its weight is as small as it can be, then the next largest, and so on, to within rounding. So in a width of 1200, if the first two of four equal columns need 400 and the middle two need 1000, they get 100, 500, 500 and 100. Where the most even sizes would pass the edge, staying inside the space comes first.
+
 Heights never affect the columns. So for text that wraps, lay out once, measure each item's height at its rectangle's width, and lay out again.
 
 `lay_out` fails with a `Problem` if `areas` is malformed, a name is unknown, an item doesn't fit in the columns or in `max_rows`, or the grid's size doesn't fit in an Int.
 
-Memory grows with the grid's cells and its items, and a million cards take under a second. Two things take much longer, since they go over the same cells again and again. Dense filling searches the grid once for each different span and column, so 10,000 tall items with 3,500 different spans take about 2 seconds, against a twentieth of one in reading order. And each item pays for all its cells, even where it overlaps others.
+Memory grows with the grid's items and its cells, even empty ones. A million cards take under a second, and [some grids take longer](#how-long-it-takes).
 
 An item at an absurd row would exhaust memory, which ends your program. So if positions or spans come from someone you don't trust, set `max_rows`, and limit the number of items too. A gallery's columns take memory as well, so don't let them choose its `max_columns`.
 
@@ -100,7 +102,7 @@ It's still an automatic item. It flows around those placed by name or position, 
 
 Without a gallery, it's refused as `outside_columns` if its column and span reach past the last column, and as `no_room` if items that run to the end shut it out. `max_rows` applies as usual.
 
-A million items with columns take about as long as a million without.
+A pattern that takes a `Span` apart has to allow for its column, as in `Span { rows, columns, .. } = span`.
 
 ## A gallery
 A gallery holds any number of cards, in as many columns as fit, and pushes down what's below it. It's a name that covers one cell of `areas`, in a fractional column. Every automatic item is then a card, and goes only there.
@@ -145,7 +147,22 @@ in 300: columns [180, 200], foot at 620
 
 `lay_out` also fails if the gallery's name is unknown, covers more than one cell or isn't in a fractional column, or if another item would cover its cell. `max_rows` applies to other items as you declared them. A card is refused if it reaches past that, or if the rows that it adds would take the whole grid past it.
 
-A million cards take about as long in a gallery as without one.
+Rounding may cost a gallery a column when the width grows by a unit. Between two fractions of 2, with no gaps, a gallery in a fraction of 1 with a `least_width` of 200 has two columns at a width of 1997, one at 1998 and two at 1999.
+
+## How long it takes
+Items with columns take about as long as items without, and cards take about as long in a gallery as without one.
+
+| Grid | Time |
+|-|-|
+| A million cards of mixed spans in 12 columns, dense or not | 0.4 s |
+| 8,000 pictures of up to 248 rows by 258 columns, dense in 2,048 columns | 0.4 s |
+| A million bookings of 180 widths, dense in 365 columns, with columns or without | 3 s |
+| A rota of a million positioned items, one to a row in 1,000 columns, and an automatic item 1,000 rows tall | 0.5 s |
+
+Three kinds of grid are slow, since they go over the same cells or tracks again and again:
+- **A very large dense grid with many different spans.** Each different span and column may search the whole grid once. So 64,000 of those pictures take about 10 seconds. That rota takes about 20 if it's dense and has 100 tall items of different heights, against half a second in reading order.
+- **Many large items that overlap.** Each pays for all its cells, so 100,000 positioned items of 1,000 rows by 1,000 columns, on top of each other, take about 4 seconds.
+- **Many items that each span thousands of tracks.** Sizing goes over every track of each, so 20,000 items that each span 10,000 columns take about 1.5 seconds.
 
 ## What's proved
 The claims are at the top of `lay_out`, in gridtracks.stet. Those about a gallery are spelled out in with_gallery.stet.
@@ -168,7 +185,7 @@ The claims are at the top of `lay_out`, in gridtracks.stet. Those about a galler
 - Otherwise, with a space, only an upper limit is proved. A fraction is no larger than its share, rounded up, of what some item across it needs, or of the remaining space if the grid ends exactly at the edge. Under two spans that partly overlap, it may pass that limit if the first fits exactly.
 - With no space, each fraction is within one unit of its share, at the lowest rate that holds all the content.
 
-These limits are on each track. For fitted tracks, and for fractions with no space, they don't say that the whole grid is the smallest that holds its spans. And once content takes a fraction past its share of the space, they don't say that the others share the rest by weight.
+These limits are on each track. For fitted tracks, and for fractions with no space, they don't say that the whole grid is the smallest that holds its spans. And once content takes a fraction past its share of the space, they don't say that the sizes are the most even. That's only tested.
 
 With a gallery, the rules for tracks apply to the finished rows, and to the columns as you declared them. There the cards and the least width count as content in the gallery's column.
 
@@ -192,7 +209,7 @@ With a gallery, the rules for tracks apply to the finished rows, and to the colu
 - A refusal for a malformed picture, an unknown name, a gallery's cell, an item that would cover it, a position or a given column that reaches outside the columns, or a position past `max_rows` is true of the row, name or item that it gives.
 
 **How a call ends.** `lay_out` never panics, and never loops forever. That leaves out:
-- Time and memory. A call can run out of memory, or take far too long, as REVIEWS.md shows.
+- Time and memory. A call can run out of memory, or [take a long time](#how-long-it-takes).
 - Building its arguments. A negative length, row or column, or a span or weight of 0, panics in your own code before the call. So check numbers that come from outside.
 
 The proofs take Stet's standard library as given, including how it splits a line into words.
@@ -201,7 +218,9 @@ The proofs take Stet's standard library as given, including how it splits a line
 - Just when an automatic item is refused, in a grid that the proof above doesn't cover. Tests compare that with a plain search, along with which card the row limit refuses, and which problem is reported if there are several.
 - That grids beyond those lengths and weights are accepted, up to what an Int holds.
 - That spans which are nested or apart get the smallest grid that holds them, fitted tracks included.
-- That when content takes one fraction past its share, the others share the rest by weight. That's tested for items of one cell. Where spans partly overlap, a fraction can be far from that share, and can even get nothing (bug 1 in REVIEWS.md).
+- That fractions get the most even sizes, where those fit the space. Tests compare them with exact sizes, however the spans overlap. Under spans that partly overlap, each is within a unit. Rounding can cost up to a unit more for each span where spans are nested or apart, or where it's only rounding that lets the plain shares hold the content.
 - Which fractions give up length, and which take it, to keep spans that partly overlap inside the space. That has only worked examples.
 - That heights don't affect the columns, and that once items have their cells, their order doesn't affect the sizes.
-- The wording of each `Problem`, the examples above, and that a million items are laid out, with a gallery and without, and with columns and without. The times above were measured, and no test compares them. Dense filling can be much slower with columns (bug 2 in REVIEWS.md).
+- The wording of each `Problem`, the examples above, and that a million items are laid out, with a gallery and without, and with columns and without.
+- That the pictures, the bookings and the rota in the table above, and 24 large drawn grids, each take under a minute. The times themselves were measured, and no test compares them.
+- That in reading order, automatic items of any height are given cells or refused at once.
