@@ -60,6 +60,20 @@ test "a name that isn't in the picture is refused" {
   expect grid.lay_out([Item {}, Item { place: :named(name) }]) fails :unknown_area(1, _)
 }
 
+test "three dots are a name like any other" {
+  grid = Grid { columns: [:fixed(10), :fixed(20), :fixed(30)], areas: ["a ... ..."] }
+  items = [Item { place: :named("...") }]
+  expect grid.lay_out(items).rects == [rect(10, 0, 50, 0)]
+  expect Grid { ..grid, areas: ["... a ..."] }.lay_out(items) fails :not_a_rectangle("...")
+}
+
+test "without a gallery, cards that don't fit above a footer go on below it" {
+  grid = Grid { columns: [:fit, :fit], areas: [". .", "foot foot"] }
+  layout = grid.lay_out([Item { place: :named("foot") }, Item {}, Item {}, Item {}])
+  expect layout.areas[1..].map(area => (area.row, area.column)) == [(0, 0), (0, 1), (2, 0)]
+  expect layout.rows.sizes.size == 3
+}
+
 test "dense filling saves a row, but only when it's asked for" {
   grid = Grid { columns: [:fit, :fit] }
   items = [Item {}, Item { place: :auto(Span { columns: 2 }) }, Item {}]

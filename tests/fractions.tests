@@ -235,6 +235,16 @@ test "staying inside the space comes before evenness" {
   expect widths(even_columns(3), [across(0, 1, 100), across(1, 2, 100)], 140) == [40, 60, 40]
 }
 
+test "the later fractions give way at the edge, even if more even sizes would fit" {
+  expect widths(even_columns(4), [across(0, 2, 12), across(1, 3, 12)], 12) == [0, 4, 8, 0]
+}
+
+test "fitted tracks don't give way to keep the grid inside the space" {
+  items = [across(0, 1, 60), across(1, 2, 100)]
+  columns = Grid { columns: [:fit, :fit, :fit] }.lay_out(items, width: 120).columns
+  expect columns.sizes == [30, 50, 50] and columns.length() == 130
+}
+
 // Each column is its entry in `sizes` divided by `scale`, so nothing is rounded.
 data Exact { sizes: List<i128>, scale: i128 }
 

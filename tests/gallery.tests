@@ -141,6 +141,32 @@ test "later rows keep their kinds, and positions refer to the declared grid" {
   expect layout.rects[foot] == rect(0, 860, 830, 40) and layout.areas[foot].row == 4
 }
 
+const narrow_page = Grid {
+  columns: [:fraction(1)],
+  areas: ["cards", "foot"],
+  gallery: Gallery { ..gallery, least_width: 100 },
+}
+
+test "the gallery's row is repeated as the same kind of track" {
+  items = List.filled(3, Item { height: 80 }) + [Item { place: :named("foot"), height: 20 }]
+  fixed = Grid { ..narrow_page, rows: [:fixed(50), :fit], row_gap: 10 }.lay_out(items, width: 200)
+  expect fixed.rows.sizes == [50, 50, 20] and fixed.rects[3] == rect(0, 120, 200, 20)
+
+  grid = Grid { ..narrow_page, rows: [:fraction(1), :fraction(1)] }
+  even = grid.lay_out(items, width: 200, height: 300)
+  expect even.rows.sizes == [100, 100, 100] and even.rects[3].y == 200
+}
+
+test "cards that their column stacks can make the grid too large" {
+  grid = Grid { ..narrow_page, areas: ["cards"] }
+  tall = Item { height: 1 << 62 }
+  expect grid.lay_out([tall, tall], width: 200).rects
+    == [rect(0, 0, 100, 1 << 62), rect(100, 0, 100, 1 << 62)]
+
+  stacked = Item { ..tall, place: :auto(Span { column: 0 }) }
+  expect grid.lay_out([stacked, stacked], width: 200) fails :too_large
+}
+
 test "the row limit counts the footer" {
   limited = Grid { ..page, max_rows: 4 }
   expect limited.lay_out(items_with(6), width: 830).rows.sizes.size == 4
@@ -198,7 +224,13 @@ test "under spans that partly overlap, the gallery's columns follow its most eve
     Item { place: :at(Area { row: 2, column: 1, columns: 2 }), width: 1000 },
   ]
 
-  layout = grid.lay_out(spans + [Item {}, Item {}], width: 1200)
+  items = spans[..] + [Item {}, Item {}]
+  layout = grid.lay_out(items, width: 1200)
   expect layout.columns.sizes == [100, 500, 500, 100]
   expect layout.areas[2..] == [Area { row: 0, column: 0 }, Area { row: 1, column: 0 }]
+
+  // The gallery has one column, so the second card adds a row.
+  areas = Grid { ..grid, max_rows: 4 }.lay_out(items, width: 1200).areas
+  expect areas.map(area => (area.row, area.column)) == [(2, 0), (3, 1), (0, 0), (1, 0)]
+  expect Grid { ..grid, max_rows: 3 }.lay_out(items, width: 1200) fails :too_many_rows(3)
 }
