@@ -15,15 +15,15 @@ import ./core/galleries
 import ./core/placing
 import ./core/problem
 import ./core/shares
-import ./core/sharing
-import ./core/sizing { Demand, Overflow, modest_length, modest_track_count, span_length }
+import ./core/sizing
 import ./core/template
+import ./core/track_types { Demand, Overflow, modest_length, modest_track_count, span_length }
 
 part with_gallery
 
-pub type Length = sharing.Length
-pub type Weight = sizing.Weight
-pub type Track = sizing.Track
+pub type Length = track_types.Length
+pub type Weight = track_types.Weight
+pub type Track = track_types.Track
 pub type Count = cells.Count
 pub type Span = cells.Span
 pub type Area = cells.Area

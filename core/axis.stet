@@ -1,7 +1,6 @@
 // Turns the sizes of tracks into the positions of their lines.
 
-import ./sharing { Length }
-import ./sizing { Overflow, span_length }
+import ./track_types { Length, Overflow, span_length }
 
 // The columns or the rows of a finished layout. Track i starts at `lines[i]` and is `sizes[i]`
 // long. There's one more line, at the grid's far edge, where the last track ends.

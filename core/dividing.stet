@@ -1,8 +1,8 @@
 // Divides a gallery's width into as many equal columns as fit.
 
 import ./cells { Count }
-import ./sharing { Length, Slot }
-import ./sizing { span_length }
+import ./sharing { Slot }
+import ./track_types { Length, span_length }
 
 pub type Width = Length where it >= 1
 

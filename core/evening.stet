@@ -1,7 +1,8 @@
 // Finds the most even sizes for fractions, however the spans across them overlap.
 
-import ./sharing { Length, Pool, Slot }
+import ./sharing { Pool, Slot }
 import ./squeezing { Need, hold_all }
+import ./track_types { Length }
 
 part proofs/evening
 

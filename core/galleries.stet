@@ -7,7 +7,7 @@ import ./cells { Area, Count, Span }
 import ./dividing { Width, finished_line }
 import ./placing { Frame, Place, asked_area }
 import ./problem { Problem }
-import ./sizing { Track }
+import ./track_types { Track }
 
 part proofs/galleries
 

@@ -1,7 +1,8 @@
 // Says how large a track should be, in exact shares that aren't rounded. Only claims use this.
 
-import ./sharing { Length, Pool }
-import ./sizing { Demand, Track, modest_length, modest_weight, span_length }
+import ./sharing { Pool }
+import ./sizing
+import ./track_types { Demand, Length, Track, modest_length, modest_weight, span_length }
 
 // Tracks with this much weight between them have this much length to share.
 pub spec data Rate { length: Int, weight: Int }

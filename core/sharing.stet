@@ -1,8 +1,8 @@
 // Shares extra length among tracks, in whole units.
 
-part proofs/sharing
+import ./track_types { Length }
 
-pub type Length = Int where it >= 0
+part proofs/sharing
 
 // A track that's being sized. One with a weight of 0 doesn't grow.
 pub data Slot { size: Length, weight: Int where it >= 0 }

@@ -2,24 +2,11 @@
 
 import ./evening
 import ./shares { fit_is_needed, fraction_is_needed, has_fraction, without_fractions }
-import ./sharing { Length, Pool, Slot, total }
+import ./sharing { Pool, Slot, total }
 import ./squeezing { Need }
+import ./track_types { Demand, Length, Overflow, Track, modest_length, span_length }
 
 part proofs/sizing
-
-pub type Weight = Int where it >= 1
-
-// How a column or a row is sized.
-pub type Track =
-  | fixed(Length)     // Exactly this size, whatever is in it.
-  | fit               // As large as its content needs.
-  | fraction(Weight)  // A share of the space that remains, but no less than its content needs.
-
-// The tracks in `start..end`, with the gaps between them, have to hold content of this length.
-pub data Demand { start: Size, end: Int, length: Length } where start < end
-
-// What the tracks have to add up to. It's negative if the gaps alone are more than enough.
-fn Demand.without_gaps(self, gap: Length) -> i128 { @length - i128(gap) * (@end - @start - 1) }
 
 // Returns each track's size. With no `space` to fill, the fractions are sized by their content.
 pub fn size_tracks(
@@ -407,15 +394,6 @@ fn crosses_fraction(tracks: [Track], demand: Demand) -> Bool {
   tracks[demand.start..demand.end].any(track => track is :fraction(_))
 }
 
-// Nothing is refused for being larger than these. They only mark out a range in which it's proved
-// that no size or position overflows.
-pub const modest_length = 10_000_000
-pub const modest_weight = 1000
-pub const modest_track_count = 100_000_000
-
-// A size or a position doesn't fit in an Int.
-pub data Overflow {}
-
 // Grows all the fractions to the rate of the demand that needs the most for its weight. Taking that
 // rate from a track's rounded size would multiply the rounding by the other tracks' weights.
 fn restore_proportions(tracks: [Track], edit sizes: List<Length>, gap: Length, demands: [Demand]) {
@@ -493,11 +471,6 @@ fn fractions_pool(tracks: [Track], sizes: [Length], gap: Length, demand: Demand)
   if length > 0 and weight > 0 { Pool { length: Int(length), weight } } else { none }
 }
 
-// The tracks in `start..end`, plus the gaps between them.
-pub spec fn span_length(sizes: [Length], gap: Int, start: Int, end: Int) -> Int {
-  if 0 <= start < end <= sizes.size { sizes[start..end].sum() + gap * (end - start - 1) } else { 0 }
-}
-
 // Every track has a size, and that of a fixed one is as declared.
 pub spec fn keeps_fixed(tracks: [Track], sizes: [Length]) -> Bool {
   sizes.size == tracks.size and every i, track in tracks {
@@ -510,14 +483,6 @@ pub spec fn is_met(tracks: [Track], sizes: [Length], gap: Int, demand: Demand) -
   demand.end <= tracks.size
     and ((every i in demand.start..demand.end { tracks[i] is :fixed(_) })
       or span_length(sizes, gap, demand.start, demand.end) >= demand.length)
-}
-
-pub spec fn Track.is_modest(self) -> Bool {
-  match self {
-    :fixed(size) => size <= modest_length
-    :fit => true
-    :fraction(weight) => weight <= modest_weight
-  }
 }
 
 pub spec fn are_modest(tracks: [Track], space: Length?, demands: [Demand]) -> Bool {

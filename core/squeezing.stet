@@ -1,6 +1,6 @@
 // Takes length back from tracks that were given more than their content turned out to need.
 
-import ./sharing { Length }
+import ./track_types { Length }
 
 part proofs/squeezing
 
