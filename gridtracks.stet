@@ -14,7 +14,7 @@ import ./core/dividing
 import ./core/galleries
 import ./core/placing
 import ./core/problem
-import ./core/shares
+import ./core/size_rules
 import ./core/sizing
 import ./core/template
 import ./core/track_types { Demand, Overflow, modest_length, modest_track_count, span_length }
@@ -130,7 +130,7 @@ pub fn Grid.lay_out(self, items: [Item], width: Length? = none, height: Length? 
   // No track is larger than its content or its share of the space calls for, and the grid passes
   // the edge of the space only as far as the content forces it.
   claim if succeeds and is_plain {
-    shares.are_right(
+    size_rules.are_right(
       @columns,
       result.columns.sizes,
       @column_gap,
@@ -141,7 +141,7 @@ pub fn Grid.lay_out(self, items: [Item], width: Length? = none, height: Length? 
 
   claim if succeeds and is_plain {
     sizes = result.rows.sizes
-    shares.are_right(
+    size_rules.are_right(
       @row_tracks(sizes.size),
       sizes,
       @row_gap,
@@ -239,14 +239,17 @@ fn lay_out_axis(tracks: [Track], gap: Length, space: Length?, demands: [Demand])
     result.length() >= length
   }
 
-  claim if succeeds { shares.are_right(tracks, result.sizes, gap, space, demands) }
-  claim if succeeds { axis.is_lined_up(result, gap) and axis.is_rising(result) }
   claim if succeeds {
-    sizing.keeps_fixed(tracks, result.sizes)
-      and every demand in demands { sizing.is_met(tracks, result.sizes, gap, demand) }
+    size_rules.are_right(tracks, result.sizes, gap, space, demands)
   }
 
-  claim if sizing.are_modest(tracks, space, demands)
+  claim if succeeds { axis.is_lined_up(result, gap) and axis.is_rising(result) }
+  claim if succeeds {
+    size_rules.keeps_fixed(tracks, result.sizes)
+      and every demand in demands { size_rules.is_met(tracks, result.sizes, gap, demand) }
+  }
+
+  claim if size_rules.are_modest(tracks, space, demands)
       and gap <= modest_length
       and tracks.size <= modest_track_count {
     succeeds
@@ -258,8 +261,8 @@ fn lay_out_axis(tracks: [Track], gap: Length, space: Length?, demands: [Demand])
     fail Problem.too_large
   }
 
-  proof if sizing.are_modest(tracks, space, demands) {
-    shares.sizes_are_modest(tracks, sizes, gap, space, demands)
+  proof if size_rules.are_modest(tracks, space, demands) {
+    size_rules.sizes_are_modest(tracks, sizes, gap, space, demands)
   }
 
   axis.line_up(sizes, gap) catch Overflow(_) { fail Problem.too_large }
@@ -344,7 +347,7 @@ spec fn Grid.follows_its_picture(self, places: [Place], areas: [Area]) -> Bool {
 }
 
 spec fn Grid.keeps_fixed_tracks(self, layout: Layout) -> Bool {
-  sizing.keeps_fixed(@columns, layout.columns.sizes)
+  size_rules.keeps_fixed(@columns, layout.columns.sizes)
     and layout.rows.sizes.size >= @rows.size
     and every row, size in layout.rows.sizes {
       if @row_track(row) is :fixed(declared) { size == declared }

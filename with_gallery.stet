@@ -68,7 +68,7 @@ fn Grid.lay_out_with(
   )
   prove row_tracks == @finished_rows(block, row_tracks.size)
   prove if @is_modest(items, width, height) {
-    sizing.are_modest(row_tracks, height, heights_of(items, areas))
+    size_rules.are_modest(row_tracks, height, heights_of(items, areas))
       and row_tracks.size <= modest_track_count
   }
 
@@ -223,8 +223,8 @@ spec fn Grid.sizes_columns(
   demands =
     widths_of(items, declared) + [Demand { start: at, end: at + 1, length: gallery.least_width }]
   any whole: List<Length> {
-    sizing.keeps_fixed(@columns, whole)
-      and shares.are_right(@columns, whole, @column_gap, width, demands)
+    size_rules.keeps_fixed(@columns, whole)
+      and size_rules.are_right(@columns, whole, @column_gap, width, demands)
       and dividing.is_divided(whole, sizes, @column_gap, at)
       and are_as_many_as_fit(
         sizes[at..at + sizes.size - whole.size + 1],
@@ -262,8 +262,8 @@ spec fn cards_fit(count: Int, width: Int, gap: Int, gallery: Gallery, items: [It
 spec fn Grid.sizes_rows(self, block: Area, items: [Item], height: Length?, layout: Layout) -> Bool {
   sizes = layout.rows.sizes
   tracks = @finished_rows(block, sizes.size)
-  sizing.keeps_fixed(tracks, sizes)
-    and shares.are_right(tracks, sizes, @row_gap, height, heights_of(items, layout.areas))
+  size_rules.keeps_fixed(tracks, sizes)
+    and size_rules.are_right(tracks, sizes, @row_gap, height, heights_of(items, layout.areas))
     and if height is some(space) and (any track in tracks { track is :fraction(_) }) {
       layout.rows.length() >= space
     }
@@ -430,7 +430,7 @@ proof fn widths_are_held(
     whole.size == grid.columns.size,
     declared.size == items.size
   require every demand in widths_of(items, declared) {
-    sizing.is_met(grid.columns, whole, gap, demand)
+    size_rules.is_met(grid.columns, whole, gap, demand)
   }
 
   require every item in items {
@@ -440,7 +440,7 @@ proof fn widths_are_held(
   claim grid.holds_widths(at, items, declared, sizes)
 
   prove every i, area in declared {
-    sizing.is_met(grid.columns, whole, gap, widths_of(items, declared)[i])
+    size_rules.is_met(grid.columns, whole, gap, widths_of(items, declared)[i])
       and span_length(
         sizes,
         gap,
@@ -465,7 +465,7 @@ proof fn content_is_held(grid: Grid, block: Area, items: [Item], declared: [Area
   }
 
   require every demand in heights_of(items, layout.areas) {
-    sizing.is_met(
+    size_rules.is_met(
       grid.finished_rows(block, layout.rows.sizes.size),
       layout.rows.sizes,
       grid.row_gap,

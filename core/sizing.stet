@@ -1,8 +1,11 @@
 // Sizes the tracks of one axis. Columns and rows are sized separately, by the same rules.
 
 import ./evening
-import ./shares { fit_is_needed, fraction_is_needed, has_fraction, without_fractions }
 import ./sharing { Pool, Slot, total }
+import ./size_rules {
+  are_modest, fit_is_needed, fraction_is_needed, has_fraction, is_met, keeps_fixed, none_shrank,
+  without_fractions,
+}
 import ./squeezing { Need }
 import ./track_types { Demand, Length, Overflow, Track, modest_length, span_length }
 
@@ -26,7 +29,7 @@ pub fn size_tracks(
     succeeds and span_length(result, gap, 0, tracks.size) >= length
   }
 
-  claim if succeeds { shares.are_right(tracks, result, gap, space, demands) }
+  claim if succeeds { size_rules.are_right(tracks, result, gap, space, demands) }
   claim if are_modest(tracks, space, demands) { succeeds }
 
   // Spans that cross a fraction come last, since it takes what the fitted tracks leave.
@@ -46,13 +49,13 @@ pub fn size_tracks(
     fill(tracks, edit sizes, gap, length, crossing)
     spec filled = sizes
     prove without_fractions(tracks, filled) == other
-    prove shares.has_no_excess(tracks, filled, gap, space, demands)
-    prove shares.are_plain_if_they_can_be(tracks, filled, gap, length, demands)
+    prove size_rules.has_no_excess(tracks, filled, gap, space, demands)
+    prove size_rules.are_plain_if_they_can_be(tracks, filled, gap, length, demands)
     pull_in(tracks, edit sizes, gap, length, crossing)
     prove without_fractions(tracks, sizes) == other
-    prove shares.has_no_excess(tracks, sizes, gap, space, demands)
-    prove shares.are_plain_if_they_can_be(tracks, sizes, gap, length, demands)
-    prove shares.overflows_only_if_forced(tracks, sizes, gap, length, demands)
+    prove size_rules.has_no_excess(tracks, sizes, gap, space, demands)
+    prove size_rules.are_plain_if_they_can_be(tracks, sizes, gap, length, demands)
+    prove size_rules.overflows_only_if_forced(tracks, sizes, gap, length, demands)
     prove every demand in fitted { is_met(tracks, sizes, gap, demand) } by {
       prove sizes[demand.start..demand.end] == other[demand.start..demand.end]
     }
@@ -60,8 +63,8 @@ pub fn size_tracks(
     meet_all(tracks, edit sizes, gap, crossing)
     restore_proportions(tracks, edit sizes, gap, crossing)
     prove without_fractions(tracks, sizes) == other
-    prove shares.has_no_excess(tracks, sizes, gap, space, demands)
-    prove shares.are_in_proportion(tracks, sizes, gap, demands)
+    prove size_rules.has_no_excess(tracks, sizes, gap, space, demands)
+    prove size_rules.are_in_proportion(tracks, sizes, gap, demands)
   }
 
   prove without_fractions(tracks, sizes) == other
@@ -86,14 +89,14 @@ fn fill(tracks: [Track], edit sizes: List<Length>, gap: Length, space: Length, c
   claim every demand in crossing { is_met(tracks, sizes, gap, demand) }
   claim span_length(sizes, gap, 0, tracks.size) >= space
   claim if old sizes == other {
-    shares.are_plain_if_they_can_be(tracks, sizes, gap, space, crossing)
+    size_rules.are_plain_if_they_can_be(tracks, sizes, gap, space, crossing)
   }
 
   claim without_fractions(tracks, sizes) == other
   claim every at, size in sizes {
     size == (old sizes)[at]
       or fraction_is_needed(tracks, other, gap, crossing, at, size)
-      or shares.is_share_of_space(tracks, sizes, gap, space, at)
+      or size_rules.is_share_of_space(tracks, sizes, gap, space, at)
   }
 
   // Plain shares are tried first. Meeting the demands rounds once for each of them, and that can
@@ -101,14 +104,14 @@ fn fill(tracks: [Track], edit sizes: List<Length>, gap: Length, space: Length, c
   whole = Demand { start: 0, end: tracks.size, length: space }
   var plain = copy sizes
   meet(tracks, edit plain, gap, whole)
-  spec rate = shares.demand_rate(tracks, other, gap, whole)
+  spec rate = size_rules.demand_rate(tracks, other, gap, whole)
   spec is_plain = sizes == other and rate.length >= 0
   prove every demand in crossing {
-    if is_plain and shares.demand_rate(tracks, other, gap, demand).is_at_most(rate) {
+    if is_plain and size_rules.demand_rate(tracks, other, gap, demand).is_at_most(rate) {
       span_length(plain, gap, demand.start, demand.end) >= demand.length
     }
   } by {
-    shares.shares_hold_a_lower_rate(rate, tracks, other, plain, gap, demand)
+    size_rules.shares_hold_a_lower_rate(rate, tracks, other, plain, gap, demand)
   }
 
   prove every at, track in tracks {
@@ -116,7 +119,7 @@ fn fill(tracks: [Track], edit sizes: List<Length>, gap: Length, space: Length, c
       rate.allows(plain[at], weight) and rate.is_reached_by(plain[at], weight)
     }
   } by {
-    shares.run_gets_its_share(rate, tracks, other, plain, at, at + 1)
+    size_rules.run_gets_its_share(rate, tracks, other, plain, at, at + 1)
   }
 
   if crossing.all(demand => holds(plain, gap, demand)) {
@@ -169,7 +172,7 @@ fn even_out(
   claim every at, size in sizes {
     size == other[at]
       or fraction_is_needed(tracks, other, gap, crossing, at, size)
-      or shares.is_share_of_space(tracks, sizes, gap, space, at)
+      or size_rules.is_share_of_space(tracks, sizes, gap, space, at)
   }
 
   weights: List<Length> = tracks.map(track => if track is :fraction(weight) { weight } else { 0 })
@@ -185,7 +188,7 @@ fn even_out(
   prove every i, demand in crossing {
     is_met(tracks, sizes, gap, demand) and every at, size in even {
       if size > 0 and evening.allows(weights, needs[i], at, size) {
-        shares.demand_rate(tracks, other, gap, demand).allows(size, weights[at])
+        size_rules.demand_rate(tracks, other, gap, demand).allows(size, weights[at])
       }
     }
   } by {
@@ -223,9 +226,9 @@ fn pull_in(
 
   claim every demand in crossing { is_met(tracks, sizes, gap, demand) }
   claim if span_length(old sizes, gap, 0, tracks.size) == space { sizes == old sizes }
-  claim shares.overflows_only_if_forced(tracks, sizes, gap, space, crossing)
+  claim size_rules.overflows_only_if_forced(tracks, sizes, gap, space, crossing)
   claim every at, size in sizes {
-    size <= (old sizes)[at] or shares.is_pinched(sizes, gap, crossing, at)
+    size <= (old sizes)[at] or size_rules.is_pinched(sizes, gap, crossing, at)
   }
 
   room = Demand { start: 0, end: tracks.size, length: space }.without_gaps(gap)
@@ -246,7 +249,7 @@ fn pull_in(
   }
 
   prove every at, size in sizes {
-    if size > before[at] { shares.is_pinched(sizes, gap, crossing, at) }
+    if size > before[at] { size_rules.is_pinched(sizes, gap, crossing, at) }
   } by {
     grown_is_pinched(needs, tracks, before, gap, crossing, sizes, at)
   }
@@ -332,9 +335,9 @@ fn meet(tracks: [Track], edit sizes: List<Length>, gap: Length, demand: Demand) 
     size == (old sizes)[at]
       or (demand.start <= at < demand.end and match tracks[at] {
         :fixed(_) => false
-        :fit =>
-          not has_fraction(tracks, demand) and shares.fit_rate(tracks, gap, demand).allows(size, 1)
-        :fraction(weight) => shares.demand_rate(tracks, other, gap, demand).allows(size, weight)
+        :fit => not has_fraction(tracks, demand)
+          and size_rules.fit_rate(tracks, gap, demand).allows(size, 1)
+        :fraction(weight) => size_rules.demand_rate(tracks, other, gap, demand).allows(size, weight)
       })
   }
 
@@ -343,7 +346,7 @@ fn meet(tracks: [Track], edit sizes: List<Length>, gap: Length, demand: Demand) 
       and demand.end == tracks.size
       and old sizes == other
       and has_fraction(tracks, demand) {
-    whole = shares.demand_rate(tracks, other, gap, demand)
+    whole = size_rules.demand_rate(tracks, other, gap, demand)
     if whole.length >= 0 {
       every end in 0..=tracks.size { whole.is_followed_up_to(tracks, other, sizes, end) }
     }
@@ -403,23 +406,23 @@ fn restore_proportions(tracks: [Track], edit sizes: List<Length>, gap: Length, d
   proved require keeps_fixed(tracks, sizes)
   claim keeps_fixed(tracks, sizes) and none_shrank(old sizes, sizes)
   claim without_fractions(tracks, sizes) == other
-  claim if succeeds { shares.are_in_proportion(tracks, sizes, gap, demands) }
+  claim if succeeds { size_rules.are_in_proportion(tracks, sizes, gap, demands) }
   claim every at, size in sizes {
     size == (old sizes)[at]
-      or shares.keeps_up_with_content(
+      or size_rules.keeps_up_with_content(
         tracks,
         other,
         gap,
         demands,
         size,
-        shares.fraction_weight(tracks[at]),
+        size_rules.fraction_weight(tracks[at]),
       )
   }
 
   claim if are_modest(tracks, none, demands) { succeeds }
 
   fullest = fullest_pool(tracks, sizes, gap, demands)
-  spec rate = shares.rate_of(fullest)
+  spec rate = size_rules.rate_of(fullest)
   for i, track in tracks {
     invariant every at in 0..i {
       if tracks[at] is :fraction(weight) { rate.is_reached_by(sizes[at], weight) }
@@ -435,11 +438,11 @@ fn fullest_pool(tracks: [Track], sizes: [Length], gap: Length, demands: [Demand]
 
   proved require sizes.size == tracks.size and every demand in demands { demand.end <= tracks.size }
   claim result.length == 0 or any demand in demands {
-    shares.demand_rate(tracks, other, gap, demand) == shares.rate_of(result)
+    size_rules.demand_rate(tracks, other, gap, demand) == size_rules.rate_of(result)
   }
 
   claim every demand in demands {
-    shares.demand_rate(tracks, other, gap, demand).is_at_most(shares.rate_of(result))
+    size_rules.demand_rate(tracks, other, gap, demand).is_at_most(size_rules.rate_of(result))
   }
 
   var fullest = Pool { length: 0, weight: 1 }
@@ -454,11 +457,11 @@ fn fullest_pool(tracks: [Track], sizes: [Length], gap: Length, demands: [Demand]
 // What a demand needs of its fractions, beyond its gaps and its other tracks.
 fn fractions_pool(tracks: [Track], sizes: [Length], gap: Length, demand: Demand) -> Pool? {
   spec other = without_fractions(tracks, sizes)
-  spec rate = shares.demand_rate(tracks, other, gap, demand)
+  spec rate = size_rules.demand_rate(tracks, other, gap, demand)
 
   require demand.end <= tracks.size == sizes.size
   claim (result is not none) == (rate.length > 0 and rate.weight > 0)
-  claim if result is some(pool) { shares.rate_of(pool) == rate }
+  claim if result is some(pool) { size_rules.rate_of(pool) == rate }
 
   var others: i128 = 0, weight: i128 = 0
   for i in demand.start..demand.end {
@@ -469,30 +472,6 @@ fn fractions_pool(tracks: [Track], sizes: [Length], gap: Length, demand: Demand)
 
   length = demand.without_gaps(gap) - others
   if length > 0 and weight > 0 { Pool { length: Int(length), weight } } else { none }
-}
-
-// Every track has a size, and that of a fixed one is as declared.
-pub spec fn keeps_fixed(tracks: [Track], sizes: [Length]) -> Bool {
-  sizes.size == tracks.size and every i, track in tracks {
-    if track is :fixed(size) { sizes[i] == size }
-  }
-}
-
-// The content fits in its span, unless all of that is fixed.
-pub spec fn is_met(tracks: [Track], sizes: [Length], gap: Int, demand: Demand) -> Bool {
-  demand.end <= tracks.size
-    and ((every i in demand.start..demand.end { tracks[i] is :fixed(_) })
-      or span_length(sizes, gap, demand.start, demand.end) >= demand.length)
-}
-
-pub spec fn are_modest(tracks: [Track], space: Length?, demands: [Demand]) -> Bool {
-  (space else 0) <= modest_length
-    and (every track in tracks { track.is_modest() })
-    and every demand in demands { demand.length <= modest_length }
-}
-
-spec fn none_shrank(before: [Length], after: [Length]) -> Bool {
-  after.size == before.size and every i, size in before { after[i] >= size }
 }
 
 // Only fitted tracks grew, and each no further than some content needs.

@@ -12,8 +12,11 @@ spec fn are_slots_for(slots: [Slot], tracks: [Track], sizes: [Length], demand: D
     }
 }
 
-spec fn slots_rate(slots: [Slot], needed: Int) -> shares.Rate {
-  shares.Rate { length: needed - sharing.frozen_length(slots), weight: sharing.total_weight(slots) }
+spec fn slots_rate(slots: [Slot], needed: Int) -> size_rules.Rate {
+  size_rules.Rate {
+    length: needed - sharing.frozen_length(slots),
+    weight: sharing.total_weight(slots),
+  }
 }
 
 proof fn slots_have_the_rate(
@@ -28,13 +31,16 @@ proof fn slots_have_the_rate(
 
   require are_slots_for(slots, tracks, sizes, demand)
 
-  claim if has_fraction(tracks, demand) { rate == shares.demand_rate(tracks, other, gap, demand) }
-  claim if not has_fraction(tracks, demand) { rate == shares.fit_rate(tracks, gap, demand) }
+  claim if has_fraction(tracks, demand) {
+    rate == size_rules.demand_rate(tracks, other, gap, demand)
+  }
+
+  claim if not has_fraction(tracks, demand) { rate == size_rules.fit_rate(tracks, gap, demand) }
   claim every slot in slots { slot.weight <= rate.weight }
 
   spec span = tracks[demand.start..demand.end]
   prove if has_fraction(tracks, demand) {
-    sharing.total_weight(slots) == span.sum(track => shares.fraction_weight(track))
+    sharing.total_weight(slots) == span.sum(track => size_rules.fraction_weight(track))
       and sharing.frozen_length(slots) == other[demand.start..demand.end].sum()
   }
 }
@@ -45,7 +51,7 @@ proof fn whole_axis_follows_the_rate(
   other: [Length],
   whole: Demand,
   grown: [Length],
-  rate: shares.Rate,
+  rate: size_rules.Rate,
 ) {
   require are_slots_for(slots, tracks, other, whole), whole.start == 0, whole.end == tracks.size
   require has_fraction(tracks, whole), other == without_fractions(tracks, other)
@@ -54,7 +60,8 @@ proof fn whole_axis_follows_the_rate(
   claim every end in 0..=tracks.size { rate.is_followed_up_to(tracks, other, grown, end) }
 
   prove every end in 0..=tracks.size {
-    sharing.total_weight(slots[..end]) == tracks[..end].sum(track => shares.fraction_weight(track))
+    sharing.total_weight(slots[..end])
+        == tracks[..end].sum(track => size_rules.fraction_weight(track))
       and sharing.frozen_length(slots[..end]) == other[..end].sum()
   }
 }
@@ -160,7 +167,7 @@ proof fn grown_is_pinched(
   require are_needs_for(needs, tracks, sizes, gap, demands),
     differ_only_in_fractions(tracks, sizes, squeezed)
   require 0 <= at < squeezed.size, squeezed[at] > 0, squeezing.makes_up(squeezed, needs, at)
-  claim shares.is_pinched(squeezed, gap, demands, at)
+  claim size_rules.is_pinched(squeezed, gap, demands, at)
 
   if needs.find_where(
     need => need.end == at + 1
@@ -189,7 +196,7 @@ spec fn are_added(
 ) -> Bool {
   tracks.size == weights.size == other.size == even.size == sizes.size
     and every at, track in tracks {
-      weights[at] == shares.fraction_weight(track) and sizes[at] == other[at] + even[at]
+      weights[at] == size_rules.fraction_weight(track) and sizes[at] == other[at] + even[at]
     }
 }
 
@@ -204,7 +211,8 @@ proof fn sums_are_added(
 ) {
   require are_added(tracks, weights, other, even, sizes), 0 <= start <= end <= tracks.size
   claim sizes[start..end].sum() == other[start..end].sum() + even[start..end].sum()
-  claim weights[start..end].sum() == tracks[start..end].sum(track => shares.fraction_weight(track))
+  claim weights[start..end].sum()
+    == tracks[start..end].sum(track => size_rules.fraction_weight(track))
   decreases end - start
 
   if start < end {
@@ -234,7 +242,8 @@ proof fn fractions_meet_demand(
 
   claim every at, size in even {
     if size > 0 and evening.allows(weights, need, at, size) {
-      need.length > 0 and shares.demand_rate(tracks, other, gap, demand).allows(size, weights[at])
+      need.length > 0
+        and size_rules.demand_rate(tracks, other, gap, demand).allows(size, weights[at])
     }
   }
 
