@@ -120,13 +120,13 @@ fn Grid.divided_columns(
   demands.push(Demand { start: cell.column, end: cell.end_column(), length: gallery.least_width })
   var sizes = lay_out_axis(@columns, @column_gap, width, demands).sizes
 
-  needs = items.filter_map(item => card_need(item))
+  cards = items.filter_map(item => as_card(item))
   parts = dividing.divide(
     sizes[cell.column],
     @column_gap,
     gallery.least_width,
     gallery.max_columns,
-    needs,
+    cards,
   )
   spec whole = sizes
   spec equal = parts
@@ -140,9 +140,9 @@ fn Grid.divided_columns(
   axis.line_up(sizes, @column_gap) catch Overflow(_) { never }
 }
 
-fn card_need(item: Item) -> dividing.Need? {
+fn as_card(item: Item) -> dividing.Card? {
   :auto(span) = item.place else return none
-  dividing.Need { columns: span.columns, width: item.width }
+  dividing.Card { columns: span.columns, width: item.width }
 }
 
 // The gallery has the cells in `block`, and the layout keeps all its rules.
@@ -434,7 +434,7 @@ proof fn widths_are_held(
   }
 
   require every item in items {
-    if card_need(item) is some(need) { dividing.is_held_anywhere(sizes[at..at + count], gap, need) }
+    if as_card(item) is some(card) { dividing.is_held_anywhere(sizes[at..at + count], gap, card) }
   }
 
   claim grid.holds_widths(at, items, declared, sizes)

@@ -6,35 +6,35 @@ import ./track_types { Length, span_length }
 
 pub type Width = Length where it >= 1
 
-// Content of this width has to fit in this many columns, or in all of them if there are fewer.
-pub data Need { columns: Count, width: Length }
+// A card's content has to fit in this many columns, or in all of them if there are fewer.
+pub data Card { columns: Count, width: Length }
 
-// Returns the columns' sizes. There are as many as hold every need, up to `most`, and none is
+// Returns the columns' sizes. There are as many as hold every card, up to `most`, and none is
 // narrower than `least`.
 pub fn divide(
   width: Length,
   gap: Length,
   least: Width,
   most: Count,
-  needs: [Need],
+  cards: [Card],
 ) -> List<Length> {
-  proved require least <= width and every need in needs { need.width <= width }
+  proved require least <= width and every card in cards { card.width <= width }
   claim 1 <= result.size <= most and span_length(result, gap, 0, result.size) == width
   claim are_equal(result) and every size in result { size >= least }
   claim every count in 1..=most {
-    (count <= result.size) == all_fit(count, width, gap, least, needs)
+    (count <= result.size) == all_fit(count, width, gap, least, cards)
   }
 
-  claim every need in needs { is_held_anywhere(result, gap, need) }
+  claim every card in cards { is_held_anywhere(result, gap, card) }
 
-  var count = most_that_hold(Need { columns: 1, width: least }, width, gap, most)
-  for i, need in needs {
+  var count = most_that_hold(Card { columns: 1, width: least }, width, gap, most)
+  for i, card in cards {
     invariant count <= most
     invariant every other in 1..=most {
-      (other <= count) == all_fit(other, width, gap, least, needs[..i])
+      (other <= count) == all_fit(other, width, gap, least, cards[..i])
     }
 
-    count = most_that_hold(need, width, gap, count)
+    count = most_that_hold(card, width, gap, count)
   }
 
   sizes = equal_parts(width - gap * (count - 1), count)
@@ -42,11 +42,11 @@ pub fn divide(
     rounding_keeps_fit(sizes, gap, at, 1, least)
   }
 
-  prove every need in needs { is_held_anywhere(sizes, gap, need) } by {
-    prove every start in 0..=count - min(need.columns, count) {
-      span_length(sizes, gap, start, start + min(need.columns, count)) >= need.width
+  prove every card in cards { is_held_anywhere(sizes, gap, card) } by {
+    prove every start in 0..=count - min(card.columns, count) {
+      span_length(sizes, gap, start, start + min(card.columns, count)) >= card.width
     } by {
-      rounding_keeps_fit(sizes, gap, start, min(need.columns, count), need.width)
+      rounding_keeps_fit(sizes, gap, start, min(card.columns, count), card.width)
     }
   }
 
@@ -67,17 +67,17 @@ fn equal_parts(length: Length, count: Count) -> List<Length> {
   sizes
 }
 
-// The most columns, up to `limit`, whose exact shares hold the need.
-fn most_that_hold(need: Need, width: Length, gap: Length, limit: Count) -> Count {
-  proved require need.width <= width
+// The most columns, up to `limit`, whose exact shares hold the card.
+fn most_that_hold(card: Card, width: Length, gap: Length, limit: Count) -> Count {
+  proved require card.width <= width
   claim result <= limit
   claim every count in 1..=limit {
-    (count <= result) == fits(count, width, gap, need.columns, need.width)
+    (count <= result) == fits(count, width, gap, card.columns, card.width)
   }
 
   // With the gap after it, each of n columns has an nth of the width and one gap.
-  available = (i128(width) + gap) * need.columns
-  needed = i128(need.width) + gap
+  available = (i128(width) + gap) * card.columns
+  needed = i128(card.width) + gap
   if needed * limit <= available { limit } else { Count(available / needed) }
 }
 
@@ -88,9 +88,9 @@ pub spec fn fits(count: Int, width: Int, gap: Int, span: Int, content: Int) -> B
   spanned * (width - gap * (count - 1)) + count * gap * (spanned - 1) >= count * content
 }
 
-pub spec fn all_fit(count: Int, width: Int, gap: Int, least: Int, needs: [Need]) -> Bool {
+pub spec fn all_fit(count: Int, width: Int, gap: Int, least: Int, cards: [Card]) -> Bool {
   fits(count, width, gap, 1, least)
-    and every need in needs { fits(count, width, gap, need.columns, need.width) }
+    and every card in cards { fits(count, width, gap, card.columns, card.width) }
 }
 
 // Wherever the sizes are cut, those before the cut have their even shares, rounded down.
@@ -103,11 +103,11 @@ spec fn has_share_up_to(sizes: [Length], end: Int) -> Bool {
     and sizes[..end].sum() * sizes.size <= sizes.sum() * end < (sizes[..end].sum() + 1) * sizes.size
 }
 
-// The rounded columns hold the need, whichever of them it starts in.
-pub spec fn is_held_anywhere(sizes: [Length], gap: Int, need: Need) -> Bool {
-  spanned = min(need.columns, sizes.size)
+// The rounded columns hold the card, whichever of them it starts in.
+pub spec fn is_held_anywhere(sizes: [Length], gap: Int, card: Card) -> Bool {
+  spanned = min(card.columns, sizes.size)
   every start in 0..=sizes.size - spanned {
-    span_length(sizes, gap, start, start + spanned) >= need.width
+    span_length(sizes, gap, start, start + spanned) >= card.width
   }
 }
 

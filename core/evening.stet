@@ -1,48 +1,48 @@
 // Finds the most even sizes for fractions, however the spans across them overlap.
 
 import ./sharing { Pool, Slot }
-import ./squeezing { Need, hold_all }
-import ./track_types { Length }
+import ./squeezing { hold_all }
+import ./track_types { Demand, Length }
 
 part proofs/evening
 
-// Returns sizes that hold the needs and add up to at least `room`. The one that's largest for its
+// Returns sizes that hold the demands and add up to at least `room`. The one that's largest for its
 // weight is as small as it can be, then the next largest, and so on. A weight of 0 gets nothing.
-pub fn most_even(weights: [Length], needs: [Need], room: Length) -> List<Length> {
-  spec whole = Need { start: 0, end: max(1, weights.size), length: room }
+pub fn most_even(weights: [Length], demands: [Demand], room: Length) -> List<Length> {
+  spec whole = Demand { start: 0, end: max(1, weights.size), length: room }
 
-  proved require can_grow(weights, whole) and every need in needs { can_grow(weights, need) }
-  claim result.size == weights.size and hold_all(result, needs) and result.sum() >= room
+  proved require can_grow(weights, whole) and every demand in demands { can_grow(weights, demand) }
+  claim result.size == weights.size and hold_all(result, demands) and result.sum() >= room
   claim every at, size in result {
     size == 0
-      or is_needed(weights, needs, at, size)
+      or is_needed(weights, demands, at, size)
       or (result.sum() == room and allows(weights, whole, at, size))
   }
 
-  // Rounding for each need would add up, in a track that takes what many others leave. So each unit
-  // is split into as many parts as an Int allows, and the sizes are only rounded at the end.
-  longest = longest_of_each_span(needs)
-  most = max(room, longest.map(need => need.length).max() else 0)
+  // Rounding for each demand would add up, in a track that takes what many others leave. So each
+  // unit is split into as many parts as an Int allows, and the sizes are only rounded at the end.
+  longest = longest_of_each_span(demands)
+  most = max(room, longest.map(demand => demand.length).max() else 0)
   parts = Int.max_value() / max(1, most)
-  fine_needs = longest.map(need => in_parts(need, parts, most))
-  var fine = meet_fullest_first(weights, fine_needs)
+  fine_demands = longest.map(demand => in_parts(demand, parts, most))
+  var fine = meet_fullest_first(weights, fine_demands)
   spec before = fine
-  fine_whole = in_parts(Need { start: 0, end: weights.size, length: room }, parts, most)
+  fine_whole = in_parts(Demand { start: 0, end: weights.size, length: room }, parts, most)
   meet(weights, edit fine, fine_whole)
 
   sizes = rounded(fine, parts)
-  prove every i, need in longest { holds(sizes, need) } by {
-    rounding_keeps_need(fine, sizes, parts, need, fine_needs[i])
+  prove every i, demand in longest { holds(sizes, demand) } by {
+    rounding_keeps_demand(fine, sizes, parts, demand, fine_demands[i])
   }
 
-  proof rounding_keeps_need(fine, sizes, parts, whole, fine_whole)
+  proof rounding_keeps_demand(fine, sizes, parts, whole, fine_whole)
   prove every at, size in sizes {
     size == 0
       or is_needed(weights, longest, at, size)
       or (sizes.sum() == room and allows(weights, whole, at, size))
   } by {
     if fine[at] == before[at] {
-      rounding_keeps_needed(weights, fine, sizes, parts, longest, fine_needs, at)
+      rounding_keeps_needed(weights, fine, sizes, parts, longest, fine_demands, at)
     } else {
       rounding_keeps_share(weights, fine, sizes, parts, whole, fine_whole, at)
     }
@@ -52,108 +52,109 @@ pub fn most_even(weights: [Length], needs: [Need], room: Length) -> List<Length>
 }
 
 // Their order is fixed too, so that the order of the items doesn't affect the sizes.
-fn longest_of_each_span(needs: [Need]) -> List<Need> {
-  claim every need in result { needs.has(need) }
-  claim every need in needs {
-    any kept in result { covers(kept, need) }
+fn longest_of_each_span(demands: [Demand]) -> List<Demand> {
+  claim every demand in result { demands.has(demand) }
+  claim every demand in demands {
+    any kept in result { covers(kept, demand) }
   }
 
-  ordered = needs.sorted_by(need => (need.start, need.end))
-  var longest = List<Need>()
-  for i, need in ordered {
+  ordered = demands.sorted_by(demand => (demand.start, demand.end))
+  var longest = List<Demand>()
+  for i, demand in ordered {
     invariant every j in 0..i {
       any kept in longest { covers(kept, ordered[j]) }
     }
 
-    if longest.last() is some(last) and last.start == need.start and last.end == need.end {
-      if need.length > last.length { longest[longest.size - 1] = need }
+    if longest.last() is some(last) and last.start == demand.start and last.end == demand.end {
+      if demand.length > last.length { longest[longest.size - 1] = demand }
     } else {
-      longest.push(need)
+      longest.push(demand)
     }
   }
 
   longest
 }
 
-fn in_parts(need: Need, parts: Int, most: Length) -> Need {
-  proved require need.length <= most and parts == Int.max_value() / max(1, most)
-  claim is_in_parts(result, need, parts)
+fn in_parts(demand: Demand, parts: Int, most: Length) -> Demand {
+  proved require demand.length <= most and parts == Int.max_value() / max(1, most)
+  claim is_in_parts(result, demand, parts)
 
-  Need { ..need, length: need.length * parts }
+  Demand { ..demand, length: demand.length * parts }
 }
 
-// Always meets the need that asks the most of its empty tracks, for their weight. Those can't be
+// Always meets the demand that asks the most of its empty tracks, for their weight. Those can't be
 // any smaller without making one of them larger, so that settles them.
-fn meet_fullest_first(weights: [Length], needs: [Need]) -> List<Length> {
-  proved require every need in needs { can_grow(weights, need) }
-  claim result.size == weights.size and every need in needs { holds(result, need) }
-  claim every at, size in result { size == 0 or is_needed(weights, needs, at, size) }
+fn meet_fullest_first(weights: [Length], demands: [Demand]) -> List<Length> {
+  proved require every demand in demands { can_grow(weights, demand) }
+  claim result.size == weights.size and every demand in demands { holds(result, demand) }
+  claim every at, size in result { size == 0 or is_needed(weights, demands, at, size) }
 
   var sizes: List<Length> = List.filled(weights.size, 0)
   var entries = List<Unmet>()
-  for i, need in needs {
-    invariant entries.size <= i and every entry in entries { needs.has(entry.need) }
+  for i, demand in demands {
+    invariant entries.size <= i and every entry in entries { demands.has(entry.demand) }
     invariant every j in 0..i {
-      needs[j].length == 0 or any entry in entries { entry.need == needs[j] }
+      demands[j].length == 0 or any entry in entries { entry.demand == demands[j] }
     }
 
-    if unmet(weights, sizes, need) is some(entry) { entries.push(entry) }
+    if unmet(weights, sizes, demand) is some(entry) { entries.push(entry) }
   }
 
   var queue = Queue(entries)
-  for done in 0..needs.size {
-    invariant sizes.size == weights.size and queue.entries().size <= needs.size - done
-    invariant every need: Need { needs.has(need) or not queue.has(need) }
-    invariant every need in needs { holds(sizes, need) or queue.has(need) }
+  for done in 0..demands.size {
+    invariant sizes.size == weights.size and queue.entries().size <= demands.size - done
+    invariant every demand: Demand { demands.has(demand) or not queue.has(demand) }
+    invariant every demand in demands { holds(sizes, demand) or queue.has(demand) }
 
-    need = pop_fullest(edit queue, weights, sizes) else break
-    meet(weights, edit sizes, need)
+    demand = pop_fullest(edit queue, weights, sizes) else break
+    meet(weights, edit sizes, demand)
   }
 
   sizes
 }
 
-// Where a fuller need has filled some of its tracks, a need asks less of the others than the queue
-// thinks, so it's put back. That happens at most once to each.
-fn pop_fullest(edit queue: Queue, weights: [Length], sizes: [Length]) -> Need? {
+// Where a fuller demand has filled some of its tracks, a demand asks less of the others than the
+// queue thinks, so it's put back. That happens at most once to each.
+fn pop_fullest(edit queue: Queue, weights: [Length], sizes: [Length]) -> Demand? {
   proved require sizes.size == weights.size
-  proved require every entry in queue.entries() { entry.need.end <= sizes.size }
+  proved require every entry in queue.entries() { entry.demand.end <= sizes.size }
   claim if result is some(popped) {
-    queue.entries().size == (old queue).entries().size - 1
-      and every need: Need { (old queue).has(need) == (queue.has(need) or need == popped) }
+    queue.entries().size == (old queue).entries().size - 1 and every demand: Demand {
+      (old queue).has(demand) == (queue.has(demand) or demand == popped)
+    }
   } else {
     (old queue).entries().is_empty()
   }
 
   var next = try queue.pop()
   for _ in 0..queue.sorted.size + queue.put_back.size + 1 {
-    invariant every need: Need {
-      (old queue).has(need) == (queue.has(need) or need == next.need)
+    invariant every demand: Demand {
+      (old queue).has(demand) == (queue.has(demand) or demand == next.demand)
     }
 
-    now = unmet(weights, sizes, next.need) else break
+    now = unmet(weights, sizes, next.demand) else break
     if now.pool == next.pool { break }
     queue.push(now)
     next = queue.pop() else never
   }
 
-  next.need
+  next.demand
 }
 
-// A need, and what its empty tracks had to share when it was last looked at.
-data Unmet { need: Need, pool: Pool }
+// A demand, and what its empty tracks had to share when it was last looked at.
+data Unmet { demand: Demand, pool: Pool }
 
-fn unmet(weights: [Length], sizes: [Length], need: Need) -> Unmet? {
-  proved require need.end <= sizes.size == weights.size
-  claim if result is some(entry) { entry.need == need }
-  claim if can_grow(weights, need) and every size in sizes { size == 0 } {
-    result is not none or need.length == 0
+fn unmet(weights: [Length], sizes: [Length], demand: Demand) -> Unmet? {
+  proved require demand.end <= sizes.size == weights.size
+  claim if result is some(entry) { entry.demand == demand }
+  claim if can_grow(weights, demand) and every size in sizes { size == 0 } {
+    result is not none or demand.length == 0
   }
 
-  var length: i128 = need.length, weight: i128 = 0
-  for at in need.start..need.end {
+  var length: i128 = demand.length, weight: i128 = 0
+  for at in demand.start..demand.end {
     invariant if every size in sizes { size == 0 } {
-      length == need.length and weight == weights[need.start..at].sum()
+      length == demand.length and weight == weights[demand.start..at].sum()
     }
 
     length -= sizes[at]
@@ -161,26 +162,26 @@ fn unmet(weights: [Length], sizes: [Length], need: Need) -> Unmet? {
   }
 
   if length <= 0 or weight == 0 { return none }
-  Unmet { need, pool: Pool { length: Int(length), weight } }
+  Unmet { demand, pool: Pool { length: Int(length), weight } }
 }
 
-fn meet(weights: [Length], edit sizes: List<Length>, need: Need) {
-  proved require sizes.size == weights.size and can_grow(weights, need)
-  claim sizes.size == weights.size and holds(sizes, need)
-  claim every other: Need {
+fn meet(weights: [Length], edit sizes: List<Length>, demand: Demand) {
+  proved require sizes.size == weights.size and can_grow(weights, demand)
+  claim sizes.size == weights.size and holds(sizes, demand)
+  claim every other: Demand {
     if holds(old sizes, other) { holds(sizes, other) }
   }
 
-  claim sizes == old sizes or sizes[need.start..need.end].sum() == need.length
-  claim every at, size in sizes { size == (old sizes)[at] or allows(weights, need, at, size) }
+  claim sizes == old sizes or sizes[demand.start..demand.end].sum() == demand.length
+  claim every at, size in sizes { size == (old sizes)[at] or allows(weights, demand, at, size) }
 
-  if sharing.total(sizes[need.start..need.end]) >= need.length { return }
-  slots = List.filled_by(need.end - need.start, i => {
-    Slot { size: sizes[need.start + i], weight: weights[need.start + i] }
+  if sharing.total(sizes[demand.start..demand.end]) >= demand.length { return }
+  slots = List.filled_by(demand.end - demand.start, i => {
+    Slot { size: sizes[demand.start + i], weight: weights[demand.start + i] }
   })
 
-  prove sharing.total_weight(slots) == weights[need.start..need.end].sum()
-  sizes[need.start..need.end].copy_from(sharing.grow_to(slots, need.length))
+  prove sharing.total_weight(slots) == weights[demand.start..demand.end].sum()
+  sizes[demand.start..demand.end].copy_from(sharing.grow_to(slots, demand.length))
 }
 
 // What's rounded off one size is carried to the next. The carry starts a little above nothing, so
@@ -201,7 +202,7 @@ fn rounded(fine: [Length], parts: Int) -> List<Length> {
   sizes
 }
 
-// Gives out the fullest need first. Most are never put back, and a sorted list is much faster for
+// Gives out the fullest demand first. Most are never put back, and a sorted list is much faster for
 // those than a heap.
 type Queue { sorted: List<Unmet>, put_back: Heap<Unmet> }
 
@@ -216,15 +217,18 @@ fn Queue.new(take entries: List<Unmet>) -> Queue {
 
 fn Queue.push(edit self, entry: Unmet) {
   claim @entries().size == (old self).entries().size + 1
-  claim every need: Need { @has(need) == ((old self).has(need) or need == entry.need) }
+  claim every demand: Demand {
+    @has(demand) == ((old self).has(demand) or demand == entry.demand)
+  }
 
   @put_back.push(entry, is_fuller)
 }
 
 fn Queue.pop(edit self) -> Unmet? {
   claim if result is some(entry) {
-    @entries().size == (old self).entries().size - 1
-      and every need: Need { (old self).has(need) == (@has(need) or need == entry.need) }
+    @entries().size == (old self).entries().size - 1 and every demand: Demand {
+      (old self).has(demand) == (@has(demand) or demand == entry.demand)
+    }
   } else {
     (old self).entries().is_empty()
   }
@@ -238,22 +242,22 @@ fn Queue.pop(edit self) -> Unmet? {
 
 spec fn Queue.entries(self) -> [Unmet] { @put_back.items() + @sorted }
 
-spec fn Queue.has(self, need: Need) -> Bool {
-  any entry in @entries() { entry.need == need }
+spec fn Queue.has(self, demand: Demand) -> Bool {
+  any entry in @entries() { entry.demand == demand }
 }
 
-// The need is inside the tracks, and some of its own have weight.
-pub spec fn can_grow(weights: [Length], need: Need) -> Bool {
-  need.end <= weights.size and any at in need.start..need.end { weights[at] > 0 }
+// The demand is inside the tracks, and some of its own have weight.
+pub spec fn can_grow(weights: [Length], demand: Demand) -> Bool {
+  demand.end <= weights.size and any at in demand.start..demand.end { weights[at] > 0 }
 }
 
-// The track is in the need's span, and this size is no more than its share, rounded up.
-pub spec fn allows(weights: [Length], need: Need, at: Int, size: Int) -> Bool {
-  need.start <= at < need.end <= weights.size
+// The track is in the demand's span, and this size is no more than its share, rounded up.
+pub spec fn allows(weights: [Length], demand: Demand, at: Int, size: Int) -> Bool {
+  demand.start <= at < demand.end <= weights.size
     and weights[at] > 0
-    and (size - 1) * weights[need.start..need.end].sum() < need.length * weights[at]
+    and (size - 1) * weights[demand.start..demand.end].sum() < demand.length * weights[at]
 }
 
-pub spec fn is_needed(weights: [Length], needs: [Need], at: Int, size: Int) -> Bool {
-  any need in needs { allows(weights, need, at, size) }
+pub spec fn is_needed(weights: [Length], demands: [Demand], at: Int, size: Int) -> Bool {
+  any demand in demands { allows(weights, demand, at, size) }
 }

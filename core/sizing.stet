@@ -6,7 +6,7 @@ import ./size_rules {
   are_modest, fit_is_needed, fraction_is_needed, has_fraction, is_met, keeps_fixed, none_shrank,
   without_fractions,
 }
-import ./squeezing { Need }
+import ./squeezing
 import ./track_types { Demand, Length, Overflow, Track, modest_length, span_length }
 
 part proofs/sizing
@@ -176,10 +176,10 @@ fn even_out(
   }
 
   weights: List<Length> = tracks.map(track => if track is :fraction(weight) { weight } else { 0 })
-  needs = crossing.map(demand => need_of_fractions(tracks, sizes, gap, demand))
+  gapless = crossing.map(demand => demand_on_fractions(tracks, sizes, gap, demand))
   whole = Demand { start: 0, end: tracks.size, length: space }
-  room = need_of_fractions(tracks, sizes, gap, whole)
-  even = evening.most_even(weights, needs, room.length)
+  room = demand_on_fractions(tracks, sizes, gap, whole)
+  even = evening.most_even(weights, gapless, room.length)
   sizes = List.filled_by(tracks.size, at => if weights[at] > 0 { even[at] } else { sizes[at] })
 
   prove are_added(tracks, weights, other, even, sizes)
@@ -187,22 +187,22 @@ fn even_out(
   proof fractions_meet_demand(tracks, weights, other, even, sizes, gap, whole, room)
   prove every i, demand in crossing {
     is_met(tracks, sizes, gap, demand) and every at, size in even {
-      if size > 0 and evening.allows(weights, needs[i], at, size) {
+      if size > 0 and evening.allows(weights, gapless[i], at, size) {
         size_rules.demand_rate(tracks, other, gap, demand).allows(size, weights[at])
       }
     }
   } by {
-    fractions_meet_demand(tracks, weights, other, even, sizes, gap, demand, needs[i])
+    fractions_meet_demand(tracks, weights, other, even, sizes, gap, demand, gapless[i])
   }
 }
 
 // What a demand needs of its fractions, beyond its gaps and its other tracks. That may be nothing.
-fn need_of_fractions(tracks: [Track], sizes: [Length], gap: Length, demand: Demand) -> Need {
+fn demand_on_fractions(tracks: [Track], sizes: [Length], gap: Length, demand: Demand) -> Demand {
   proved require demand.end <= tracks.size == sizes.size and has_fraction(tracks, demand)
-  claim is_need_of_fractions(result, without_fractions(tracks, sizes), gap, demand)
+  claim is_on_fractions(result, without_fractions(tracks, sizes), gap, demand)
 
   length = fractions_pool(tracks, sizes, gap, demand)?.length else 0
-  Need { start: demand.start, end: demand.end, length }
+  Demand { start: demand.start, end: demand.end, length }
 }
 
 // The most even sizes may add up to more than others that would hold the demands. If they take the
@@ -234,56 +234,67 @@ fn pull_in(
   room = Demand { start: 0, end: tracks.size, length: space }.without_gaps(gap)
   if total(sizes) == room { return }
 
-  needs = needs_of(tracks, sizes, gap, crossing)
+  gapless = demands_for_squeezing(tracks, sizes, gap, crossing)
   spec before = sizes
-  sizes = squeezing.squeeze(sizes, needs, Int(max(room, 0)))
-  proof needs_stand_for_demands(needs, tracks, before, gap, crossing, sizes)
+  sizes = squeezing.squeeze(sizes, gapless, Int(max(room, 0)))
+  proof gapless_stand_for_demands(gapless, tracks, before, gap, crossing, sizes)
   prove every resized: List<Length> {
     if without_fractions(tracks, resized) == without_fractions(tracks, sizes)
         and every demand in crossing { is_met(tracks, resized, gap, demand) } {
-      resized.size == tracks.size and squeezing.hold_all(resized, needs)
+      resized.size == tracks.size and squeezing.hold_all(resized, gapless)
     }
   } by {
     others_are_the_same(tracks, sizes, resized)
-    needs_stand_for_demands(needs, tracks, before, gap, crossing, resized)
+    gapless_stand_for_demands(gapless, tracks, before, gap, crossing, resized)
   }
 
   prove every at, size in sizes {
     if size > before[at] { size_rules.is_pinched(sizes, gap, crossing, at) }
   } by {
-    grown_is_pinched(needs, tracks, before, gap, crossing, sizes, at)
+    grown_is_pinched(gapless, tracks, before, gap, crossing, sizes, at)
   }
 }
 
-// A need for each demand, and one for each track that isn't a fraction, to keep it from being cut.
-fn needs_of(tracks: [Track], sizes: [Length], gap: Length, crossing: [Demand]) -> List<Need> {
+// Each demand up to its last fraction, and then one for each track that isn't a fraction, to keep
+// it from being cut.
+fn demands_for_squeezing(
+  tracks: [Track],
+  sizes: [Length],
+  gap: Length,
+  crossing: [Demand],
+) -> List<Demand> {
   proved require sizes.size == tracks.size
   proved require every demand in crossing {
     demand.end <= tracks.size and has_fraction(tracks, demand)
   }
 
-  claim are_needs_for(result, tracks, sizes, gap, crossing)
+  claim are_for_squeezing(result, tracks, sizes, gap, crossing)
 
-  var needs = crossing.map(demand => need_of(tracks, sizes, gap, demand))
+  var gapless = crossing.map(demand => demand_to_last_fraction(tracks, sizes, gap, demand))
   for at, track in tracks {
     if track is not :fraction(_) {
-      needs.push(Need { start: at, end: at + 1, length: sizes[at] })
+      gapless.push(Demand { start: at, end: at + 1, length: sizes[at] })
     }
   }
 
-  needs
+  gapless
 }
 
 // What a demand needs of its tracks up to its last fraction, so that only a fraction can be asked
 // to make up for it.
-fn need_of(tracks: [Track], sizes: [Length], gap: Length, demand: Demand) -> Need {
+fn demand_to_last_fraction(
+  tracks: [Track],
+  sizes: [Length],
+  gap: Length,
+  demand: Demand,
+) -> Demand {
   proved require demand.end <= tracks.size == sizes.size and has_fraction(tracks, demand)
-  claim is_need_of(result, tracks, sizes, gap, demand)
+  claim is_to_last_fraction(result, tracks, sizes, gap, demand)
 
   last = tracks[demand.start..demand.end].find_last_where(track => track is :fraction(_)) else never
   end = demand.start + last + 1
   length = demand.without_gaps(gap) - total(sizes[end..demand.end])
-  Need { start: demand.start, end, length: Int(max(length, 0)) }
+  Demand { start: demand.start, end, length: Int(max(length, 0)) }
 }
 
 fn holds(sizes: [Length], gap: Length, demand: Demand) -> Bool {

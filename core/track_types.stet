@@ -9,7 +9,8 @@ pub type Track =
   | fit               // As large as its content needs.
   | fraction(Weight)  // A share of the space that remains, but no less than its content needs.
 
-// The tracks in `start..end`, with the gaps between them, have to hold content of this length.
+// The tracks in `start..end` have to hold content of this length. That includes the gaps between
+// them, except in a function that's given no `gap`, whose caller has taken those off.
 pub data Demand { start: Size, end: Int, length: Length } where start < end
 
 // What the tracks have to add up to. It's negative if the gaps alone are more than enough.

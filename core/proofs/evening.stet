@@ -2,17 +2,17 @@
 
 part of evening
 
-spec fn holds(sizes: [Length], need: Need) -> Bool {
-  need.end <= sizes.size and sizes[need.start..need.end].sum() >= need.length
+spec fn holds(sizes: [Length], demand: Demand) -> Bool {
+  demand.end <= sizes.size and sizes[demand.start..demand.end].sum() >= demand.length
 }
 
-// Whatever holds the first need holds the second.
-spec fn covers(need: Need, other: Need) -> Bool {
-  need.start == other.start and need.end == other.end and need.length >= other.length
+// Whatever holds the first demand holds the second.
+spec fn covers(demand: Demand, other: Demand) -> Bool {
+  demand.start == other.start and demand.end == other.end and demand.length >= other.length
 }
 
-spec fn is_in_parts(fine: Need, need: Need, parts: Int) -> Bool {
-  fine.start == need.start and fine.end == need.end and fine.length == need.length * parts
+spec fn is_in_parts(fine: Demand, demand: Demand, parts: Int) -> Bool {
+  fine.start == demand.start and fine.end == demand.end and fine.length == demand.length * parts
 }
 
 spec fn is_rounded_up_to(fine: [Length], sizes: [Length], parts: Int, line: Int) -> Bool {
@@ -34,22 +34,22 @@ proof fn run_is_near(fine: [Length], sizes: [Length], parts: Int, start: Int, en
   prove is_rounded_up_to(fine, sizes, parts, start) and is_rounded_up_to(fine, sizes, parts, end)
 }
 
-proof fn rounding_keeps_need(
+proof fn rounding_keeps_demand(
   fine: [Length],
   sizes: [Length],
   parts: Int,
-  need: Need,
-  fine_need: Need,
+  demand: Demand,
+  fine_demand: Demand,
 ) {
   require are_rounded(fine, sizes, parts),
-    is_in_parts(fine_need, need, parts),
-    holds(fine, fine_need)
-  claim holds(sizes, need)
-  claim if fine[need.start..need.end].sum() == fine_need.length {
-    sizes[need.start..need.end].sum() == need.length
+    is_in_parts(fine_demand, demand, parts),
+    holds(fine, fine_demand)
+  claim holds(sizes, demand)
+  claim if fine[demand.start..demand.end].sum() == fine_demand.length {
+    sizes[demand.start..demand.end].sum() == demand.length
   }
 
-  run_is_near(fine, sizes, parts, need.start, need.end)
+  run_is_near(fine, sizes, parts, demand.start, demand.end)
 }
 
 proof fn share_in_units(size: Int, fine: Int, parts: Int, total: Int, length: Int, weight: Int) {
@@ -65,21 +65,21 @@ proof fn rounding_keeps_share(
   fine: [Length],
   sizes: [Length],
   parts: Int,
-  need: Need,
-  fine_need: Need,
+  demand: Demand,
+  fine_demand: Demand,
   at: Int,
 ) {
-  require are_rounded(fine, sizes, parts), is_in_parts(fine_need, need, parts)
-  require 0 <= at < fine.size, allows(weights, fine_need, at, fine[at])
-  claim allows(weights, need, at, sizes[at])
+  require are_rounded(fine, sizes, parts), is_in_parts(fine_demand, demand, parts)
+  require 0 <= at < fine.size, allows(weights, fine_demand, at, fine[at])
+  claim allows(weights, demand, at, sizes[at])
 
   run_is_near(fine, sizes, parts, at, at + 1)
   share_in_units(
     sizes[at],
     fine[at],
     parts,
-    weights[need.start..need.end].sum(),
-    need.length,
+    weights[demand.start..demand.end].sum(),
+    demand.length,
     weights[at],
   )
 }
@@ -89,17 +89,17 @@ proof fn rounding_keeps_needed(
   fine: [Length],
   sizes: [Length],
   parts: Int,
-  needs: [Need],
-  fine_needs: [Need],
+  demands: [Demand],
+  fine_demands: [Demand],
   at: Int,
 ) {
-  require are_rounded(fine, sizes, parts), fine_needs.size == needs.size
-  require every i, need in needs { is_in_parts(fine_needs[i], need, parts) }
-  require 0 <= at < fine.size, fine[at] == 0 or is_needed(weights, fine_needs, at, fine[at])
-  claim sizes[at] == 0 or is_needed(weights, needs, at, sizes[at])
+  require are_rounded(fine, sizes, parts), fine_demands.size == demands.size
+  require every i, demand in demands { is_in_parts(fine_demands[i], demand, parts) }
+  require 0 <= at < fine.size, fine[at] == 0 or is_needed(weights, fine_demands, at, fine[at])
+  claim sizes[at] == 0 or is_needed(weights, demands, at, sizes[at])
 
   run_is_near(fine, sizes, parts, at, at + 1)
-  if fine_needs.find_where(need => allows(weights, need, at, fine[at])) is some(i) {
-    rounding_keeps_share(weights, fine, sizes, parts, needs[i], fine_needs[i], at)
+  if fine_demands.find_where(demand => allows(weights, demand, at, fine[at])) is some(i) {
+    rounding_keeps_share(weights, fine, sizes, parts, demands[i], fine_demands[i], at)
   }
 }

@@ -66,38 +66,44 @@ proof fn whole_axis_follows_the_rate(
   }
 }
 
-// The need is what the demand asks of its tracks up to its last fraction.
-spec fn is_need_of(need: Need, tracks: [Track], sizes: [Length], gap: Int, demand: Demand) -> Bool {
-  need.start == demand.start
-    and need.end <= demand.end <= tracks.size == sizes.size
-    and tracks[need.end - 1] is :fraction(_)
-    and (every at in need.end..demand.end { tracks[at] is not :fraction(_) })
-    and need.length == max(
+// `gapless` is what the demand asks of its tracks up to its last fraction.
+spec fn is_to_last_fraction(
+  gapless: Demand,
+  tracks: [Track],
+  sizes: [Length],
+  gap: Int,
+  demand: Demand,
+) -> Bool {
+  gapless.start == demand.start
+    and gapless.end <= demand.end <= tracks.size == sizes.size
+    and tracks[gapless.end - 1] is :fraction(_)
+    and (every at in gapless.end..demand.end { tracks[at] is not :fraction(_) })
+    and gapless.length == max(
       0,
-      demand.length - gap * (demand.end - demand.start - 1) - sizes[need.end..demand.end].sum(),
+      demand.length - gap * (demand.end - demand.start - 1) - sizes[gapless.end..demand.end].sum(),
     )
 }
 
-spec fn is_kept_size(need: Need, tracks: [Track], sizes: [Length]) -> Bool {
-  need.start + 1 == need.end <= tracks.size == sizes.size
-    and tracks[need.start] is not :fraction(_)
-    and need.length == sizes[need.start]
+spec fn is_kept_size(gapless: Demand, tracks: [Track], sizes: [Length]) -> Bool {
+  gapless.start + 1 == gapless.end <= tracks.size == sizes.size
+    and tracks[gapless.start] is not :fraction(_)
+    and gapless.length == sizes[gapless.start]
 }
 
-spec fn are_needs_for(
-  needs: [Need],
+spec fn are_for_squeezing(
+  gapless: [Demand],
   tracks: [Track],
   sizes: [Length],
   gap: Int,
   demands: [Demand],
 ) -> Bool {
   sizes.size == tracks.size
-    and needs.size >= demands.size
-    and (every i, demand in demands { is_need_of(needs[i], tracks, sizes, gap, demand) })
-    and (every i in demands.size..needs.size { is_kept_size(needs[i], tracks, sizes) })
+    and gapless.size >= demands.size
+    and (every i, demand in demands { is_to_last_fraction(gapless[i], tracks, sizes, gap, demand) })
+    and (every i in demands.size..gapless.size { is_kept_size(gapless[i], tracks, sizes) })
     and every at, track in tracks {
       track is :fraction(_)
-        or any need in needs { need.start == at and is_kept_size(need, tracks, sizes) }
+        or any kept in gapless { kept.start == at and is_kept_size(kept, tracks, sizes) }
     }
 }
 
@@ -113,50 +119,50 @@ proof fn others_are_the_same(tracks: [Track], sizes: [Length], resized: [Length]
   claim differ_only_in_fractions(tracks, sizes, resized)
 }
 
-proof fn need_stands_for_demand(
-  need: Need,
+proof fn gapless_stands_for_demand(
+  gapless: Demand,
   tracks: [Track],
   sizes: [Length],
   gap: Length,
   demand: Demand,
   resized: [Length],
 ) {
-  spec given = resized[need.start..need.end].sum()
+  spec given = resized[gapless.start..gapless.end].sum()
 
-  require is_need_of(need, tracks, sizes, gap, demand),
+  require is_to_last_fraction(gapless, tracks, sizes, gap, demand),
     differ_only_in_fractions(tracks, sizes, resized)
 
-  claim is_met(tracks, resized, gap, demand) == (given >= need.length)
-  claim if given == need.length > 0 {
+  claim is_met(tracks, resized, gap, demand) == (given >= gapless.length)
+  claim if given == gapless.length > 0 {
     span_length(resized, gap, demand.start, demand.end) == demand.length
   }
 
-  prove resized[need.end..demand.end] == sizes[need.end..demand.end]
+  prove resized[gapless.end..demand.end] == sizes[gapless.end..demand.end]
 }
 
-proof fn needs_stand_for_demands(
-  needs: [Need],
+proof fn gapless_stand_for_demands(
+  gapless: [Demand],
   tracks: [Track],
   sizes: [Length],
   gap: Length,
   demands: [Demand],
   resized: [Length],
 ) {
-  require are_needs_for(needs, tracks, sizes, gap, demands),
+  require are_for_squeezing(gapless, tracks, sizes, gap, demands),
     differ_only_in_fractions(tracks, sizes, resized)
-  claim squeezing.hold_all(resized, needs)
+  claim squeezing.hold_all(resized, gapless)
     == every demand in demands { is_met(tracks, resized, gap, demand) }
 
   prove every i, demand in demands {
     is_met(tracks, resized, gap, demand)
-      == (resized[needs[i].start..needs[i].end].sum() >= needs[i].length)
+      == (resized[gapless[i].start..gapless[i].end].sum() >= gapless[i].length)
   } by {
-    need_stands_for_demand(needs[i], tracks, sizes, gap, demand, resized)
+    gapless_stands_for_demand(gapless[i], tracks, sizes, gap, demand, resized)
   }
 }
 
 proof fn grown_is_pinched(
-  needs: [Need],
+  gapless: [Demand],
   tracks: [Track],
   sizes: [Length],
   gap: Length,
@@ -164,26 +170,26 @@ proof fn grown_is_pinched(
   squeezed: [Length],
   at: Int,
 ) {
-  require are_needs_for(needs, tracks, sizes, gap, demands),
+  require are_for_squeezing(gapless, tracks, sizes, gap, demands),
     differ_only_in_fractions(tracks, sizes, squeezed)
-  require 0 <= at < squeezed.size, squeezed[at] > 0, squeezing.makes_up(squeezed, needs, at)
+  require 0 <= at < squeezed.size, squeezed[at] > 0, squeezing.makes_up(squeezed, gapless, at)
   claim size_rules.is_pinched(squeezed, gap, demands, at)
 
-  if needs.find_where(
-    need => need.end == at + 1
-      and squeezed[need.start..need.end].sum() == need.length
-      and squeezing.is_straddled(need.start + 1, need.end, needs)
+  if gapless.find_where(
+    tight => tight.end == at + 1
+      and squeezed[tight.start..tight.end].sum() == tight.length
+      and squeezing.is_straddled(tight.start + 1, tight.end, gapless)
   ) is some(i)
-      and needs.find_where(later => needs[i].start < later.start <= at and at + 1 < later.end)
+      and gapless.find_where(later => gapless[i].start < later.start <= at and at + 1 < later.end)
         is some(j) {
-    need_stands_for_demand(needs[i], tracks, sizes, gap, demands[i], squeezed)
+    gapless_stands_for_demand(gapless[i], tracks, sizes, gap, demands[i], squeezed)
   }
 }
 
-spec fn is_need_of_fractions(need: Need, other: [Length], gap: Int, demand: Demand) -> Bool {
-  need.start == demand.start
-    and need.end == demand.end
-    and need.length == max(0, demand.length - span_length(other, gap, demand.start, demand.end))
+spec fn is_on_fractions(gapless: Demand, other: [Length], gap: Int, demand: Demand) -> Bool {
+  gapless.start == demand.start
+    and gapless.end == demand.end
+    and gapless.length == max(0, demand.length - span_length(other, gap, demand.start, demand.end))
 }
 
 // The sizes are the fractions' `even` ones, and the `other` tracks'.
@@ -228,21 +234,21 @@ proof fn fractions_meet_demand(
   sizes: [Length],
   gap: Length,
   demand: Demand,
-  need: Need,
+  gapless: Demand,
 ) {
-  spec given = even[need.start..need.end].sum()
+  spec given = even[gapless.start..gapless.end].sum()
 
   require are_added(tracks, weights, other, even, sizes), demand.end <= tracks.size
-  require is_need_of_fractions(need, other, gap, demand), given >= need.length
+  require is_on_fractions(gapless, other, gap, demand), given >= gapless.length
 
   claim span_length(sizes, gap, demand.start, demand.end) >= demand.length
-  claim if given == need.length > 0 {
+  claim if given == gapless.length > 0 {
     span_length(sizes, gap, demand.start, demand.end) == demand.length
   }
 
   claim every at, size in even {
-    if size > 0 and evening.allows(weights, need, at, size) {
-      need.length > 0
+    if size > 0 and evening.allows(weights, gapless, at, size) {
+      gapless.length > 0
         and size_rules.demand_rate(tracks, other, gap, demand).allows(size, weights[at])
     }
   }
