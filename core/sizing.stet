@@ -1,13 +1,15 @@
 // Sizes the tracks of one axis. Columns and rows are sized separately, by the same rules.
 
 import ./evening
-import ./sharing { Pool, Slot, total }
+import ./growing
+import ./proportions
+import ./sharing { total }
 import ./size_rules {
   are_modest, fit_is_needed, fraction_is_needed, has_fraction, is_met, keeps_fixed, none_shrank,
   without_fractions,
 }
 import ./squeezing
-import ./track_types { Demand, Length, Overflow, Track, modest_length, span_length }
+import ./track_types { Demand, Length, Track, span_length }
 
 part proofs/sizing
 
@@ -33,10 +35,10 @@ pub fn size_tracks(
   claim if are_modest(tracks, space, demands) { succeeds }
 
   // Spans that cross a fraction come last, since it takes what the fitted tracks leave.
-  crossing = demands.filter(demand => crosses_fraction(tracks, demand))
-  fitted = demands.filter(demand => not crosses_fraction(tracks, demand))
+  crossing = demands.filter(demand => growing.crosses_fraction(tracks, demand))
+  fitted = demands.filter(demand => not growing.crosses_fraction(tracks, demand))
   var sizes: List<Length> = tracks.map(track => if track is :fixed(size) { size } else { 0 })
-  meet_all(tracks, edit sizes, gap, fitted)
+  growing.meet_narrowest_first(tracks, edit sizes, gap, fitted)
   spec other = sizes
   prove without_fractions(tracks, sizes) == other
   prove every at, track in tracks {
@@ -60,8 +62,8 @@ pub fn size_tracks(
       prove sizes[demand.start..demand.end] == other[demand.start..demand.end]
     }
   } else {
-    meet_all(tracks, edit sizes, gap, crossing)
-    restore_proportions(tracks, edit sizes, gap, crossing)
+    growing.meet_narrowest_first(tracks, edit sizes, gap, crossing)
+    proportions.restore(tracks, edit sizes, gap, crossing)
     prove without_fractions(tracks, sizes) == other
     prove size_rules.has_no_excess(tracks, sizes, gap, space, demands)
     prove size_rules.are_in_proportion(tracks, sizes, gap, demands)
@@ -103,7 +105,7 @@ fn fill(tracks: [Track], edit sizes: List<Length>, gap: Length, space: Length, c
   // add up to more than the space, even where the shares would have held them all.
   whole = Demand { start: 0, end: tracks.size, length: space }
   var plain = copy sizes
-  meet(tracks, edit plain, gap, whole)
+  growing.meet(tracks, edit plain, gap, whole)
   spec rate = size_rules.demand_rate(tracks, other, gap, whole)
   spec is_plain = sizes == other and rate.length >= 0
   prove every demand in crossing {
@@ -128,8 +130,8 @@ fn fill(tracks: [Track], edit sizes: List<Length>, gap: Length, space: Length, c
     even_out(tracks, edit sizes, gap, space, crossing)
   } else {
     // Where spans are nested or apart, meeting the narrow ones first is as even, and is quicker.
-    meet_all(tracks, edit sizes, gap, crossing)
-    meet(tracks, edit sizes, gap, whole)
+    growing.meet_narrowest_first(tracks, edit sizes, gap, crossing)
+    growing.meet(tracks, edit sizes, gap, whole)
   }
 }
 
@@ -201,7 +203,7 @@ fn demand_on_fractions(tracks: [Track], sizes: [Length], gap: Length, demand: De
   proved require demand.end <= tracks.size == sizes.size and has_fraction(tracks, demand)
   claim is_on_fractions(result, without_fractions(tracks, sizes), gap, demand)
 
-  length = fractions_pool(tracks, sizes, gap, demand)?.length else 0
+  length = proportions.fractions_pool(tracks, sizes, gap, demand)?.length else 0
   Demand { start: demand.start, end: demand.end, length }
 }
 
@@ -302,214 +304,4 @@ fn holds(sizes: [Length], gap: Length, demand: Demand) -> Bool {
   claim result == (span_length(sizes, gap, demand.start, demand.end) >= demand.length)
 
   total(sizes[demand.start..demand.end]) >= demand.without_gaps(gap)
-}
-
-fn meet_all(tracks: [Track], edit sizes: List<Length>, gap: Length, demands: [Demand]) {
-  spec all_cross = every demand in demands { has_fraction(tracks, demand) }
-  spec none_cross = every demand in demands { not has_fraction(tracks, demand) }
-
-  proved require every demand in demands { demand.end <= tracks.size }
-  proved require keeps_fixed(tracks, sizes)
-  claim keeps_fixed(tracks, sizes) and none_shrank(old sizes, sizes)
-  claim every demand in demands { is_met(tracks, sizes, gap, demand) }
-  claim if none_cross { grew_fits(tracks, old sizes, sizes, gap, demands) }
-  claim if all_cross { grew_fractions(tracks, old sizes, sizes, gap, demands) }
-
-  // Narrow spans go first, so that a wide one adds only what's still missing. The rest of the key
-  // keeps the order of the items from affecting the sizes.
-  ordered = demands.sorted_by(demand => (demand.end - demand.start, demand.start, demand.length))
-  for i, demand in ordered {
-    invariant every j in 0..i { is_met(tracks, sizes, gap, ordered[j]) }
-
-    meet(tracks, edit sizes, gap, demand)
-  }
-}
-
-// Grows a span's fractions until its content fits, or its fitted tracks if it has no fraction.
-fn meet(tracks: [Track], edit sizes: List<Length>, gap: Length, demand: Demand) {
-  spec other = without_fractions(tracks, old sizes)
-
-  proved require demand.end <= tracks.size and keeps_fixed(tracks, sizes)
-  claim keeps_fixed(tracks, sizes) and none_shrank(old sizes, sizes)
-  claim is_met(tracks, sizes, gap, demand)
-  claim if any at in demand.start..demand.end { tracks[at] is not :fixed(_) } {
-    span_length(sizes, gap, demand.start, demand.end)
-      == max(demand.length, span_length(old sizes, gap, demand.start, demand.end))
-  }
-
-  claim if span_length(old sizes, gap, demand.start, demand.end) >= demand.length {
-    sizes == old sizes
-  }
-
-  claim if has_fraction(tracks, demand) { without_fractions(tracks, sizes) == other }
-  claim every at, size in sizes {
-    size == (old sizes)[at]
-      or (demand.start <= at < demand.end and match tracks[at] {
-        :fixed(_) => false
-        :fit => not has_fraction(tracks, demand)
-          and size_rules.fit_rate(tracks, gap, demand).allows(size, 1)
-        :fraction(weight) => size_rules.demand_rate(tracks, other, gap, demand).allows(size, weight)
-      })
-  }
-
-  // Empty fractions that share the whole axis get their plain shares.
-  claim if demand.start == 0
-      and demand.end == tracks.size
-      and old sizes == other
-      and has_fraction(tracks, demand) {
-    whole = size_rules.demand_rate(tracks, other, gap, demand)
-    if whole.length >= 0 {
-      every end in 0..=tracks.size { whole.is_followed_up_to(tracks, other, sizes, end) }
-    }
-  }
-
-  count = demand.end - demand.start
-  needed = demand.without_gaps(gap)
-  if needed <= 0 { return }
-
-  is_crossing = crosses_fraction(tracks, demand)
-  slots = List.filled_by(count, i => {
-    at = demand.start + i
-    Slot { size: sizes[at], weight: growth_weight(tracks[at], is_crossing) }
-  })
-
-  grown = sharing.grow_to(slots, Int(needed))
-
-  spec rate = slots_rate(slots, needed)
-  proof slots_have_the_rate(slots, tracks, sizes, gap, demand)
-
-  proof if count == tracks.size and is_crossing and sizes == other and rate.length >= 0 {
-    prove every slot in slots { slot.weight == 0 or slot.size == 0 }
-    whole_axis_follows_the_rate(slots, tracks, other, demand, grown, rate)
-  }
-
-  sizes[demand.start..demand.end].copy_from(grown)
-  prove if count == tracks.size { sizes == grown }
-  prove every at, size in sizes {
-    size == (old sizes)[at]
-      or (demand.start <= at < demand.end
-        and growth_weight(tracks[at], is_crossing) > 0
-        and rate.allows(size, growth_weight(tracks[at], is_crossing)))
-  }
-}
-
-fn growth_weight(track: Track, span_has_fraction: Bool) -> Int {
-  match track {
-    :fixed(_) => 0
-    :fit => if span_has_fraction { 0 } else { 1 }
-    :fraction(weight) => weight
-  }
-}
-
-fn crosses_fraction(tracks: [Track], demand: Demand) -> Bool {
-  require demand.end <= tracks.size
-  claim result == has_fraction(tracks, demand)
-
-  tracks[demand.start..demand.end].any(track => track is :fraction(_))
-}
-
-// Grows all the fractions to the rate of the demand that needs the most for its weight. Taking that
-// rate from a track's rounded size would multiply the rounding by the other tracks' weights.
-fn restore_proportions(tracks: [Track], edit sizes: List<Length>, gap: Length, demands: [Demand]) {
-  spec other = without_fractions(tracks, old sizes)
-
-  proved require every demand in demands { demand.end <= tracks.size }
-  proved require keeps_fixed(tracks, sizes)
-  claim keeps_fixed(tracks, sizes) and none_shrank(old sizes, sizes)
-  claim without_fractions(tracks, sizes) == other
-  claim if succeeds { size_rules.are_in_proportion(tracks, sizes, gap, demands) }
-  claim every at, size in sizes {
-    size == (old sizes)[at]
-      or size_rules.keeps_up_with_content(
-        tracks,
-        other,
-        gap,
-        demands,
-        size,
-        size_rules.fraction_weight(tracks[at]),
-      )
-  }
-
-  claim if are_modest(tracks, none, demands) { succeeds }
-
-  fullest = fullest_pool(tracks, sizes, gap, demands)
-  spec rate = size_rules.rate_of(fullest)
-  for i, track in tracks {
-    invariant every at in 0..i {
-      if tracks[at] is :fraction(weight) { rate.is_reached_by(sizes[at], weight) }
-    }
-
-    :fraction(weight) = track else continue
-    sizes[i] = max(sizes[i], Int.of(fullest.share(weight)) else fail Overflow {})
-  }
-}
-
-fn fullest_pool(tracks: [Track], sizes: [Length], gap: Length, demands: [Demand]) -> Pool {
-  spec other = without_fractions(tracks, sizes)
-
-  proved require sizes.size == tracks.size and every demand in demands { demand.end <= tracks.size }
-  claim result.length == 0 or any demand in demands {
-    size_rules.demand_rate(tracks, other, gap, demand) == size_rules.rate_of(result)
-  }
-
-  claim every demand in demands {
-    size_rules.demand_rate(tracks, other, gap, demand).is_at_most(size_rules.rate_of(result))
-  }
-
-  var fullest = Pool { length: 0, weight: 1 }
-  for demand in demands {
-    pool = fractions_pool(tracks, sizes, gap, demand) else continue
-    if pool.is_fuller_than(fullest) { fullest = pool }
-  }
-
-  fullest
-}
-
-// What a demand needs of its fractions, beyond its gaps and its other tracks.
-fn fractions_pool(tracks: [Track], sizes: [Length], gap: Length, demand: Demand) -> Pool? {
-  spec other = without_fractions(tracks, sizes)
-  spec rate = size_rules.demand_rate(tracks, other, gap, demand)
-
-  require demand.end <= tracks.size == sizes.size
-  claim (result is not none) == (rate.length > 0 and rate.weight > 0)
-  claim if result is some(pool) { size_rules.rate_of(pool) == rate }
-
-  var others: i128 = 0, weight: i128 = 0
-  for i in demand.start..demand.end {
-    invariant others == other[demand.start..i].sum()
-
-    if tracks[i] is :fraction(own) { weight += own } else { others += sizes[i] }
-  }
-
-  length = demand.without_gaps(gap) - others
-  if length > 0 and weight > 0 { Pool { length: Int(length), weight } } else { none }
-}
-
-// Only fitted tracks grew, and each no further than some content needs.
-spec fn grew_fits(
-  tracks: [Track],
-  before: [Length],
-  after: [Length],
-  gap: Int,
-  demands: [Demand],
-) -> Bool {
-  after.size == before.size == tracks.size and every at, size in after {
-    size == before[at] or (tracks[at] is :fit and fit_is_needed(tracks, gap, demands, at, size))
-  }
-}
-
-// Only fractions grew, and each no further than some content needs.
-spec fn grew_fractions(
-  tracks: [Track],
-  before: [Length],
-  after: [Length],
-  gap: Int,
-  demands: [Demand],
-) -> Bool {
-  other = without_fractions(tracks, before)
-  after.size == before.size
-    and without_fractions(tracks, after) == other
-    and every at, size in after {
-      size == before[at] or fraction_is_needed(tracks, other, gap, demands, at, size)
-    }
 }

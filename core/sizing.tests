@@ -1,4 +1,4 @@
-import ./track_types { over }
+import ./track_types { Overflow, over }
 
 test "a fixed track doesn't stretch, and a fitted one takes its largest content" {
   demands = [over(0, 1, 500), over(1, 2, 70), over(1, 2, 40)]
