@@ -1,14 +1,70 @@
 // Finds the most even sizes for fractions, however the spans across them overlap.
 
+import ./proportions
 import ./sharing { Pool, Slot }
-import ./squeezing { hold_all }
-import ./track_types { Demand, Length }
+import ./size_rules { fraction_is_needed, has_fraction, hold_all, holds, is_met, without_fractions }
+import ./track_types { Demand, Length, Track, span_length }
 
 part proofs/evening
 
+// Gives the empty fractions the most even sizes that hold the demands and fill the space.
+pub fn even_out(
+  tracks: [Track],
+  edit sizes: List<Length>,
+  gap: Length,
+  space: Length,
+  crossing: [Demand],
+) {
+  spec other = old sizes
+
+  proved require every demand in crossing {
+    demand.end <= tracks.size and has_fraction(tracks, demand)
+  }
+
+  proved require sizes.size == tracks.size and tracks.any(track => track is :fraction(_))
+  proved require sizes == without_fractions(tracks, sizes)
+  claim sizes.size == tracks.size and without_fractions(tracks, sizes) == other
+  claim every demand in crossing { is_met(tracks, sizes, gap, demand) }
+  claim span_length(sizes, gap, 0, tracks.size) >= space
+  claim every at, size in sizes {
+    size == other[at]
+      or fraction_is_needed(tracks, other, gap, crossing, at, size)
+      or size_rules.is_share_of_space(tracks, sizes, gap, space, at)
+  }
+
+  weights: List<Length> = tracks.map(track => if track is :fraction(weight) { weight } else { 0 })
+  gapless = crossing.map(demand => demand_on_fractions(tracks, sizes, gap, demand))
+  whole = Demand { start: 0, end: tracks.size, length: space }
+  room = demand_on_fractions(tracks, sizes, gap, whole)
+  even = most_even(weights, gapless, room.length)
+  sizes = List.filled_by(tracks.size, at => if weights[at] > 0 { even[at] } else { sizes[at] })
+
+  prove are_added(tracks, weights, other, even, sizes)
+  prove without_fractions(tracks, sizes) == other
+  proof fractions_meet_demand(tracks, weights, other, even, sizes, gap, whole, room)
+  prove every i, demand in crossing {
+    is_met(tracks, sizes, gap, demand) and every at, size in even {
+      if size > 0 and allows(weights, gapless[i], at, size) {
+        size_rules.demand_rate(tracks, other, gap, demand).allows(size, weights[at])
+      }
+    }
+  } by {
+    fractions_meet_demand(tracks, weights, other, even, sizes, gap, demand, gapless[i])
+  }
+}
+
+// What a demand needs of its fractions, beyond its gaps and its other tracks. That may be nothing.
+fn demand_on_fractions(tracks: [Track], sizes: [Length], gap: Length, demand: Demand) -> Demand {
+  proved require demand.end <= tracks.size == sizes.size and has_fraction(tracks, demand)
+  claim is_on_fractions(result, without_fractions(tracks, sizes), gap, demand)
+
+  length = proportions.fractions_pool(tracks, sizes, gap, demand)?.length else 0
+  Demand { start: demand.start, end: demand.end, length }
+}
+
 // Returns sizes that hold the demands and add up to at least `room`. The one that's largest for its
 // weight is as small as it can be, then the next largest, and so on. A weight of 0 gets nothing.
-pub fn most_even(weights: [Length], demands: [Demand], room: Length) -> List<Length> {
+fn most_even(weights: [Length], demands: [Demand], room: Length) -> List<Length> {
   spec whole = Demand { start: 0, end: max(1, weights.size), length: room }
 
   proved require can_grow(weights, whole) and every demand in demands { can_grow(weights, demand) }
@@ -247,17 +303,17 @@ spec fn Queue.has(self, demand: Demand) -> Bool {
 }
 
 // The demand is inside the tracks, and some of its own have weight.
-pub spec fn can_grow(weights: [Length], demand: Demand) -> Bool {
+spec fn can_grow(weights: [Length], demand: Demand) -> Bool {
   demand.end <= weights.size and any at in demand.start..demand.end { weights[at] > 0 }
 }
 
 // The track is in the demand's span, and this size is no more than its share, rounded up.
-pub spec fn allows(weights: [Length], demand: Demand, at: Int, size: Int) -> Bool {
+spec fn allows(weights: [Length], demand: Demand, at: Int, size: Int) -> Bool {
   demand.start <= at < demand.end <= weights.size
     and weights[at] > 0
     and (size - 1) * weights[demand.start..demand.end].sum() < demand.length * weights[at]
 }
 
-pub spec fn is_needed(weights: [Length], demands: [Demand], at: Int, size: Int) -> Bool {
+spec fn is_needed(weights: [Length], demands: [Demand], at: Int, size: Int) -> Bool {
   any demand in demands { allows(weights, demand, at, size) }
 }

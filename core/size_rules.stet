@@ -20,6 +20,15 @@ pub spec fn is_met(tracks: [Track], sizes: [Length], gap: Int, demand: Demand) -
       or span_length(sizes, gap, demand.start, demand.end) >= demand.length)
 }
 
+// The span's tracks add up to the demand's length. There are no gaps here.
+pub spec fn holds(sizes: [Length], demand: Demand) -> Bool {
+  demand.end <= sizes.size and sizes[demand.start..demand.end].sum() >= demand.length
+}
+
+pub spec fn hold_all(sizes: [Length], demands: [Demand]) -> Bool {
+  every demand in demands { holds(sizes, demand) }
+}
+
 pub spec fn are_modest(tracks: [Track], space: Length?, demands: [Demand]) -> Bool {
   (space else 0) <= modest_length
     and (every track in tracks { track.is_modest() })

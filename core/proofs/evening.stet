@@ -1,10 +1,7 @@
-// Carries what's proved of sizes in parts of a unit over to the rounded ones.
+// Carries what's proved of sizes in parts of a unit over to the rounded ones, and from those to the
+// tracks with their gaps.
 
 part of evening
-
-spec fn holds(sizes: [Length], demand: Demand) -> Bool {
-  demand.end <= sizes.size and sizes[demand.start..demand.end].sum() >= demand.length
-}
 
 // Whatever holds the first demand holds the second.
 spec fn covers(demand: Demand, other: Demand) -> Bool {
@@ -102,4 +99,74 @@ proof fn rounding_keeps_needed(
   if fine_demands.find_where(demand => allows(weights, demand, at, fine[at])) is some(i) {
     rounding_keeps_share(weights, fine, sizes, parts, demands[i], fine_demands[i], at)
   }
+}
+
+spec fn is_on_fractions(gapless: Demand, other: [Length], gap: Int, demand: Demand) -> Bool {
+  gapless.start == demand.start
+    and gapless.end == demand.end
+    and gapless.length == max(0, demand.length - span_length(other, gap, demand.start, demand.end))
+}
+
+// The sizes are the fractions' `even` ones, and the `other` tracks'.
+spec fn are_added(
+  tracks: [Track],
+  weights: [Length],
+  other: [Length],
+  even: [Length],
+  sizes: [Length],
+) -> Bool {
+  tracks.size == weights.size == other.size == even.size == sizes.size
+    and every at, track in tracks {
+      weights[at] == size_rules.fraction_weight(track) and sizes[at] == other[at] + even[at]
+    }
+}
+
+proof fn sums_are_added(
+  tracks: [Track],
+  weights: [Length],
+  other: [Length],
+  even: [Length],
+  sizes: [Length],
+  start: Int,
+  end: Int,
+) {
+  require are_added(tracks, weights, other, even, sizes), 0 <= start <= end <= tracks.size
+  claim sizes[start..end].sum() == other[start..end].sum() + even[start..end].sum()
+  claim weights[start..end].sum()
+    == tracks[start..end].sum(track => size_rules.fraction_weight(track))
+  decreases end - start
+
+  if start < end {
+    sums_are_added(tracks, weights, other, even, sizes, start, end - 1)
+  }
+}
+
+proof fn fractions_meet_demand(
+  tracks: [Track],
+  weights: [Length],
+  other: [Length],
+  even: [Length],
+  sizes: [Length],
+  gap: Length,
+  demand: Demand,
+  gapless: Demand,
+) {
+  spec given = even[gapless.start..gapless.end].sum()
+
+  require are_added(tracks, weights, other, even, sizes), demand.end <= tracks.size
+  require is_on_fractions(gapless, other, gap, demand), given >= gapless.length
+
+  claim span_length(sizes, gap, demand.start, demand.end) >= demand.length
+  claim if given == gapless.length > 0 {
+    span_length(sizes, gap, demand.start, demand.end) == demand.length
+  }
+
+  claim every at, size in even {
+    if size > 0 and allows(weights, gapless, at, size) {
+      gapless.length > 0
+        and size_rules.demand_rate(tracks, other, gap, demand).allows(size, weights[at])
+    }
+  }
+
+  sums_are_added(tracks, weights, other, even, sizes, demand.start, demand.end)
 }
