@@ -1,7 +1,7 @@
 // Finds the most even sizes for fractions, however the spans across them overlap.
 
 import ./proportions
-import ./sharing { Pool, Slot }
+import ./sharing { GrowthWeight, Pool, Slot }
 import ./size_rules { fraction_is_needed, has_fraction, hold_all, holds, is_met, without_fractions }
 import ./track_types { Demand, Length, Track, span_length }
 
@@ -32,7 +32,8 @@ pub fn even_out(
       or size_rules.is_share_of_space(tracks, sizes, gap, space, at)
   }
 
-  weights: List<Length> = tracks.map(track => if track is :fraction(weight) { weight } else { 0 })
+  weights: List<GrowthWeight> =
+    tracks.map(track => if track is :fraction(weight) { weight } else { 0 })
   gapless = crossing.map(demand => demand_on_fractions(tracks, sizes, gap, demand))
   whole = Demand { start: 0, end: tracks.size, length: space }
   room = demand_on_fractions(tracks, sizes, gap, whole)
@@ -64,7 +65,7 @@ fn demand_on_fractions(tracks: [Track], sizes: [Length], gap: Length, demand: De
 
 // Returns sizes that hold the demands and add up to at least `room`. The one that's largest for its
 // weight is as small as it can be, then the next largest, and so on. A weight of 0 gets nothing.
-fn most_even(weights: [Length], demands: [Demand], room: Length) -> List<Length> {
+fn most_even(weights: [GrowthWeight], demands: [Demand], room: Length) -> List<Length> {
   spec whole = Demand { start: 0, end: max(1, weights.size), length: room }
 
   proved require can_grow(weights, whole) and every demand in demands { can_grow(weights, demand) }
@@ -84,7 +85,7 @@ fn most_even(weights: [Length], demands: [Demand], room: Length) -> List<Length>
   var fine = meet_fullest_first(weights, fine_demands)
   spec before = fine
   fine_whole = in_parts(Demand { start: 0, end: weights.size, length: room }, parts, most)
-  meet(weights, edit fine, fine_whole)
+  grow_by_weight(weights, edit fine, fine_whole)
 
   sizes = rounded(fine, parts)
   prove every i, demand in longest { holds(sizes, demand) } by {
@@ -140,7 +141,7 @@ fn in_parts(demand: Demand, parts: Int, most: Length) -> Demand {
 
 // Always meets the demand that asks the most of its empty tracks, for their weight. Those can't be
 // any smaller without making one of them larger, so that settles them.
-fn meet_fullest_first(weights: [Length], demands: [Demand]) -> List<Length> {
+fn meet_fullest_first(weights: [GrowthWeight], demands: [Demand]) -> List<Length> {
   proved require every demand in demands { can_grow(weights, demand) }
   claim result.size == weights.size and every demand in demands { holds(result, demand) }
   claim every at, size in result { size == 0 or is_needed(weights, demands, at, size) }
@@ -163,7 +164,7 @@ fn meet_fullest_first(weights: [Length], demands: [Demand]) -> List<Length> {
     invariant every demand in demands { holds(sizes, demand) or queue.has(demand) }
 
     demand = pop_fullest(edit queue, weights, sizes) else break
-    meet(weights, edit sizes, demand)
+    grow_by_weight(weights, edit sizes, demand)
   }
 
   sizes
@@ -171,7 +172,7 @@ fn meet_fullest_first(weights: [Length], demands: [Demand]) -> List<Length> {
 
 // Where a fuller demand has filled some of its tracks, a demand asks less of the others than the
 // queue thinks, so it's put back. That happens at most once to each.
-fn pop_fullest(edit queue: Queue, weights: [Length], sizes: [Length]) -> Demand? {
+fn pop_fullest(edit queue: Queue, weights: [GrowthWeight], sizes: [Length]) -> Demand? {
   proved require sizes.size == weights.size
   proved require every entry in queue.entries() { entry.demand.end <= sizes.size }
   claim if result is some(popped) {
@@ -200,7 +201,7 @@ fn pop_fullest(edit queue: Queue, weights: [Length], sizes: [Length]) -> Demand?
 // A demand, and what its empty tracks had to share when it was last looked at.
 data Unmet { demand: Demand, pool: Pool }
 
-fn unmet(weights: [Length], sizes: [Length], demand: Demand) -> Unmet? {
+fn unmet(weights: [GrowthWeight], sizes: [Length], demand: Demand) -> Unmet? {
   proved require demand.end <= sizes.size == weights.size
   claim if result is some(entry) { entry.demand == demand }
   claim if can_grow(weights, demand) and every size in sizes { size == 0 } {
@@ -221,7 +222,8 @@ fn unmet(weights: [Length], sizes: [Length], demand: Demand) -> Unmet? {
   Unmet { demand, pool: Pool { length: Int(length), weight } }
 }
 
-fn meet(weights: [Length], edit sizes: List<Length>, demand: Demand) {
+// Grows the span's sizes until they add up to the demand's length.
+fn grow_by_weight(weights: [GrowthWeight], edit sizes: List<Length>, demand: Demand) {
   proved require sizes.size == weights.size and can_grow(weights, demand)
   claim sizes.size == weights.size and holds(sizes, demand)
   claim every other: Demand {
@@ -240,15 +242,19 @@ fn meet(weights: [Length], edit sizes: List<Length>, demand: Demand) {
   sizes[demand.start..demand.end].copy_from(sharing.grow_to(slots, demand.length))
 }
 
-// What's rounded off one size is carried to the next. The carry starts a little above nothing, so
-// that a line which fell a few parts short of a whole unit isn't rounded down by all of it.
+// Sharing out the parts rounds too, so a line that should be on a whole unit can fall a few parts
+// short. If it's within a millionth of a unit, it counts as reaching it. That's too little to show.
+const tolerance_divisor = 1_000_000
+
+// Turns sizes in parts into whole units. What's rounded off one size is carried to the next, and
+// the carry starts at the tolerance.
 fn rounded(fine: [Length], parts: Int) -> List<Length> {
   proved require parts >= 1
   claim are_rounded(fine, result, parts)
 
-  var sizes = List<Length>(), carry: i128 = parts / 1_000_000
+  var sizes = List<Length>(), carry: i128 = parts / tolerance_divisor
   for at, size in fine {
-    invariant sizes.sum() * parts + carry == fine[..at].sum() + parts / 1_000_000
+    invariant sizes.sum() * parts + carry == fine[..at].sum() + parts / tolerance_divisor
 
     due = carry + size
     sizes.push(Int(due / parts))
@@ -303,17 +309,17 @@ spec fn Queue.has(self, demand: Demand) -> Bool {
 }
 
 // The demand is inside the tracks, and some of its own have weight.
-spec fn can_grow(weights: [Length], demand: Demand) -> Bool {
+spec fn can_grow(weights: [GrowthWeight], demand: Demand) -> Bool {
   demand.end <= weights.size and any at in demand.start..demand.end { weights[at] > 0 }
 }
 
 // The track is in the demand's span, and this size is no more than its share, rounded up.
-spec fn allows(weights: [Length], demand: Demand, at: Int, size: Int) -> Bool {
+spec fn allows(weights: [GrowthWeight], demand: Demand, at: Int, size: Int) -> Bool {
   demand.start <= at < demand.end <= weights.size
     and weights[at] > 0
     and (size - 1) * weights[demand.start..demand.end].sum() < demand.length * weights[at]
 }
 
-spec fn is_needed(weights: [Length], demands: [Demand], at: Int, size: Int) -> Bool {
+spec fn is_needed(weights: [GrowthWeight], demands: [Demand], at: Int, size: Int) -> Bool {
   any demand in demands { allows(weights, demand, at, size) }
 }

@@ -1,6 +1,6 @@
 // Grows tracks to hold content, one demand at a time.
 
-import ./sharing { Slot }
+import ./sharing { GrowthWeight, Slot }
 import ./size_rules {
   fit_is_needed, fraction_is_needed, has_fraction, is_met, keeps_fixed, none_shrank,
   without_fractions,
@@ -103,7 +103,7 @@ pub fn meet(tracks: [Track], edit sizes: List<Length>, gap: Length, demand: Dema
   }
 }
 
-fn growth_weight(track: Track, span_has_fraction: Bool) -> Int {
+fn growth_weight(track: Track, span_has_fraction: Bool) -> GrowthWeight {
   match track {
     :fixed(_) => 0
     :fit => if span_has_fraction { 0 } else { 1 }

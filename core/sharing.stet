@@ -4,8 +4,12 @@ import ./track_types { Length }
 
 part proofs/sharing
 
-// A track that's being sized. One with a weight of 0 doesn't grow.
-pub data Slot { size: Length, weight: Int where it >= 0 }
+// How fast a track grows beside the others. Unlike a fraction's `Weight`, it may be 0, for a track
+// that doesn't grow.
+pub type GrowthWeight = Int where it >= 0
+
+// A track that's being sized.
+pub data Slot { size: Length, weight: GrowthWeight }
 
 // Grows the slots until their sizes add up to `target`. Like water poured over uneven ground, the
 // extra goes first to those that are smallest for their weight, so the ones that grow end up in

@@ -1,4 +1,7 @@
 // Sizes the tracks of one axis. Columns and rows are sized separately, by the same rules.
+//
+// The fitted tracks are grown first, and then the fractions. Given a space, the fractions fill it,
+// and are squeezed if they pass its edge. With none, they're grown and then put back in proportion.
 
 import ./evening
 import ./growing
@@ -76,6 +79,15 @@ pub fn size_tracks(
 }
 
 // Gives the fractions what remains of the space, or more if the demands that cross them need it.
+//
+// It uses the first of three methods that applies. They all aim at the most even sizes, but they
+// round differently, so using one in place of another would change the answers.
+// 1. Plain shares of the space, if they hold every demand. Each is within a unit of its share. If
+//    it's only rounding that lets them hold the demands, they can be further from the most even.
+// 2. Evening out, if some spans partly overlap. It rounds once, at the end, so each size is within
+//    a unit of the most even.
+// 3. Meeting the narrowest demand first, since the spans are nested or apart. That's quicker, but
+//    it rounds after each demand, and each can take a size up to a unit further from the most even.
 fn fill(tracks: [Track], edit sizes: List<Length>, gap: Length, space: Length, crossing: [Demand]) {
   spec other = without_fractions(tracks, old sizes)
 
@@ -99,8 +111,8 @@ fn fill(tracks: [Track], edit sizes: List<Length>, gap: Length, space: Length, c
       or size_rules.is_share_of_space(tracks, sizes, gap, space, at)
   }
 
-  // Plain shares are tried first. Meeting the demands rounds once for each of them, and that can
-  // add up to more than the space, even where the shares would have held them all.
+  // Plain shares have to be tried first. Rounding after each demand can add up to more than the
+  // space, even where the shares would have held them all.
   whole = Demand { start: 0, end: tracks.size, length: space }
   var plain = copy sizes
   growing.meet(tracks, edit plain, gap, whole)
@@ -127,7 +139,6 @@ fn fill(tracks: [Track], edit sizes: List<Length>, gap: Length, space: Length, c
   } else if partly_overlap(crossing, tracks.size) {
     evening.even_out(tracks, edit sizes, gap, space, crossing)
   } else {
-    // Where spans are nested or apart, meeting the narrow ones first is as even, and is quicker.
     growing.meet_narrowest_first(tracks, edit sizes, gap, crossing)
     growing.meet(tracks, edit sizes, gap, whole)
   }

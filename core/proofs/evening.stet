@@ -14,7 +14,7 @@ spec fn is_in_parts(fine: Demand, demand: Demand, parts: Int) -> Bool {
 
 spec fn is_rounded_up_to(fine: [Length], sizes: [Length], parts: Int, line: Int) -> Bool {
   0 <= line <= min(fine.size, sizes.size)
-    and 0 <= fine[..line].sum() + parts / 1_000_000 - sizes[..line].sum() * parts < parts
+    and 0 <= fine[..line].sum() + parts / tolerance_divisor - sizes[..line].sum() * parts < parts
 }
 
 spec fn are_rounded(fine: [Length], sizes: [Length], parts: Int) -> Bool {
@@ -58,7 +58,7 @@ proof fn share_in_units(size: Int, fine: Int, parts: Int, total: Int, length: In
 }
 
 proof fn rounding_keeps_share(
-  weights: [Length],
+  weights: [GrowthWeight],
   fine: [Length],
   sizes: [Length],
   parts: Int,
@@ -82,7 +82,7 @@ proof fn rounding_keeps_share(
 }
 
 proof fn rounding_keeps_needed(
-  weights: [Length],
+  weights: [GrowthWeight],
   fine: [Length],
   sizes: [Length],
   parts: Int,
@@ -110,7 +110,7 @@ spec fn is_on_fractions(gapless: Demand, other: [Length], gap: Int, demand: Dema
 // The sizes are the fractions' `even` ones, and the `other` tracks'.
 spec fn are_added(
   tracks: [Track],
-  weights: [Length],
+  weights: [GrowthWeight],
   other: [Length],
   even: [Length],
   sizes: [Length],
@@ -123,7 +123,7 @@ spec fn are_added(
 
 proof fn sums_are_added(
   tracks: [Track],
-  weights: [Length],
+  weights: [GrowthWeight],
   other: [Length],
   even: [Length],
   sizes: [Length],
@@ -143,7 +143,7 @@ proof fn sums_are_added(
 
 proof fn fractions_meet_demand(
   tracks: [Track],
-  weights: [Length],
+  weights: [GrowthWeight],
   other: [Length],
   even: [Length],
   sizes: [Length],
