@@ -1,5 +1,8 @@
 // Blocks of cells. Rows and columns count from 0, at the top left.
 
+// No list is longer than this, so no grid has more rows or more columns.
+pub const track_limit = 1 << 56
+
 pub type Count = Size where it >= 1
 
 pub data Cell { row: Size, column: Size }

@@ -1,8 +1,8 @@
 // Remembers where the searches of a dense grid ended. Cells are never freed, so a search can resume
 // from there. Starting each from the origin would take quadratic time.
 
-import ./cells { Cell, Count, Span }
-import ./occupancy { Occupancy, deepest_row, wider_is_no_earlier }
+import ./cells { Cell, Count, Span, track_limit }
+import ./occupancy { Occupancy, wider_is_no_earlier }
 
 // Spans that differ only in their width share a list, which is in order of width.
 pub type Cursors { by_shape: Map<Shape, List<Cursor>> }
@@ -20,7 +20,7 @@ pub fn Cursors.new() -> Cursors {
 pub fn Cursors.start_for(self, span: Span) -> Cell {
   claim every taken: Occupancy {
     if @pass_nothing_free(taken) {
-      result.row < deepest_row and taken.has_none_before(span, result)
+      result.row < track_limit and taken.has_none_before(span, result)
     }
   }
 
@@ -44,7 +44,7 @@ pub fn Cursors.start_for(self, span: Span) -> Cell {
 pub fn Cursors.record(edit self, span: Span, cell: Cell) {
   claim every taken: Occupancy {
     if (old self).pass_nothing_free(taken)
-        and cell.row < deepest_row
+        and cell.row < track_limit
         and taken.has_none_before(span, cell) {
       @pass_nothing_free(taken)
     }
@@ -64,7 +64,7 @@ pub spec fn Cursors.pass_nothing_free(self, taken: Occupancy) -> Bool {
   every shape, cursors in @by_shape {
     every cursor in cursors {
       span = Span { rows: shape.rows, columns: cursor.columns, column: shape.column }
-      cursor.cell.row < deepest_row and taken.has_none_before(span, cursor.cell)
+      cursor.cell.row < track_limit and taken.has_none_before(span, cursor.cell)
     }
   }
 }

@@ -3,7 +3,7 @@
 // In the grid as it was declared, the gallery is one cell. In the finished grid it's a block of
 // cells, which starts in the same row and column.
 
-import ./cells { Area, Count, Span }
+import ./cells { Area, Count, Span, track_limit }
 import ./dividing { Width, finished_line }
 import ./placing { Frame, Place, asked_area }
 import ./problem { Problem }
@@ -54,8 +54,9 @@ pub fn declared_areas(places: [Place], frame: Frame, cell: Area) -> List<Area> {
     invariant are_declared(places[..item], frame, cell, areas)
 
     pinned = frame.pinned_area(place, item)
-    if pinned is some(area) and covers(area, place.runs_to_end(), cell) {
-      fail Problem.covers_gallery(item)
+    if pinned is some(area) {
+      frame.check_bounds(area, item)
+      if covers(area, place.runs_to_end(), cell) { fail Problem.covers_gallery(item) }
     }
 
     areas.push(pinned else cell)
@@ -95,7 +96,7 @@ pub fn flow_cards(
         and places.get(item) is some(:auto(_))
         and frame.max_rows is some(most)
         and row_count + placing.auto_rows(places) > most)
-      or (problem is :too_large and 1 + placing.auto_rows(places) > 1 << 56)
+      or (problem is :too_large and 1 + placing.auto_rows(places) > track_limit)
   }
 
   var items = List<Size>(), narrowed = List<Place>()
@@ -154,14 +155,14 @@ pub fn finished_areas(
   proved require declared.size == places.size
     and cards.items.size == cards.areas.size
     and are_cards_of(places, cards.items)
-  proved require block.end_row() <= row_count and block.end_column() <= 1 << 56
+  proved require block.end_row() <= row_count and block.end_column() <= track_limit
   proved require every area in cards.areas {
     area.end_row() <= block.rows and area.end_column() <= block.columns
   }
 
   proved require every area in declared {
     area.end_row() + block.rows - 1 <= row_count
-      and area.end_column() + block.columns - 1 <= 1 << 56
+      and area.end_column() + block.columns - 1 <= track_limit
   }
 
   claim are_finished(result, places, declared, cards, block, row_count)
@@ -187,8 +188,8 @@ pub fn finished_areas(
 }
 
 fn expanded(area: Area, block: Area) -> Area {
-  proved require area.end_row() + block.rows - 1 <= 1 << 56
-    and area.end_column() + block.columns - 1 <= 1 << 56
+  proved require area.end_row() + block.rows - 1 <= track_limit
+    and area.end_column() + block.columns - 1 <= track_limit
 
   row = moved_line(area.row, block.row, block.rows)
   column = moved_line(area.column, block.column, block.columns)
@@ -202,7 +203,7 @@ fn expanded(area: Area, block: Area) -> Area {
 
 // Where a declared line is, once track `at` has become `count` tracks.
 fn moved_line(line: Int, at: Size, count: Count) -> Int {
-  proved require line <= 1 << 56
+  proved require line <= track_limit
 
   if line <= at { line } else { line + count - 1 }
 }

@@ -46,6 +46,11 @@ test "covering the gallery comes after an item's other problems, and before a la
   expect declared_areas([:at(cell), :named("main")], page(), cell) fails :covers_gallery(0)
 }
 
+test "an item that's past the rows that a list can hold doesn't hide a later item's problem" {
+  far = Place.at(Area { row: 1 << 56, column: 0 })
+  expect declared_areas([far, :at(cell)], page(), cell) fails :covers_gallery(1)
+}
+
 test "cards are narrowed to the gallery, and flow from its top left" {
   places: List<Place> = [card, :named("side"), :auto(Span { columns: 5 }), card]
   cards = flow_cards(places, page(), cell, row_count: 3, column_count: 2)

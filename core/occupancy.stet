@@ -1,13 +1,10 @@
 // Keeps track of which cells are taken, and finds free ones. There's no last row.
 
-import ./cells { Area, Cell, Count, Span }
+import ./cells { Area, Cell, Count, Span, track_limit }
 import ./flags { Flags, either, first_unset, stretched, with_bits }
 
-// No list is longer than this, so no grid has this row, and no marked cell is in it.
-pub const deepest_row = 1 << 56
-
 // No area starts in this row or below it, so one that's blocked until here is blocked for good.
-const never_clear = deepest_row + 1
+const never_clear = track_limit + 1
 
 pub type Occupancy { columns: List<Column> }
 
@@ -23,7 +20,7 @@ pub fn Occupancy.new(column_count: Size) -> Occupancy {
 }
 
 pub fn Occupancy.mark(edit self, area: Area) {
-  proved require area.end_column() <= @column_count() and area.end_row() <= deepest_row
+  proved require area.end_column() <= @column_count() and area.end_row() <= track_limit
   claim @column_count() == (old self).column_count() and @covers(area)
   claim @keeps_all_of(old self)
   claim every other: Area {
@@ -35,7 +32,7 @@ pub fn Occupancy.mark(edit self, area: Area) {
 
 // Takes the area and all the cells above it. Unlike `mark`, this needs no memory for their rows.
 pub fn Occupancy.fill_to(edit self, area: Area) {
-  proved require area.end_column() <= @column_count() and area.end_row() <= deepest_row
+  proved require area.end_column() <= @column_count() and area.end_row() <= track_limit
   claim @column_count() == (old self).column_count() and @covers(area)
   claim @keeps_all_of(old self)
   claim every other: Area {
@@ -64,7 +61,7 @@ pub fn Occupancy.close(edit self, area: Area) {
 // Returns the first free area that suits the span, in reading order, that starts at or after
 // `from`. If the span has a column, only that area's columns are looked at.
 pub fn Occupancy.first_free(self, from: Cell, span: Span) -> Area? {
-  proved require from.row < deepest_row
+  proved require from.row < track_limit
   proved require span.column is not some(column) or column + span.columns <= @column_count()
   claim if result is some(area) {
     area.suits(span) and @is_free(area) and not area.is_before(from.row, from.column)

@@ -1,6 +1,6 @@
 // Gives every item its cells.
 
-import ./cells { Area, Cell, Span }
+import ./cells { Area, Cell, Span, track_limit }
 import ./cursors { Cursors }
 import ./occupancy { Occupancy, free_avoids_closed, free_avoids_taken }
 import ./problem { Problem }
@@ -136,7 +136,7 @@ fn flow(places: [Place], frame: Frame) -> List<Area> {
       }
     }
 
-    invariant dense_cursors.pass_nothing_free(taken) and cursor.row < occupancy.deepest_row
+    invariant dense_cursors.pass_nothing_free(taken) and cursor.row < track_limit
     invariant autos_pass_no_hole(places, frame, areas)
 
     invariant every area in areas {
@@ -182,8 +182,7 @@ fn flow(places: [Place], frame: Frame) -> List<Area> {
         spec depth = pinned_depth + auto_rows(places[..item])
         proof no_row_is_skipped(area, span, places, frame, areas, depth)
         prove depth + span.rows <= most_rows(places, frame.declared_rows)
-        frame.check_bounds(area, item)
-        if area.end_row() > occupancy.deepest_row { fail Problem.too_large }
+        frame.check_before_marking(area, item)
 
         // In reading order, no later item can use the cells above this one. Items with columns can
         // leave most of a wide grid empty, so keeping those cells apart would take far too long.
@@ -200,7 +199,7 @@ fn flow(places: [Place], frame: Frame) -> List<Area> {
 
 // The first free cells for an automatic item, at or after `from`, or none if it has no room.
 fn Frame.find_cells(self, taken: Occupancy, from: Cell, span: Span, item: Size) -> Area? {
-  proved require from.row < occupancy.deepest_row and taken.column_count() == @column_count
+  proved require from.row < track_limit and taken.column_count() == @column_count
   claim fails == reaches_past(span, @column_count)
   claim if fails problem { problem == Problem.outside_columns(item) }
   claim if succeeds and result is some(area) {
@@ -249,7 +248,7 @@ fn mark_pinned(places: [Place], frame: Frame) -> Occupancy {
   var taken = Occupancy(frame.column_count)
   for item, place in places {
     area = frame.pinned_area(place, item) else continue
-    if area.end_row() > occupancy.deepest_row { fail Problem.too_large }
+    frame.check_before_marking(area, item)
     taken.mark(area)
     if place.runs_to_end() { taken.close(area) }
   }
@@ -259,20 +258,25 @@ fn mark_pinned(places: [Place], frame: Frame) -> Occupancy {
 
 // The cells that an item asks for by name or position, or none if it's automatic.
 pub fn Frame.pinned_area(self, place: Place, item: Size) -> Area? {
-  area = match place {
-    :auto(_) => return none
-    :at(asked) | :at_to_end(asked) => asked
+  match place {
+    :auto(_) => none
+    :at(area) | :at_to_end(area) => area
     :named(name) | :named_to_end(name) => @look_up(name, item)
   }
-
-  @check_bounds(area, item)
-  area
 }
 
-// This has to come before the area is marked, which takes memory for each row that it reaches.
-fn Frame.check_bounds(self, area: Area, item: Size) {
+// Refuses an area that's outside the grid's own columns or row limit.
+pub fn Frame.check_bounds(self, area: Area, item: Size) {
   if area.end_column() > @column_count { fail Problem.outside_columns(item) }
   if @max_rows is some(most) and area.end_row() > most { fail Problem.too_many_rows(item) }
+}
+
+// Marking an area takes memory for each row that it reaches, so it's checked first. Even with no
+// row limit, an Occupancy can't count rows past `track_limit`. The items around a gallery are never
+// marked, so they only go through `check_bounds`.
+fn Frame.check_before_marking(self, area: Area, item: Size) {
+  @check_bounds(area, item)
+  if area.end_row() > track_limit { fail Problem.too_large }
 }
 
 fn Frame.look_up(self, name: Str, item: Size) -> Area {
@@ -288,7 +292,7 @@ pub spec fn Frame.holds_its_names(self) -> Bool {
 }
 
 spec fn Frame.allows_rows(self, area: Area) -> Bool {
-  area.end_row() <= min(occupancy.deepest_row, @max_rows else occupancy.deepest_row)
+  area.end_row() <= min(track_limit, @max_rows else track_limit)
 }
 
 // The item that the problem names really has it.
@@ -317,7 +321,7 @@ pub spec fn Frame.has_problem(self, places: [Place], problem: Problem) -> Bool {
       } else {
         most_rows(places, @declared_rows) > most
       }
-    :too_large => most_rows(places, @declared_rows) > occupancy.deepest_row
+    :too_large => most_rows(places, @declared_rows) > track_limit
     else => false
   }
 }

@@ -10,9 +10,9 @@ proof fn no_room_means_shut(
   span: Span,
   column: Size,
 ) {
-  spec deep = Area { row: occupancy.deepest_row, column, rows: span.rows, columns: span.columns }
+  spec deep = Area { row: track_limit, column, rows: span.rows, columns: span.columns }
 
-  require are_above(places, names, earlier, occupancy.deepest_row)
+  require are_above(places, names, earlier, track_limit)
 
   claim follows_autos(deep, places, earlier)
   claim if is_obstructed(deep, places, names, earlier) {
