@@ -1,18 +1,7 @@
-test "a span starts from the furthest that it or a narrower one has got" {
-  var cursors = Cursors()
-  cursors.record(Span { columns: 4 }, Cell { row: 9, column: 4 })
-  cursors.record(Span { columns: 2 }, Cell { row: 5, column: 2 })
-  expect cursors.start_for(Span {}) == Cell { row: 0, column: 0 }
-  expect cursors.start_for(Span { columns: each(2, 3) }) == Cell { row: 5, column: 2 }
-  expect cursors.start_for(Span { columns: each(4, 5) }) == Cell { row: 9, column: 4 }
-
-  cursors.record(Span { columns: 2 }, Cell { row: 9, column: 6 })
-  expect cursors.start_for(Span { columns: 4 }) == Cell { row: 9, column: 6 }
-}
-
-test "a span with other rows, or in another column, starts from the origin" {
-  var cursors = Cursors()
-  cursors.record(Span { rows: 2, column: 1 }, Cell { row: 9, column: 2 })
-  span = each(Span { column: 1 }, Span { rows: 2, column: 0 }, Span { rows: 2 })
-  expect cursors.start_for(span) == Cell { row: 0, column: 0 }
+test "only a dense cursor leaves a hole for a later item" {
+  is_dense = each(false, true)
+  var cursor = Cursor(is_dense), taken = Occupancy(2)
+  cursor.advance(edit taken, Span { column: 1 }, Area { row: 0, column: 1 })
+  expect taken.first_free(cursor.start_for(Span {}), Span {})
+    == Area { row: if is_dense { 0 } else { 1 }, column: 0 }
 }

@@ -1,7 +1,7 @@
 // Gives every item its cells.
 
 import ./cells { Area, Cell, Span, track_limit }
-import ./cursors { Cursors }
+import ./cursors { Cursor }
 import ./occupancy { Occupancy, free_avoids_closed, free_avoids_taken }
 import ./problem { Problem }
 
@@ -105,8 +105,7 @@ fn flow(places: [Place], frame: Frame) -> List<Area> {
     if asked_area(place, frame.names) is some(area) { area.end_row() <= pinned_depth }
   }
 
-  var areas = List<Area>(), cursor = Cell { row: 0, column: 0 }
-  var dense_cursors = Cursors()
+  var areas = List<Area>(), cursor = Cursor(frame.is_dense)
   for item, place in places {
     invariant covers_pinned(taken, places, frame.names)
     invariant is_as_asked(places[..item], frame.names, areas)
@@ -115,12 +114,6 @@ fn flow(places: [Place], frame: Frame) -> List<Area> {
     invariant autos_are_alone(places[..item], areas)
     invariant autos_avoid_pinned(places, frame.names, areas)
     invariant frame.is_dense or autos_are_in_order(places[..item], areas)
-    invariant every i, area in areas {
-      if places[i] is :auto(_) and not frame.is_dense {
-        area.starts_before(Area { row: cursor.row, column: cursor.column })
-      }
-    }
-
     invariant taken.column_count() == frame.column_count
     invariant every other: Area {
       taken.is_free(other)
@@ -129,14 +122,7 @@ fn flow(places: [Place], frame: Frame) -> List<Area> {
         or (not frame.is_dense and not follows_autos(other, places, areas))
     }
 
-    // The searches can start at their cursors, since nothing that they could use is before those.
-    invariant every other: Area {
-      if other.is_before(cursor.row, cursor.column) and follows_autos(other, places, areas) {
-        not taken.is_free(other)
-      }
-    }
-
-    invariant dense_cursors.pass_nothing_free(taken) and cursor.row < track_limit
+    invariant is_in_step(cursor, taken, places, frame, areas)
     invariant autos_pass_no_hole(places, frame, areas)
 
     invariant every area in areas {
@@ -147,7 +133,7 @@ fn flow(places: [Place], frame: Frame) -> List<Area> {
       :at(area) | :at_to_end(area) => areas.push(area)
       :named(name) | :named_to_end(name) => areas.push(frame.look_up(name, item))
       :auto(span) => {
-        from = if frame.is_dense { dense_cursors.start_for(span) } else { cursor }
+        from = cursor.start_for(span)
         area = frame.find_cells(taken, from, span, item) else {
           prove every column in 0..=frame.column_count - span.columns {
             if span.may_start_in(column) { is_shut(places, frame.names, column, span.columns) }
@@ -183,13 +169,8 @@ fn flow(places: [Place], frame: Frame) -> List<Area> {
         proof no_row_is_skipped(area, span, places, frame, areas, depth)
         prove depth + span.rows <= most_rows(places, frame.declared_rows)
         frame.check_before_marking(area, item)
-
-        // In reading order, no later item can use the cells above this one. Items with columns can
-        // leave most of a wide grid empty, so keeping those cells apart would take far too long.
-        if frame.is_dense { taken.mark(area) } else { taken.fill_to(area) }
+        cursor.advance(edit taken, span, area)
         areas.push(area)
-        cursor = Cell { row: area.row, column: area.end_column() }
-        if frame.is_dense { dense_cursors.record(span, cursor) }
       }
     }
   }

@@ -49,3 +49,26 @@ spec fn are_above(places: [Place], names: Map<Text, Area>, earlier: [Area], row:
     if asked_area(place, names) is some(area) { area.end_row() <= row }
   }
 }
+
+// The searches can start where the cursor says, since nothing that they could use is before that.
+spec fn is_in_step(
+  cursor: Cursor,
+  taken: Occupancy,
+  places: [Place],
+  frame: Frame,
+  areas: [Area],
+) -> Bool {
+  match cursor {
+    :dense(bookmarks) => frame.is_dense and bookmarks.pass_nothing_free(taken)
+    :in_order(cell) => not frame.is_dense
+      and cell.row < track_limit
+      and (every i, area in areas {
+        if places.get(i) is some(:auto(_)) { area.is_before(cell.row, cell.column) }
+      })
+      and every other: Area {
+        if other.is_before(cell.row, cell.column) and follows_autos(other, places, areas) {
+          not taken.is_free(other)
+        }
+      }
+  }
+}
