@@ -13,6 +13,8 @@ pub fn Cursor.new(is_dense: Bool) -> Cursor {
 }
 
 pub fn Cursor.start_for(self, span: Span) -> Cell {
+  claim every taken: Occupancy { @lets_search_start(result, span, taken) }
+
   match self {
     :in_order(cell) => cell
     :dense(bookmarks) => bookmarks.start_for(span)
@@ -34,6 +36,16 @@ pub fn Cursor.advance(edit self, edit taken: Occupancy, span: Span, area: Area) 
     :dense(bookmarks) => {
       taken.mark(area)
       bookmarks.record(span, next)
+    }
+  }
+}
+
+// In reading order, a search starts at the cursor. A dense one passes nothing that's free for it.
+pub spec fn Cursor.lets_search_start(self, from: Cell, span: Span, taken: Occupancy) -> Bool {
+  match self {
+    :in_order(cell) => from == cell
+    :dense(bookmarks) => if bookmarks.pass_nothing_free(taken) {
+      from.row < track_limit and taken.has_none_before(span, from)
     }
   }
 }

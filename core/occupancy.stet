@@ -63,16 +63,7 @@ pub fn Occupancy.close(edit self, area: Area) {
 pub fn Occupancy.first_free(self, from: Cell, span: Span) -> Area? {
   proved require from.row < track_limit
   proved require span.column is not some(column) or column + span.columns <= @column_count()
-  claim if result is some(area) {
-    area.suits(span) and @is_free(area) and not area.is_before(from.row, from.column)
-  }
-
-  // No free area is passed over.
-  claim every other: Area {
-    if other.suits(span) and @is_free(other) and not other.is_before(from.row, from.column) {
-      result is some(area) and not other.starts_before(area)
-    }
-  }
+  claim @is_first_free(result, from, span)
 
   left = span.column else 0
   right = span.column else (@columns.size - span.columns)
@@ -226,6 +217,17 @@ fn Column.fill_to(edit self, end: Size) {
 }
 
 fn Column.is_closed_at(self, row: Int) -> Bool { @closed_from is some(top) and top <= row }
+
+// What's found suits the span, is free and isn't before `from`. No other such area is passed over.
+pub spec fn Occupancy.is_first_free(self, found: Area?, from: Cell, span: Span) -> Bool {
+  (found is not some(area)
+      or (area.suits(span) and @is_free(area) and not area.is_before(from.row, from.column)))
+    and every other: Area {
+      if other.suits(span) and @is_free(other) and not other.is_before(from.row, from.column) {
+        found is some(area) and not other.starts_before(area)
+      }
+    }
+}
 
 // No area of this size is free, that starts in rows `top..end` and columns `left..right`.
 spec fn Occupancy.are_blocked(self, span: Span, top: Int, end: Int, left: Int, right: Int) -> Bool {

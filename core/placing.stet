@@ -76,98 +76,32 @@ pub fn Frame.rows_holding(self, areas: [Area]) -> Int {
   max(@declared_rows, areas.map(area => area.end_row()).max() else 0)
 }
 
-// Finds cells for the automatic items, around all the others, even those later in the list.
+// Finds cells for the automatic items, around all the others, even those later in the list. An item
+// that runs to the end isn't stretched yet.
 fn flow(places: [Place], frame: Frame) -> List<Area> {
   proved require frame.holds_its_names()
-  claim if succeeds { is_as_asked(places, frame.names, result) }
   claim if succeeds {
-    every area in result { area.end_column() <= frame.column_count }
-  }
-
-  claim if succeeds { autos_are_alone(places, result) }
-  claim if succeeds { autos_avoid_pinned(places, frame.names, result) }
-  claim if succeeds and not frame.is_dense { autos_are_in_order(places, result) }
-
-  claim if succeeds { are_unstretched(places, frame.names, result) }
-  claim if succeeds { autos_pass_no_hole(places, frame, result) }
-
-  claim if succeeds {
-    every area in result {
-      area.end_row() <= most_rows(places, frame.declared_rows) and frame.allows_rows(area)
-    }
+    result.size == places.size and are_placed(places, frame, result)
   }
 
   claim if fails problem { frame.has_problem(places, problem) }
 
-  spec pinned_depth = pinned_rows(places, frame.declared_rows)
-  var taken = mark_pinned(places, frame)
-  prove every place in places {
-    if asked_area(place, frame.names) is some(area) { area.end_row() <= pinned_depth }
-  }
-
-  var areas = List<Area>(), cursor = Cursor(frame.is_dense)
+  var taken = mark_pinned(places, frame), cursor = Cursor(frame.is_dense)
+  var areas = List<Area>()
   for item, place in places {
-    invariant covers_pinned(taken, places, frame.names)
-    invariant is_as_asked(places[..item], frame.names, areas)
-    invariant are_unstretched(places, frame.names, areas)
-    invariant every area in areas { taken.covers(area) }
-    invariant autos_are_alone(places[..item], areas)
-    invariant autos_avoid_pinned(places, frame.names, areas)
-    invariant frame.is_dense or autos_are_in_order(places[..item], areas)
-    invariant taken.column_count() == frame.column_count
-    invariant every other: Area {
-      taken.is_free(other)
-        or other.end_column() > frame.column_count
-        or is_obstructed(other, places, frame.names, areas)
-        or (not frame.is_dense and not follows_autos(other, places, areas))
-    }
-
+    invariant areas.size == item and are_placed(places, frame, areas)
+    invariant is_record_of(taken, places, frame, areas)
     invariant is_in_step(cursor, taken, places, frame, areas)
-    invariant autos_pass_no_hole(places, frame, areas)
-
-    invariant every area in areas {
-      area.end_row() <= pinned_depth + auto_rows(places[..item]) and frame.allows_rows(area)
-    }
 
     match place {
       :at(area) | :at_to_end(area) => areas.push(area)
       :named(name) | :named_to_end(name) => areas.push(frame.look_up(name, item))
       :auto(span) => {
+        frame.check_column(span, item)
         from = cursor.start_for(span)
-        area = frame.find_cells(taken, from, span, item) else {
-          prove every column in 0..=frame.column_count - span.columns {
-            if span.may_start_in(column) { is_shut(places, frame.names, column, span.columns) }
-          } by {
-            no_room_means_shut(places, frame.names, areas, span, column)
-          }
-
-          fail Problem.no_room(item)
-        }
-
-        prove every other: Area {
-          if taken.covers(other) { not area.overlaps(other) and not other.overlaps(area) }
-        } by {
-          free_avoids_taken(taken, area, other)
-        }
-
-        prove every other: Area {
-          if taken.is_closed(other) { not area.is_in_path_of(other) }
-        } by {
-          free_avoids_closed(taken, area, other)
-        }
-
-        prove every other: Area {
-          if other.suits(span)
-              and other.starts_before(area)
-              and (frame.is_dense or follows_autos(other, places, areas)) {
-            not taken.is_free(other)
-          }
-        }
-
-        prove passes_no_hole(area, span, places, frame, areas)
-        spec depth = pinned_depth + auto_rows(places[..item])
-        proof no_row_is_skipped(area, span, places, frame, areas, depth)
-        prove depth + span.rows <= most_rows(places, frame.declared_rows)
+        found = taken.first_free(from, span)
+        proof search_is_right(found, from, span, cursor, taken, places, frame, areas)
+        area = found else fail Problem.no_room(item)
         frame.check_before_marking(area, item)
         cursor.advance(edit taken, span, area)
         areas.push(area)
@@ -176,31 +110,6 @@ fn flow(places: [Place], frame: Frame) -> List<Area> {
   }
 
   areas
-}
-
-// The first free cells for an automatic item, at or after `from`, or none if it has no room.
-fn Frame.find_cells(self, taken: Occupancy, from: Cell, span: Span, item: Size) -> Area? {
-  proved require from.row < track_limit and taken.column_count() == @column_count
-  claim fails == reaches_past(span, @column_count)
-  claim if fails problem { problem == Problem.outside_columns(item) }
-  claim if succeeds and result is some(area) {
-    area.suits(span) and taken.is_free(area) and not area.is_before(from.row, from.column)
-  }
-
-  claim every other: Area {
-    if succeeds
-        and other.suits(span)
-        and taken.is_free(other)
-        and not other.is_before(from.row, from.column) {
-      result is some(area) and not other.starts_before(area)
-    }
-  }
-
-  if span.column is some(column) and column + span.columns > @column_count {
-    fail Problem.outside_columns(item)
-  }
-
-  taken.first_free(from, span)
 }
 
 // Marks the cells of the items that aren't automatic.
@@ -243,6 +152,13 @@ pub fn Frame.pinned_area(self, place: Place, item: Size) -> Area? {
     :auto(_) => none
     :at(area) | :at_to_end(area) => area
     :named(name) | :named_to_end(name) => @look_up(name, item)
+  }
+}
+
+// Refuses a span that would reach past the last column from the one that it's given.
+fn Frame.check_column(self, span: Span, item: Size) {
+  if span.column is some(column) and column + span.columns > @column_count {
+    fail Problem.outside_columns(item)
   }
 }
 
@@ -352,74 +268,10 @@ pub spec fn asked_area(place: Place, names: Map<Text, Area>) -> Area? {
   }
 }
 
-spec fn are_unstretched(places: [Place], names: Map<Text, Area>, areas: [Area]) -> Bool {
-  areas.size <= places.size
-    and every i, area in areas { (asked_area(places[i], names) else area) == area }
-}
-
-spec fn covers_pinned(taken: Occupancy, places: [Place], names: Map<Text, Area>) -> Bool {
-  every place in places {
-    if asked_area(place, names) is some(area) {
-      taken.covers(area) and (taken.is_closed(area) or not place.runs_to_end())
-    }
-  }
-}
-
-// This holds even of the pinned items that don't have their areas yet.
-spec fn autos_avoid_pinned(places: [Place], names: Map<Text, Area>, areas: [Area]) -> Bool {
-  areas.size <= places.size and every i, area in areas {
-    every other in places {
-      if places[i] is :auto(_) and asked_area(other, names) is some(pinned) {
-        not area.overlaps(pinned) and not (other.runs_to_end() and area.is_in_path_of(pinned))
-      }
-    }
-  }
-}
-
-spec fn hits_pinned(area: Area, places: [Place], names: Map<Text, Area>) -> Bool {
-  any place in places {
-    asked_area(place, names) is some(pinned)
-      and (area.overlaps(pinned) or (place.runs_to_end() and area.is_in_path_of(pinned)))
-  }
-}
-
-spec fn is_obstructed(
-  area: Area,
-  places: [Place],
-  names: Map<Text, Area>,
-  earlier: [Area],
-) -> Bool {
-  hits_pinned(area, places, names) or any other in earlier { area.overlaps(other) }
-}
-
 // The area is read after each of the earlier items that's automatic.
 pub spec fn follows_autos(area: Area, places: [Place], earlier: [Area]) -> Bool {
   every i, other in earlier {
     if places.get(i) is some(:auto(_)) { other.starts_before(area) }
-  }
-}
-
-// Something is in the way wherever else this area could have gone first.
-spec fn passes_no_hole(
-  area: Area,
-  span: Span,
-  places: [Place],
-  frame: Frame,
-  earlier: [Area],
-) -> Bool {
-  every hole: Area {
-    if hole.suits(span)
-        and hole.end_column() <= frame.column_count
-        and hole.starts_before(area)
-        and (frame.is_dense or follows_autos(hole, places, earlier)) {
-      is_obstructed(hole, places, frame.names, earlier)
-    }
-  }
-}
-
-spec fn autos_pass_no_hole(places: [Place], frame: Frame, areas: [Area]) -> Bool {
-  areas.size <= places.size and every i, area in areas {
-    if places[i] is :auto(span) { passes_no_hole(area, span, places, frame, areas[..i]) }
   }
 }
 
