@@ -19,7 +19,7 @@ import ./core/sizing
 import ./core/template
 import ./core/track_types { Demand, Overflow, modest_length, modest_track_count, span_length }
 
-part with_gallery
+part with_gallery, gallery_rules, proofs/with_gallery
 
 pub type Length = track_types.Length
 pub type Weight = track_types.Weight
