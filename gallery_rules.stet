@@ -42,8 +42,7 @@ spec fn Grid.has_gallery_in(
     column: block.column,
   })
     and layout.columns.sizes.size == @columns.size + block.columns - 1
-    and layout.rows.sizes.size
-      == placing.pinned_rows(places, max(@rows.size, @areas.size)) + block.rows - 1
+    and layout.rows.sizes.size == placing.pinned_rows(places, @declared_rows()) + block.rows - 1
 }
 
 spec fn Grid.places_around(self, block: Area, places: [Place], layout: Layout) -> Bool {
@@ -131,7 +130,7 @@ spec fn Grid.finished_rows(self, block: Area, count: Int) -> [Track] {
 }
 
 spec fn Grid.finished_row(self, block: Area, row: Int) -> Track {
-  @rows.get(galleries.origin(row, block.row, block.rows)) else @added_rows
+  @row_track(galleries.origin(row, block.row, block.rows))
 }
 
 // Each rectangle is as wide and as tall as its content, unless all its tracks that way are fixed.

@@ -94,7 +94,7 @@ pub fn Grid.lay_out(self, items: [Item], width: Length? = none, height: Length? 
 
   // The declared rows are kept, and the last row that's added is one that an item needs.
   claim if succeeds and is_plain {
-    (declared, count) = (max(@rows.size, @areas.size), result.rows.sizes.size)
+    (declared, count) = (@declared_rows(), result.rows.sizes.size)
     count == declared
       or (count > declared
         and placing.needs_row(
@@ -163,7 +163,7 @@ pub fn Grid.lay_out(self, items: [Item], width: Length? = none, height: Length? 
 
   // No item takes the grid past `max_rows`.
   claim if succeeds and @max_rows is some(most) {
-    result.rows.sizes.size <= max(most, max(@rows.size, @areas.size))
+    result.rows.sizes.size <= max(most, @declared_rows())
   }
 
   // A valid grid is accepted, and a refusal names a problem that's really there.
@@ -186,8 +186,7 @@ pub fn Grid.lay_out(self, items: [Item], width: Length? = none, height: Length? 
 
   placing.Placement { areas, row_count } =
     placing.place_all(items.map(item => item.place), @frame())
-  row_tracks = List.filled_by(row_count, row => @row_track(row))
-  prove row_tracks == @row_tracks(row_count)
+  row_tracks = @tracks_for_rows(row_count)
   columns = lay_out_axis(@columns, @column_gap, width, width_demands(items, areas))
   rows = lay_out_axis(row_tracks, @row_gap, height, height_demands(items, areas))
 
@@ -226,10 +225,14 @@ fn Grid.frame(self) -> placing.Frame {
   }
 }
 
-fn Grid.row_track(self, row: Size) -> Track {
-  claim result == if row < @rows.size { @rows[row] } else { @added_rows }
+// The tracks of the first `count` rows: those in `rows`, and then `added_rows` for the rest.
+fn Grid.tracks_for_rows(self, count: Int) -> List<Track> {
+  proved require count >= @rows.size
+  claim result == @row_tracks(count)
 
-  @rows.get(row) else @added_rows
+  var tracks = copy @rows
+  tracks.grow_to(count, @added_rows)
+  tracks
 }
 
 fn lay_out_axis(tracks: [Track], gap: Length, space: Length?, demands: [Demand]) -> Axis {
@@ -308,8 +311,13 @@ fn rect_of(area: Area, columns: Axis, rows: Axis) -> Rect {
   }
 }
 
+// A row is declared by giving it a track, or by drawing it in the picture.
+spec fn Grid.declared_rows(self) -> Int { max(@rows.size, @areas.size) }
+
+spec fn Grid.row_track(self, row: Int) -> Track { @rows.get(row) else @added_rows }
+
 spec fn Grid.row_tracks(self, count: Int) -> [Track] {
-  range_list(0, count).map(row => if row < @rows.size { @rows[row] } else { @added_rows })
+  range_list(0, count).map(row => @row_track(row))
 }
 
 // What each item needs of its columns.
@@ -375,14 +383,13 @@ spec fn Grid.holds_content(self, items: [Item], layout: Layout) -> Bool {
       @columns.get(column) is some(:fixed(_))
     })
       and (layout.rects[i].height >= items[i].height
-        or every row in area.row..area.end_row() { (@rows.get(row) else @added_rows) is :fixed(_) })
+        or every row in area.row..area.end_row() { @row_track(row) is :fixed(_) })
   }
 }
 
 spec fn Grid.is_valid(self, places: [Place]) -> Bool {
   @is_sound(places)
-    and (@max_rows is not some(most)
-      or placing.most_rows(places, max(@rows.size, @areas.size)) <= most)
+    and (@max_rows is not some(most) or placing.most_rows(places, @declared_rows()) <= most)
 }
 
 // The picture is of rectangles, and every item has somewhere to go.
@@ -423,7 +430,7 @@ spec fn Grid.stay_open(self, places: [Place], column: Int, count: Int) -> Bool {
 
 // The lengths, weights and numbers of tracks are too small to overflow.
 spec fn Grid.is_modest(self, items: [Item], width: Length?, height: Length?) -> Bool {
-  most_rows = placing.most_rows(items.map(item => item.place), max(@rows.size, @areas.size))
+  most_rows = placing.most_rows(items.map(item => item.place), @declared_rows())
   max(@columns.size, most_rows) <= modest_track_count
     and max(@column_gap, @row_gap) <= modest_length
     and max(width else 0, height else 0) <= modest_length
@@ -440,7 +447,7 @@ spec fn Grid.has_problem(self, places: [Place], problem: Problem) -> Bool {
     or (template.read_areas(@areas, @columns.size) returns names
       and placing.Frame {
         column_count: @columns.size,
-        declared_rows: max(@rows.size, @areas.size),
+        declared_rows: @declared_rows(),
         names,
         max_rows: @max_rows,
       }.has_problem(places, problem))

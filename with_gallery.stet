@@ -35,7 +35,7 @@ fn Grid.lay_out_with(
   claim if succeeds { @keeps_cards_above(gallery, asked, result.rects) }
   claim if succeeds and width is some(space) { result.columns.length() >= space }
   claim if succeeds and @max_rows is some(most) {
-    result.rows.sizes.size <= max(most, max(@rows.size, @areas.size))
+    result.rows.sizes.size <= max(most, @declared_rows())
   }
 
   claim if @is_valid(asked) and @is_modest(items, width, height) { succeeds }
@@ -55,8 +55,7 @@ fn Grid.lay_out_with(
   columns = @divided_columns(gallery, cell, items, declared, width)
   column_count = columns.sizes.size - @columns.size + 1
 
-  var row_tracks = copy @rows
-  row_tracks.grow_to(frame.rows_holding(declared), @added_rows)
+  var row_tracks = @tracks_for_rows(frame.rows_holding(declared))
   cards = galleries.flow_cards(places, frame, cell, row_tracks.size, column_count)
   copies = List.filled(cards.row_count, row_tracks[cell.row])
   row_tracks.replace_range(cell.row, cell.end_row(), copies)
