@@ -69,7 +69,39 @@ pub fn Grid.lay_out(self, items: [Item], width: Length? = none, height: Length? 
   spec asked = items.map(item => item.place)
   spec is_plain = @gallery is none
 
+  // First come the claims about every grid.
   claim terminates
+  claim if succeeds {
+    placing.reach_the_end(asked, result.areas, result.rows.sizes.size)
+  }
+
+  claim if succeeds { placing.autos_are_alone(asked, result.areas) }
+  claim if succeeds and not @is_dense { placing.autos_are_in_order(asked, result.areas) }
+  claim if succeeds {
+    axis.is_lined_up(result.columns, @column_gap) and axis.is_lined_up(result.rows, @row_gap)
+  }
+
+  claim if succeeds {
+    result.rects.size == items.size and @rects_cover_their_tracks(result)
+  }
+
+  // Fractions leave none of the width unused.
+  claim if succeeds and width is some(space) and @columns.any(track => track is :fraction(_)) {
+    result.columns.length() >= space
+  }
+
+  // No item takes the grid past `max_rows`.
+  claim if succeeds and @max_rows is some(most) {
+    result.rows.sizes.size <= max(most, @declared_rows())
+  }
+
+  // A valid grid is accepted, and a refusal names a problem that's really there.
+  claim if @is_valid(asked) and @is_modest(items, width, height) { succeeds }
+  claim if fails problem {
+    @has_problem(asked, problem) or (problem is :too_large and not @is_modest(items, width, height))
+  }
+
+  // Next come the claims about a plain grid, which has no gallery.
   claim if succeeds and is_plain {
     placing.is_as_asked(asked, template.read_areas(@areas, @columns.size), result.areas)
   }
@@ -82,12 +114,6 @@ pub fn Grid.lay_out(self, items: [Item], width: Length? = none, height: Length? 
   }
 
   claim if succeeds and is_plain { @follows_its_picture(asked, result.areas) }
-  claim if succeeds {
-    placing.reach_the_end(asked, result.areas, result.rows.sizes.size)
-  }
-
-  claim if succeeds { placing.autos_are_alone(asked, result.areas) }
-  claim if succeeds and not @is_dense { placing.autos_are_in_order(asked, result.areas) }
   claim if succeeds and is_plain {
     placing.autos_are_first(asked, result.areas, @columns.size, @is_dense)
   }
@@ -105,22 +131,10 @@ pub fn Grid.lay_out(self, items: [Item], width: Length? = none, height: Length? 
         ))
   }
 
-  claim if succeeds {
-    axis.is_lined_up(result.columns, @column_gap) and axis.is_lined_up(result.rows, @row_gap)
-  }
-
   claim if succeeds and is_plain { @keeps_fixed_tracks(result) }
-  claim if succeeds {
-    result.rects.size == items.size and @rects_cover_their_tracks(result)
-  }
-
   claim if succeeds and is_plain { @holds_content(items, result) }
 
-  // Fractions leave none of the space unused.
-  claim if succeeds and width is some(space) and @columns.any(track => track is :fraction(_)) {
-    result.columns.length() >= space
-  }
-
+  // Fractions leave none of the height unused.
   claim if succeeds and is_plain and height is some(space) {
     every row in 0..result.rows.sizes.size {
       if @row_track(row) is :fraction(_) { result.rows.length() >= space }
@@ -150,7 +164,7 @@ pub fn Grid.lay_out(self, items: [Item], width: Length? = none, height: Length? 
     )
   }
 
-  // With a gallery, these stand in for the claims above that are only about a plain grid.
+  // Last come the claims about a grid with a gallery. The first two stand in for a plain grid's.
   claim if succeeds and @gallery is some(gallery) {
     any block: Area {
       @follows_gallery(gallery, block, items, width, height, result)
@@ -159,17 +173,6 @@ pub fn Grid.lay_out(self, items: [Item], width: Length? = none, height: Length? 
 
   claim if succeeds and @gallery is some(gallery) {
     @keeps_cards_above(gallery, asked, result.rects)
-  }
-
-  // No item takes the grid past `max_rows`.
-  claim if succeeds and @max_rows is some(most) {
-    result.rows.sizes.size <= max(most, @declared_rows())
-  }
-
-  // A valid grid is accepted, and a refusal names a problem that's really there.
-  claim if @is_valid(asked) and @is_modest(items, width, height) { succeeds }
-  claim if fails problem {
-    @has_problem(asked, problem) or (problem is :too_large and not @is_modest(items, width, height))
   }
 
   // Whether a gallery is sound doesn't depend on the width, so a new width can only run into a
@@ -182,8 +185,14 @@ pub fn Grid.lay_out(self, items: [Item], width: Length? = none, height: Length? 
   // Whatever its column, only the row limit refuses a card.
   claim if fails problem and not is_plain { galleries.spares_cards(asked, problem) }
 
-  if @gallery is some(gallery) { return @lay_out_with(gallery, items, width, height) }
+  match @gallery {
+    none => @lay_out_plain(items, width, height)
+    some(gallery) => @lay_out_with_gallery(gallery, items, width, height)
+  }
+}
 
+// With no gallery, the items' cells don't depend on any size, so they're found first.
+fn Grid.lay_out_plain(self, items: [Item], width: Length?, height: Length?) -> Layout {
   placing.Placement { areas, row_count } =
     placing.place_all(items.map(item => item.place), @frame())
   row_tracks = @tracks_for_rows(row_count)

@@ -2,7 +2,7 @@
 
 part of gridtracks
 
-fn Grid.lay_out_with(
+fn Grid.lay_out_with_gallery(
   self,
   gallery: Gallery,
   items: [Item],
