@@ -1,10 +1,22 @@
 // Keeps track of which cells are taken, and finds free ones. There's no last row.
+//
+// The search goes from the whole grid down to one column, and each level calls the next:
+// - `first_free` goes down the grid, a band of rows at a time.
+// - `first_in_band` goes across a band, trying each column where the area might start.
+// - `highest_in_column` tries one such start, by reading more and more of the area's columns.
+// - `highest_by_stride` reads some of those columns, and combines the rows that each rules out.
+// - `Column.blocked_starts` reads one column, for all of the band's rows at once.
+//
+// A level that finds nothing says how far the obstacle reaches, so that its caller can skip it.
 
 import ./cells { Area, Cell, Count, Span, track_limit }
 import ./flags { Flags, either, first_unset, stretched, with_bits }
 
 // No area starts in this row or below it, so one that's blocked until here is blocked for good.
 const never_clear = track_limit + 1
+
+// A band has a bit for each of its rows in one u64.
+const band_height = 64
 
 pub type Occupancy { columns: List<Column> }
 
@@ -68,18 +80,20 @@ pub fn Occupancy.first_free(self, from: Cell, span: Span) -> Area? {
   left = span.column else 0
   right = span.column else (@columns.size - span.columns)
   first_row = Band { top: from.row, end: from.row + 1 }
-  if @search(span, first_row, max(left, from.column), right) is :found(area) { return area }
+  if @first_in_band(span, first_row, max(left, from.column), right) is :found(area) { return area }
 
   var top = first_row.end
   while top < never_clear {
     decreases never_clear - top
     invariant top > from.row and @are_blocked(span, from.row + 1, top, left, right + 1)
 
-    // `stet add` needs the `max` to see that the search ends.
-    band = Band { top, end: min(top + 64, never_clear) }
-    match @search(span, band, left, right) {
+    band = Band { top, end: min(top + band_height, never_clear) }
+    match @first_in_band(span, band, left, right) {
       :found(area) => return area
-      :blocked(until) => top = max(until, band.end)
+
+      // `until` is never above the band's end, but `stet add` needs the `max` to see that this
+      // ends.
+      :none_above(until) => top = max(until, band.end)
     }
   }
 
@@ -88,18 +102,17 @@ pub fn Occupancy.first_free(self, from: Cell, span: Span) -> Area? {
 
 // The rows in `top..end`, where an area might start. There's a bit for each in one word, so they're
 // all tried at once.
-data Band { top: Size, end: Int } where top < end <= min(top + 64, never_clear)
+data Band { top: Size, end: Int } where top < end <= min(top + band_height, never_clear)
 
-// If nothing is found, nothing can start in any row before `until`, which may be far below the
-// band.
-type Search = found(Area) | blocked(until: Int)
+// If nothing is found, nothing can start above row `until`, which may be far below the band.
+type BandResult = found(Area) | none_above(until: Int)
 
 // Finds the first free area that starts in the band, and in a column from `left` to `right`.
-fn Occupancy.search(self, span: Span, band: Band, left: Size, right: Int) -> Search {
+fn Occupancy.first_in_band(self, span: Span, band: Band, left: Size, right: Int) -> BandResult {
   proved require right + span.columns <= @columns.size
   claim match result {
     :found(area) => @is_first(area, span, band, left, right + 1)
-    :blocked(until) => until >= band.end and @are_blocked(span, band.top, until, left, right + 1)
+    :none_above(until) => until >= band.end and @are_blocked(span, band.top, until, left, right + 1)
   }
 
   var best: Area? = none, next = never_clear, column: Int = left
@@ -113,51 +126,64 @@ fn Occupancy.search(self, span: Span, band: Band, left: Size, right: Int) -> Sea
 
     // An area that's further right only comes first if it's higher.
     higher = Band { ..band, end: best?.row else band.end }
-    match @probe(span, higher, column) {
+    match @highest_in_column(span, higher, column) {
       :open(row) => {
         area = Area { row, column, rows: span.rows, columns: span.columns }
         if row == band.top { return :found(area) }
         best = area
         column += 1
       }
-      :blocked(last, until) => {
+      :ruled_out(last, until) => {
         next = min(next, until)
         column = last + 1
       }
     }
   }
 
-  if best is some(area) { :found(area) } else { :blocked(next) }
+  if best is some(area) { :found(area) } else { :none_above(next) }
 }
 
-// The highest row where an area can start. Or else it can't start in any row before `until`, and
-// nor can one that's further right, as far as column `last`.
-type Probe = open(row: Size) | blocked(last: Size, until: Int)
+// The highest row of the band where an area can start. Or else it can't start above row `until`,
+// and nor can one that's further right, as far as column `last`.
+type ColumnResult = open(row: Size) | ruled_out(last: Size, until: Int)
+
+// The first stride is half the area's width, so it reads just the edges and the middle. Each one
+// after that is a quarter of the last. That falls fast enough that an area which turns out to be
+// free is read less than twice over, however wide it is.
+const first_stride_divisor = 2
+const next_stride_divisor = 4
 
 // Tries the area that starts in this column, in each row of the band. Whatever is in a wide area's
-// way is likely to be wide too, or at its edge, so a few columns are tried before them all.
-inline fn Occupancy.probe(self, span: Span, band: Band, column: Size) -> Probe {
+// way is likely to be wide too, or at its edge, so a few columns are read before them all.
+inline fn Occupancy.highest_in_column(self, span: Span, band: Band, column: Size) -> ColumnResult {
   proved require column + span.columns <= @columns.size
-  claim @is_right(result, span, band, column)
+  claim @rules_out_only_blocked(result, span, band, column)
   claim if result is :open(row) {
     @is_free(Area { row, column, rows: span.rows, columns: span.columns })
   }
 
-  var stride = max(1, span.columns / 2)
+  var stride = max(1, span.columns / first_stride_divisor)
   loop {
     decreases stride
 
-    probe = @sample(span, band, column, stride)
-    if stride == 1 or probe is :blocked(_, _) { return probe }
-    stride = max(1, stride / 4)
+    highest = @highest_by_stride(span, band, column, stride)
+    if stride == 1 or highest is :ruled_out(_, _) { return highest }
+    stride = max(1, stride / next_stride_divisor)
   }
 }
 
-// Probes just the area's edges, and the columns that are `stride` apart. It goes from right to
-// left, so that what it finds is in the way of as many later areas as it can be.
-inline fn Occupancy.sample(self, span: Span, band: Band, column: Size, stride: Count) -> Probe {
+// Reads just the area's edges, and the columns that are `stride` apart. So a row is only sure to be
+// open if the stride is 1. It goes from right to left, so that what it finds is in the way of as
+// many later areas as it can be.
+inline fn Occupancy.highest_by_stride(
+  self,
+  span: Span,
+  band: Band,
+  column: Size,
+  stride: Count,
+) -> ColumnResult {
   proved require column + span.columns <= @columns.size
-  claim @is_right(result, span, band, column)
+  claim @rules_out_only_blocked(result, span, band, column)
   claim if stride == 1 and result is :open(row) {
     @is_free(Area { row, column, rows: span.rows, columns: span.columns })
   }
@@ -175,32 +201,38 @@ inline fn Occupancy.sample(self, span: Span, band: Band, column: Size, stride: C
       }
     }
 
-    (clear, starts) = @columns[at].blocked_starts(band, span.rows)
-    blocked = either(blocked, starts)
+    starts = @columns[at].blocked_starts(band, span.rows)
+    blocked = either(blocked, starts.in_band)
     row = band.top + first_unset(blocked)
-    if row >= band.end { return :blocked(at, max(clear, band.end)) }
+    if row >= band.end { return :ruled_out(at, max(starts.until, band.end)) }
     if at == column { return :open(row) }
     at = max(column, at - stride)
   }
 }
 
-// Where this many rows can't start: in any row from the band's top to just before the first result,
-// nor in a row of the band whose bit is set in the second.
-inline fn Column.blocked_starts(self, band: Band, rows: Count) -> (Int, u64) {
-  claim every row in band.top..min(result.0, never_clear) { not @is_free(row, row + rows) }
+// Where an area can't start, as far as one column shows. That's every row from the band's top to
+// just above `until`, and each row of the band whose bit is set in `in_band`.
+data BlockedStarts { until: Int, in_band: u64 }
+
+// Finds where an area that's this many rows tall can't start.
+inline fn Column.blocked_starts(self, band: Band, rows: Count) -> BlockedStarts {
+  claim every row in band.top..min(result.until, never_clear) { not @is_free(row, row + rows) }
   claim every row in band.top..band.end {
-    has_bit(result.1, row - band.top) == not @is_free(row, row + rows)
+    has_bit(result.in_band, row - band.top) == not @is_free(row, row + rows)
   }
 
   bottom = band.top + rows - 1
-  if @is_closed_at(bottom) { return (never_clear, u64.max_value()) }
-  clear = max(@filled_to, @taken.after_last(band.top, bottom))
-  if clear >= band.end { return (clear, u64.max_value()) }
+  if @is_closed_at(bottom) {
+    return BlockedStarts { until: never_clear, in_band: u64.max_value() }
+  }
+
+  until = max(@filled_to, @taken.after_last(band.top, bottom))
+  if until >= band.end { return BlockedStarts { until, in_band: u64.max_value() } }
 
   // Each start that's lower by a row reaches one more, from `bottom` on.
-  var starts = with_bits(stretched(@taken.word_from(bottom), rows), 0, clear - band.top)
-  if @closed_from is some(row) { starts = with_bits(starts, row - bottom, 64) }
-  (clear, starts)
+  var in_band = with_bits(stretched(@taken.word_from(bottom), rows), 0, until - band.top)
+  if @closed_from is some(row) { in_band = with_bits(in_band, row - bottom, band_height) }
+  BlockedStarts { until, in_band }
 }
 
 // Rows that go on from the filled ones take no memory, however many they are.
@@ -255,12 +287,18 @@ spec fn Occupancy.is_first(
     and @are_blocked(span, area.row, area.row + 1, left, area.column)
 }
 
-// Whatever the probe rules out is really blocked.
-spec fn Occupancy.is_right(self, probe: Probe, span: Span, band: Band, column: Int) -> Bool {
-  match probe {
+// Every start that the result rules out, or that's above its open row, is really blocked.
+spec fn Occupancy.rules_out_only_blocked(
+  self,
+  highest: ColumnResult,
+  span: Span,
+  band: Band,
+  column: Int,
+) -> Bool {
+  match highest {
     :open(row) =>
       band.top <= row < band.end and @are_blocked(span, band.top, row, column, column + 1)
-    :blocked(last, until) =>
+    :ruled_out(last, until) =>
       last >= column and until >= band.end and @are_blocked(span, band.top, until, column, last + 1)
   }
 }

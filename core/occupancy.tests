@@ -67,8 +67,8 @@ test "filling takes an area and the cells above it, and keeps what's marked belo
 
 type Position = Int where 0 <= it < 40
 
-// The other tests' grids are too small to fill a word of rows, or to have columns left out of a
-// sample.
+// The other tests' grids are too small to fill a word of rows, or to have columns that a stride
+// skips.
 test "in a large grid, the search agrees with trying every cell" (
   blocks: List<(u8, Position, u8, Position)>,
   closed: (u8, Position)?,
