@@ -12,7 +12,7 @@ pub fn Cursor.new(is_dense: Bool) -> Cursor {
   if is_dense { :dense(Bookmarks()) } else { :in_order(Cell { row: 0, column: 0 }) }
 }
 
-pub fn Cursor.start_for(self, span: Span) -> Cell {
+pub inline fn Cursor.start_for(self, span: Span) -> Cell {
   claim every taken: Occupancy { @lets_search_start(result, span, taken) }
 
   match self {
@@ -22,7 +22,7 @@ pub fn Cursor.start_for(self, span: Span) -> Cell {
 }
 
 // Takes the area that was found for this span, and moves on past it.
-pub fn Cursor.advance(edit self, edit taken: Occupancy, span: Span, area: Area) {
+pub inline fn Cursor.advance(edit self, edit taken: Occupancy, span: Span, area: Area) {
   proved require area.end_column() <= taken.column_count() and area.end_row() <= track_limit
 
   next = Cell { row: area.row, column: area.end_column() }
