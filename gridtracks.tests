@@ -1,6 +1,4 @@
-fn rect(x: Length, y: Length, width: Length, height: Length) -> Rect {
-  Rect { x, y, width, height }
-}
+import /tests/helpers { corners, rect }
 
 test "a spanning item covers its tracks and the gaps between them" {
   grid = Grid { columns: [:fixed(50), :fraction(1), :fraction(2)], column_gap: 10, row_gap: 4 }
@@ -70,7 +68,7 @@ test "three dots are a name like any other" {
 test "without a gallery, cards that don't fit above a footer go on below it" {
   grid = Grid { columns: [:fit, :fit], areas: [". .", "foot foot"] }
   layout = grid.lay_out([Item { place: :named("foot") }, Item {}, Item {}, Item {}])
-  expect layout.areas[1..].map(area => (area.row, area.column)) == [(0, 0), (0, 1), (2, 0)]
+  expect corners(layout.areas[1..]) == [(0, 0), (0, 1), (2, 0)]
   expect layout.rows.sizes.size == 3
 }
 

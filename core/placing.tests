@@ -1,3 +1,5 @@
+import /tests/helpers { Extent, corners }
+
 const card = Place.auto(Span {})
 const wide = Place.auto(Span { columns: 2 })
 const tall = Place.auto(Span { rows: 2 })
@@ -5,8 +7,6 @@ const tall = Place.auto(Span { rows: 2 })
 fn placed(places: [Place], column_count: Size, is_dense: Bool = false) -> List<Area> {
   place_all(places, Frame { column_count, is_dense }).areas
 }
-
-fn corners(areas: [Area]) -> List<(Int, Int)> { areas.map(area => (area.row, area.column)) }
 
 test "automatic items fill each row, and then start another" {
   expect corners(placed([card, card, card], 2)) == [(0, 0), (0, 1), (1, 0)]
@@ -44,7 +44,6 @@ test "an item may fit above one that runs to the end, but not below it" {
   expect placed([side, wide, wide], 2, is_dense: each(false, true)) fails :no_room(2)
 }
 
-type Extent = Int where 1 <= it <= 3
 type Height = few(Extent) | very_many(Extent)
 
 // A search that went down a row at a time, anywhere, would never finish this.

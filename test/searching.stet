@@ -4,6 +4,7 @@
 import gridtracks { Area, Grid, Item, Layout, Span, Track }
 import random
 import tasks
+import /tests/helpers { even_columns }
 
 fn timed(label: Str, grid: Grid, items: [Item]) -> Layout {
   start = Clock.monotonic()
@@ -24,8 +25,6 @@ fn check(is_right: Bool) {
 fn starts_in(area: Area, row: Int, column: Int) -> Bool {
   area.row == row and area.column == column
 }
-
-fn even_columns(count: Size) -> Grid { Grid { columns: List.filled(count, Track.fraction(1)) } }
 
 fn main() {
   pack_pictures()

@@ -1,16 +1,15 @@
 // Worked examples of automatic items that are given a column, in a grid with no gallery.
 
 import gridtracks { Area, Grid, Item, Layout, Rect, Span }
+import ./helpers { corners }
 
 const thirds = Grid { columns: [:fraction(1), :fraction(1), :fraction(1)] }
 const dense = Grid { ..thirds, is_dense: true }
 
 fn in_column(column: Size) -> Item { Item { place: :auto(Span { column }) } }
 
-fn corners(layout: Layout) -> List<(Int, Int)> { layout.areas.map(area => (area.row, area.column)) }
-
 fn placed(grid: Grid, items: [Item]) -> List<(Int, Int)> {
-  corners(grid.lay_out(items, width: 300))
+  corners(grid.lay_out(items, width: 300).areas)
 }
 
 test "a checkbox with no label goes among the fields" {
@@ -18,7 +17,7 @@ test "a checkbox with no label goes among the fields" {
   (label, field) = (Item { width: 80, height: 20 }, Item { height: 20 })
   checkbox = Item { ..in_column(1), height: 20 }
   layout = form.lay_out([label, field, checkbox, label, field], width: 400)
-  expect corners(layout) == [(0, 0), (0, 1), (1, 1), (2, 0), (2, 1)]
+  expect corners(layout.areas) == [(0, 0), (0, 1), (1, 1), (2, 0), (2, 1)]
   expect layout.rects[2] == Rect { x: 90, y: 30, width: 310, height: 20 }
   expect layout.rows.length() == 80
 }
@@ -42,7 +41,7 @@ test "an item with a column flows around a positioned one" {
   ]
 
   layout = thirds.lay_out(items, width: 300)
-  expect corners(layout)[0] == (2, 1) and layout.rects[0].width == 200
+  expect corners(layout.areas)[0] == (2, 1) and layout.rects[0].width == 200
   expect layout.rows.sizes.size == 4
 }
 

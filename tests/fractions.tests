@@ -1,19 +1,9 @@
 // Checks how large fractions come out under spanning items, against shares that aren't rounded.
 
 import gridtracks { Area, Axis, Grid, Item, Length, Span, Track }
+import ./helpers { Sizing, corners, even_columns }
 
 type Column = Int where 0 <= it <= 5
-type Sizing = fixed(u8) | fit | even | light(Column) | heavy(u8)
-
-fn Sizing.track(self) -> Track {
-  match self {
-    :fixed(size) => :fixed(size)
-    :fit => :fit
-    :even => :fraction(1)
-    :light(extra) => :fraction(1 + extra)
-    :heavy(extra) => :fraction(100 + Int(extra))
-  }
-}
 
 fn across(from: Column, to: Column, width: Length) -> Item {
   area = Area { row: 0, column: min(from, to), columns: (from - to).abs() + 1 }
@@ -185,8 +175,6 @@ test "a fraction keeps content that's more than its share, and the others share 
   }
 }
 
-fn even_columns(count: Size) -> Grid { Grid { columns: List.filled(count, Track.fraction(1)) } }
-
 test "rounding doesn't push the grid past its space when one fraction is full" {
   full = Item { place: :at(Area { row: 0, column: 6 }), width: 100 }
   items = [across(0, 3, 42), across(4, 5, 21), across(2, 4, 31), full]
@@ -226,8 +214,7 @@ test "rows share it in the same way" {
   wide = Item { place: :auto(Span { columns: 2 }) }
   items = [Item { ..tall, height: 400 }, Item {}, Item { ..tall, height: 1000 }, Item {}, wide]
   layout = Grid { columns: [:fit, :fit], added_rows: :fraction(1) }.lay_out(items, height: 1200)
-  expect layout.areas.map(area => (area.row, area.column))
-    == [(0, 0), (0, 1), (1, 1), (2, 0), (3, 0)]
+  expect corners(layout.areas) == [(0, 0), (0, 1), (1, 1), (2, 0), (3, 0)]
   expect layout.rows.sizes == [100, 500, 500, 100]
 }
 

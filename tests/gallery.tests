@@ -1,6 +1,7 @@
 // Worked examples of a page with a header, a sidebar, a gallery and a footer.
 
 import gridtracks { Area, Gallery, Grid, Item, Layout, Length, Rect, Span }
+import ./helpers { corners, rect }
 
 const gallery = Gallery { name: "cards", least_width: 200 }
 
@@ -28,10 +29,6 @@ fn items_with(card_count: Size) -> List<Item> {
 
   items.grow_by(card_count, Item { height: 100 })
   items
-}
-
-fn rect(x: Length, y: Length, width: Length, height: Length) -> Rect {
-  Rect { x, y, width, height }
 }
 
 fn card_corners(layout: Layout) -> List<(Int, Int)> {
@@ -231,6 +228,6 @@ test "under spans that partly overlap, the gallery's columns follow its most eve
 
   // The gallery has one column, so the second card adds a row.
   areas = Grid { ..grid, max_rows: 4 }.lay_out(items, width: 1200).areas
-  expect areas.map(area => (area.row, area.column)) == [(2, 0), (3, 1), (0, 0), (1, 0)]
+  expect corners(areas) == [(2, 0), (3, 1), (0, 0), (1, 0)]
   expect Grid { ..grid, max_rows: 3 }.lay_out(items, width: 1200) fails :too_many_rows(3)
 }

@@ -2,22 +2,16 @@
 // that tracks are sized as usual, it asks a grid with no gallery.
 
 import gridtracks { Area, Gallery, Grid, Item, Layout, Length, Place, Problem, Span, Track }
+import ./helpers { Extent, Sizing, cells_of }
 
 type Position = Int where 0 <= it <= 3
-type Extent = Int where 1 <= it <= 3
 type Columns = Int where 1 <= it <= 8
 type Small = Int where 0 <= it <= 60
 type Space = Int where 0 <= it <= 700
 type RowCount = Int where 0 <= it <= 12
-type Sizing = fixed(Small) | fit | fraction(Extent)
 
-fn Sizing.track(self) -> Track {
-  match self {
-    :fixed(size) => :fixed(size)
-    :fit => :fit
-    :fraction(weight) => :fraction(weight)
-  }
-}
+// A long or heavy track beside the gallery would leave it only one column.
+fn small_track(sizing: Sizing) -> Track { sizing.track(most_fixed: 60, most_weight: 3) }
 
 // A grid of four columns, with its gallery anywhere in the first four rows.
 data Page {
@@ -40,14 +34,14 @@ fn Page.gallery(self) -> Gallery {
 }
 
 fn Page.grid(self) -> Grid {
-  var columns = @columns.map(sizing => sizing.track())
+  var columns = @columns.map(sizing => small_track(sizing))
   columns[@column] = :fraction(@weight)
   var words: List<List<Text>> = List.filled(@row + 1, List.filled(4, "."))
   words[@row][@column] = "cards"
   Grid {
     columns,
-    rows: @rows.first_items(6).map(sizing => sizing.track()),
-    added_rows: @added_rows.track(),
+    rows: @rows.first_items(6).map(sizing => small_track(sizing)),
+    added_rows: small_track(@added_rows),
     column_gap: @gaps.0,
     row_gap: @gaps.1,
     areas: words.map(line => line.join(" ")),
@@ -81,13 +75,6 @@ fn Wish.item(self) -> Item {
     }
     :pinned(pin) => Item { place: pin.place(), width: @width * pin.columns, height: 3 * @height }
   }
-}
-
-fn cells_of(area: Area) -> List<(Int, Int)> {
-  List.filled_by(
-    area.rows * area.columns,
-    i => (area.row + i / area.columns, area.column + i % area.columns),
-  )
 }
 
 fn pinned_problem(grid: Grid, cell: Area, place: Place, item: Size) -> Problem? {

@@ -1,9 +1,9 @@
 // Compares the package, as its users see it, with slow and plain readings of its rules.
 
 import gridtracks { Area, Grid, Item, Length, Place, Problem, Span, Track }
+import ./helpers { Extent, Sizing, cells_of }
 
 type Position = Int where 0 <= it <= 4
-type Extent = Int where 1 <= it <= 3
 type ColumnCount = Int where 3 <= it <= 6
 type Kind = card | block | in_column | positioned | sidebar
 
@@ -24,13 +24,6 @@ fn Wish.item(self, column_count: ColumnCount) -> Item {
   }
 
   Item { place, width: @width }
-}
-
-fn cells_of(area: Area) -> List<(Int, Int)> {
-  List.filled_by(
-    area.rows * area.columns,
-    i => (area.row + i / area.columns, area.column + i % area.columns),
-  )
 }
 
 // The cells that an item asks for, or none if it's automatic.
@@ -223,16 +216,6 @@ fn compare_with_limits(grid: Grid, items: [Item], names: Map<Text, Area>) {
   }
 }
 
-type Sizing = fixed(u8) | fit | fraction(Extent)
-
-fn Sizing.track(self) -> Track {
-  match self {
-    :fixed(size) => :fixed(size)
-    :fit => :fit
-    :fraction(weight) => :fraction(weight)
-  }
-}
-
 test "a fraction is within one unit of its share of what remains" (
   columns: List<(Sizing, u8)>,
   gap: u8,
@@ -241,7 +224,7 @@ test "a fraction is within one unit of its share of what remains" (
   tracks = columns.map(column => column.0.track())
   weights: List<Int> = tracks.map(track => if track is :fraction(weight) { weight } else { 0 })
   contents: List<Length> =
-    columns.map(((sizing, content)) => if sizing is :fraction(_) { 0 } else { content })
+    columns.map(((sizing, content)) => if sizing.track() is :fraction(_) { 0 } else { content })
   reserved: List<Int> =
     List.filled_by(tracks.size, i => if tracks[i] is :fixed(size) { size } else { contents[i] })
   remaining = max(0, space - reserved.sum() - gap * (tracks.size - 1))
