@@ -1,26 +1,11 @@
-// Lays out large grids in which free cells are hard to find, and fails if one takes a minute. Each
-// should take a few seconds at most, so that leaves room for a slow machine.
+// Lays out large grids in which free cells are hard to find, and fails if one takes a minute.
 
-import gridtracks { Area, Grid, Item, Layout, Span, Track }
+import gridtracks { Area, Grid, Item, Span, Track }
 import random
-import tasks
+import ./timing { check, timed }
 import /tests/helpers { even_columns }
 
-fn timed(label: Str, grid: Grid, items: [Item]) -> Layout {
-  start = Clock.monotonic()
-  limits = tasks.Limits { cpu: :total(60s) }
-  layout = tasks.isolated(limits: limits, () => grid.lay_out(items, width: 3650)) catch e {
-    Log.line("{label}: {e}")
-    panic("the layout above was stopped")
-  }
-
-  Console.print("{label}: {items.size} items, {Clock.monotonic() - start}")
-  layout
-}
-
-fn check(is_right: Bool) {
-  if not is_right { panic("the layout above is wrong") }
-}
+const width = 3650
 
 fn starts_in(area: Area, row: Int, column: Int) -> Bool {
   area.row == row and area.column == column
@@ -39,10 +24,10 @@ fn pack_pictures() {
     Item { place: :auto(Span { rows: 8 + 7919 * i % 241, columns: 8 + 104_729 * i % 251 }) }
   })
 
-  some_of = timed("the first pictures", grid, pictures[..2000])
+  some_of = timed("the first pictures", grid, pictures[..2000], width)
   check(some_of.rows.sizes.size == 17_821 and starts_in(some_of.areas[1999], 17_576, 150))
 
-  all = timed("pictures", grid, pictures)
+  all = timed("pictures", grid, pictures, width)
   check(all.rows.sizes.size == 69_894 and all.areas.sum(area => area.row) == 244_371_290)
 }
 
@@ -53,15 +38,15 @@ fn pack_bookings() {
     Item { place: :auto(Span { columns, column: 7919 * (i / 180) % (366 - columns) }), height: 20 }
   })
 
-  some_of = timed("the first bookings", grid, bookings[..100_000])
+  some_of = timed("the first bookings", grid, bookings[..100_000], width)
   check(some_of.rows.sizes.size == 38_127 and starts_in(some_of.areas[99_999], 35_023, 193))
-  check(timed("bookings", grid, bookings).rows.sizes.size == 379_369)
+  check(timed("bookings", grid, bookings, width).rows.sizes.size == 379_369)
 }
 
 fn fit_into_rota() {
   var items = List.filled_by(1_000_000, i => Item { place: :at(Area { row: i, column: i % 1000 }) })
   items.push(Item { place: :auto(Span { rows: 1000, columns: 2 }) })
-  layout = timed("a tall item in a rota", even_columns(1000), items)
+  layout = timed("a tall item in a rota", even_columns(1000), items, width)
   check(layout.rows.sizes.size == 1_000_002 and starts_in(layout.areas[1_000_000], 999_002, 0))
 }
 
@@ -87,5 +72,5 @@ fn lay_out_drawn(seed: Int) {
     }
   }
 
-  _ = timed("seed {seed}", Grid { ..even_columns(column_count), is_dense }, items)
+  _ = timed("seed {seed}", Grid { ..even_columns(column_count), is_dense }, items, width)
 }
