@@ -224,3 +224,14 @@ The proofs take Stet's standard library as given, including how it splits a line
 - The wording of each `Problem`, the examples above, and that a million items are laid out, with a gallery and without, and with columns and without.
 - That the pictures, the bookings and the rota in the table above, and 24 large drawn grids, each take under a minute. The times themselves were measured, and no test compares them.
 - That in reading order, automatic items of any height are given cells or refused at once.
+
+## Working on the package
+gridtracks.stet has all that callers use, and its `lay_out` is the place to start reading. with_gallery.stet lays out a grid that has a gallery, and core/ has a module for each step. Files whose names end in `_rules`, and those in a proofs/ folder, are only for the prover and never run.
+
+| Where | What's tested there | How to run it |
+|-|-|-|
+| A .tests file beside a module | That module by itself. | `stet test` |
+| tests/ | The whole package, as a caller sees it. Files whose names end in `_model` compare drawn grids with slow, plain models, and the other .tests files have worked examples. | `stet test` |
+| test/ | What needs a built program. These scripts time large grids, and install the package to run this page's examples. Stet requires this name for the folder. | `stet test --scripts` |
+
+`stet prove` checks the proofs.

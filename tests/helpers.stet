@@ -1,7 +1,7 @@
 // What more than one file of tests uses. It's an ordinary module, so that the scripts in test/ can
 // import it too.
 
-import gridtracks { Area, Grid, Length, Rect, Track }
+import gridtracks { Area, Grid, Item, Length, Rect, Track }
 
 pub type Extent = Int where 1 <= it <= 3
 pub type Extra = Int where 0 <= it <= 5
@@ -24,6 +24,17 @@ pub fn Sizing.track(self, most_fixed: Int = 255, most_weight: Int = 355) -> Trac
 }
 
 pub fn even_columns(count: Size) -> Grid { Grid { columns: List.filled(count, Track.fraction(1)) } }
+
+// An item in the first row that covers these two columns and those between them.
+pub fn across(from: Size, to: Size, width: Length) -> Item {
+  area = Area { row: 0, column: min(from, to), columns: (from - to).abs() + 1 }
+  Item { place: :at(area), width }
+}
+
+// The sizes of the columns, in this space.
+pub fn widths(grid: Grid, items: [Item], space: Length) -> List<Length> {
+  grid.lay_out(items, width: space).columns.sizes
+}
 
 pub fn rect(x: Length, y: Length, width: Length, height: Length) -> Rect {
   Rect { x, y, width, height }

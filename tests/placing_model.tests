@@ -1,19 +1,27 @@
-// Compares the package, as its users see it, with slow and plain readings of its rules.
+// Compares where items go, in a grid with no gallery, with a slow and plain search.
 
-import gridtracks { Area, Grid, Item, Length, Place, Problem, Span, Track }
-import ./helpers { Extent, Sizing, cells_of }
+import gridtracks { Area, Grid, Item, Place, Problem, Span, Track }
+import ./helpers { Extent, cells_of }
 
-type Position = Int where 0 <= it <= 4
-type ColumnCount = Int where 3 <= it <= 6
-type Kind = card | block | in_column | positioned | sidebar
+pub type Position = Int where 0 <= it <= 4
+pub type ColumnCount = Int where 3 <= it <= 6
+pub type Kind = card | block | in_column | positioned | sidebar
 
-data Wish { kind: Kind, row: Position, column: Position, rows: Extent, columns: Extent, width: u8 }
+// An item for a test to draw. It's moved left if it would reach past the last column.
+pub data Wish {
+  kind: Kind,
+  row: Position,
+  column: Position,
+  rows: Extent,
+  columns: Extent,
+  width: u8,
+}
 
 fn Wish.area(self, column_count: ColumnCount) -> Area {
   Area { row: @row, column: min(@column, column_count - @columns), rows: @rows, columns: @columns }
 }
 
-fn Wish.item(self, column_count: ColumnCount) -> Item {
+pub fn Wish.item(self, column_count: ColumnCount) -> Item {
   area = @area(column_count)
   place: Place = match @kind {
     :card => :auto(Span {})
@@ -214,60 +222,4 @@ fn compare_with_limits(grid: Grid, items: [Item], names: Map<Text, Area>) {
     limited = Grid { ..grid, max_rows: most }
     expect outcome(limited, items) == plain_outcome(limited, items, names)
   }
-}
-
-test "a fraction is within one unit of its share of what remains" (
-  columns: List<(Sizing, u8)>,
-  gap: u8,
-  space: u16,
-) {
-  tracks = columns.map(column => column.0.track())
-  weights: List<Int> = tracks.map(track => if track is :fraction(weight) { weight } else { 0 })
-  contents: List<Length> =
-    columns.map(((sizing, content)) => if sizing.track() is :fraction(_) { 0 } else { content })
-  reserved: List<Int> =
-    List.filled_by(tracks.size, i => if tracks[i] is :fixed(size) { size } else { contents[i] })
-  remaining = max(0, space - reserved.sum() - gap * (tracks.size - 1))
-
-  across = Grid { columns: tracks, column_gap: gap }.lay_out(
-    contents.map(width => Item { width }),
-    width: space,
-  )
-  for i, size in across.columns.sizes {
-    if weights[i] == 0 {
-      expect size == reserved[i]
-    } else {
-      expect (size * weights.sum() - remaining * weights[i]).abs() < weights.sum()
-    }
-  }
-
-  // Rows follow the same rules.
-  down = Grid { columns: [:fit], rows: tracks, row_gap: gap }.lay_out(
-    contents.map(height => Item { height }),
-    height: space,
-  )
-  expect down.rows == across.columns
-}
-
-test "a fitted column is no wider than the widest item that crosses it" (
-  sizings: [Sizing; 5],
-  wishes: List<Wish>,
-  gap: Position,
-  space: u16?,
-) {
-  items = wishes.filter(wish => wish.kind != :sidebar).map(wish => wish.item(5))
-  grid = Grid { columns: sizings.map(sizing => sizing.track()), column_gap: gap }
-  layout = grid.lay_out(items, width: space.map(width => Length(width)))
-  for column, sizing in sizings {
-    var widest = 0
-    for i, area in layout.areas {
-      if area.column <= column < area.column + area.columns { widest = max(widest, items[i].width) }
-    }
-
-    if sizing is :fit { expect layout.columns.sizes[column] <= widest }
-  }
-
-  // README.md tells callers with wrapping text to rely on this.
-  taller = items.map(item => Item { ..item, height: 1000 - item.width })
-  expect grid.lay_out(taller, width: space.map(width => Length(width))).columns == layout.columns
 }

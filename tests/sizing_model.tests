@@ -1,17 +1,19 @@
-// Checks how large fractions come out under spanning items, against shares that aren't rounded.
+// Compares the tracks' sizes, as users see them, with slow and plain readings of the rules, in
+// shares that aren't rounded.
 
-import gridtracks { Area, Axis, Grid, Item, Length, Span, Track }
-import ./helpers { Sizing, corners, even_columns }
+import gridtracks { Area, Axis, Grid, Item, Length, Track }
+import ./helpers { Sizing, across, even_columns, widths }
+import ./placing_model { Wish }
 
 type Column = Int where 0 <= it <= 5
 
-fn across(from: Column, to: Column, width: Length) -> Item {
-  area = Area { row: 0, column: min(from, to), columns: (from - to).abs() + 1 }
-  Item { place: :at(area), width }
-}
-
 fn weight_of(track: Track) -> Int {
   if track is :fraction(weight) { weight } else { 0 }
+}
+
+fn crosses_a_fraction(grid: Grid, item: Item) -> Bool {
+  item.place is :at(area)
+    and grid.columns[area.column..area.end_column()].any(track => track is :fraction(_))
 }
 
 // Fractions with this much weight between them get this much length.
@@ -175,63 +177,6 @@ test "a fraction keeps content that's more than its share, and the others share 
   }
 }
 
-test "rounding doesn't push the grid past its space when one fraction is full" {
-  full = Item { place: :at(Area { row: 0, column: 6 }), width: 100 }
-  items = [across(0, 3, 42), across(4, 5, 21), across(2, 4, 31), full]
-  expect even_columns(7).lay_out(items, width: 163).columns.sizes == [10, 11, 10, 11, 10, 11, 100]
-}
-
-test "spans that partly overlap stay inside a space that holds them, whichever is on the left" {
-  grid = even_columns(3)
-  expect grid.lay_out([across(0, 1, 100), across(1, 2, 60)], width: 120).columns.sizes
-    == [50, 50, 20]
-  expect grid.lay_out([across(0, 1, 60), across(1, 2, 100)], width: 120).columns.sizes
-    == [20, 50, 50]
-}
-
-fn widths(grid: Grid, items: [Item], space: Length) -> List<Length> {
-  grid.lay_out(items, width: space).columns.sizes
-}
-
-test "under spans that partly overlap, the other fractions share what's left" {
-  (grid, wide) = (even_columns(4), across(1, 2, 1000))
-  expect widths(grid, [across(0, 1, 400), wide], 1200) == [100, 500, 500, 100]
-  expect widths(grid, [across(2, 3, 400), wide], 1200) == [100, 500, 500, 100]
-  expect widths(grid, [across(0, 1, 650), wide], 1200) == [150, 500, 500, 50]
-}
-
-test "they share it by weight, after the gaps and the fixed tracks" {
-  grid = Grid {
-    columns: [:fraction(1), :fraction(1), :fraction(2), :fixed(50), :fraction(3)],
-    column_gap: 10,
-  }
-
-  expect widths(grid, [across(0, 1, 310), across(1, 2, 910)], 1190) == [50, 300, 600, 50, 150]
-}
-
-test "rows share it in the same way" {
-  tall = Item { place: :auto(Span { rows: 2 }) }
-  wide = Item { place: :auto(Span { columns: 2 }) }
-  items = [Item { ..tall, height: 400 }, Item {}, Item { ..tall, height: 1000 }, Item {}, wide]
-  layout = Grid { columns: [:fit, :fit], added_rows: :fraction(1) }.lay_out(items, height: 1200)
-  expect corners(layout.areas) == [(0, 0), (0, 1), (1, 1), (2, 0), (3, 0)]
-  expect layout.rows.sizes == [100, 500, 500, 100]
-}
-
-test "staying inside the space comes before evenness" {
-  expect widths(even_columns(3), [across(0, 1, 100), across(1, 2, 100)], 140) == [40, 60, 40]
-}
-
-test "the later fractions give way at the edge, even if more even sizes would fit" {
-  expect widths(even_columns(4), [across(0, 2, 12), across(1, 3, 12)], 12) == [0, 4, 8, 0]
-}
-
-test "fitted tracks don't give way to keep the grid inside the space" {
-  items = [across(0, 1, 60), across(1, 2, 100)]
-  columns = Grid { columns: [:fit, :fit, :fit] }.lay_out(items, width: 120).columns
-  expect columns.sizes == [30, 50, 50] and columns.length() == 130
-}
-
 // Each column is its entry in `sizes` divided by `scale`, so nothing is rounded.
 data Exact { sizes: List<i128>, scale: i128 }
 
@@ -300,11 +245,6 @@ test "where the most even sizes fit the space, the fractions get them" (
   }
 }
 
-fn crosses_a_fraction(grid: Grid, item: Item) -> Bool {
-  item.place is :at(area)
-    and grid.columns[area.column..area.end_column()].any(track => track is :fraction(_))
-}
-
 test "no fraction keeps length that nothing needs, while an equal one has less" (
   spans: [(Column, Column, u8); 4],
   spare: u8,
@@ -325,13 +265,73 @@ test "no fraction keeps length that nothing needs, while an equal one has less" 
   }
 }
 
-test "what's rounded off under many spans doesn't add up in the fraction that takes the rest" {
-  var items = List<Item>()
-  for i in 0..200 {
-    items.push(Item { place: :at(Area { row: 0, column: 3 * i, columns: 2 }), width: 101 })
-    items.push(Item { place: :at(Area { row: 0, column: 3 * i + 1, columns: 2 }), width: 80 })
+test "a fraction is within one unit of its share of what remains" (
+  columns: List<(Sizing, u8)>,
+  gap: u8,
+  space: u16,
+) {
+  tracks = columns.map(column => column.0.track())
+  weights: List<Int> = tracks.map(track => if track is :fraction(weight) { weight } else { 0 })
+  contents: List<Length> =
+    columns.map(((sizing, content)) => if sizing.track() is :fraction(_) { 0 } else { content })
+  reserved: List<Int> =
+    List.filled_by(tracks.size, i => if tracks[i] is :fixed(size) { size } else { contents[i] })
+  remaining = max(0, space - reserved.sum() - gap * (tracks.size - 1))
+
+  across = Grid { columns: tracks, column_gap: gap }.lay_out(
+    contents.map(width => Item { width }),
+    width: space,
+  )
+  for i, size in across.columns.sizes {
+    if weights[i] == 0 {
+      expect size == reserved[i]
+    } else {
+      expect (size * weights.sum() - remaining * weights[i]).abs() < weights.sum()
+    }
   }
 
-  // Each three columns are 50.5, 50.5 and 29.5 wide.
-  expect widths(even_columns(601), items, 26_120).last() == 20
+  // Rows follow the same rules.
+  down = Grid { columns: [:fit], rows: tracks, row_gap: gap }.lay_out(
+    contents.map(height => Item { height }),
+    height: space,
+  )
+  expect down.rows == across.columns
+}
+
+// Sidebars are left out, since they could leave another item no room.
+fn in_five_columns(wishes: [Wish]) -> List<Item> {
+  wishes.filter(wish => wish.kind != :sidebar).map(wish => wish.item(5))
+}
+
+test "a fitted column is no wider than the widest item that crosses it" (
+  sizings: [Sizing; 5],
+  wishes: List<Wish>,
+  gap: Column,
+  space: u16?,
+) {
+  items = in_five_columns(wishes)
+  grid = Grid { columns: sizings.map(sizing => sizing.track()), column_gap: gap }
+  layout = grid.lay_out(items, width: space.map(width => Length(width)))
+  for column, sizing in sizings {
+    var widest = 0
+    for i, area in layout.areas {
+      if area.column <= column < area.column + area.columns { widest = max(widest, items[i].width) }
+    }
+
+    if sizing is :fit { expect layout.columns.sizes[column] <= widest }
+  }
+}
+
+// README.md tells callers with wrapping text to rely on this.
+test "heights don't affect the columns" (
+  sizings: [Sizing; 5],
+  wishes: List<Wish>,
+  gap: Column,
+  space: u16?,
+) {
+  items = in_five_columns(wishes)
+  taller = items.map(item => Item { ..item, height: 1000 - item.width })
+  grid = Grid { columns: sizings.map(sizing => sizing.track()), column_gap: gap }
+  width = space.map(length => Length(length))
+  expect grid.lay_out(taller, width).columns == grid.lay_out(items, width).columns
 }
