@@ -34,13 +34,16 @@ There are no open questions.
 - When a length is shared, what's rounded off one track is carried to the next, so 100 in three is 33, 33 and 34.
 
 ### A gallery
-- Cards go only in the gallery, even if other cells are empty. It needs its least width and keeps one row even with no cards, and columns that no card uses are kept.
-- Its columns are counted by exact shares, before rounding. A card that spans more columns than there are counts as spanning them all.
+- It needs its least width and keeps one row even with no cards, and columns that no card uses are kept.
+- Its columns are counted by exact shares, before rounding. A card that spans more columns than there are counts as spanning them all, and a card's column has no effect on the count.
+- Rounding may cost it a column when the width grows by a unit. Between two fractions of 2, with no gaps, a gallery in a fraction of 1 with a least width of 200 has two columns at a width of 1997, one at 1998 and two at 1999.
 
 ### Refusals
 - Of several problems, one in `areas` is reported first, then the gallery's, then the first of the items that aren't automatic, and then the first automatic one. With a gallery, a grid that's too wide to measure is refused before any card is.
 - A gallery is refused if its name is unknown, or else if it covers more than one cell, or else if its column isn't a fraction.
-- Without a gallery, an automatic item is refused if its column and span reach past the last column, even from column 0, or else if it has no room, or else by the row limit.
+- Without a gallery, an automatic item is refused if its column and span reach past the last column, even from column 0, or else if it has no room, as when items that run to the end shut it out, or else by the row limit.
 - An item that would cover the gallery's cell is refused, even by running to the end, and even with no cards. That comes after the item's other problems.
-- `max_rows` limits the rows that items ask for, and has no default. Declared rows may pass it, and an item that runs to the end still covers them. For a card, the whole grid includes the rows that positioned items add.
+- `max_rows` limits the rows that items ask for, and has no default. Declared rows may pass it, and an item that runs to the end still covers them.
+- With a gallery, `max_rows` applies to other items as they were declared. A card is refused if it reaches past the limit, or if rows that it adds would take the whole grid past it. That counts the rows that positioned items add.
+- A grid whose width or height doesn't fit in an Int is refused as too large, even if it's only the cards' columns that make it so tall.
 - An automatic item that reaches past row 2^56 is refused as too large, and without a gallery, so is a positioned one.

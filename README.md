@@ -1,12 +1,13 @@
 # gridtracks
 
-A Stet package for grid layout. It places items by name, by position or in the first free cells, adds rows as needed, and sizes fixed, content-fitted and fractional tracks around them. One cell can be a gallery, whose cards follow the width. You get a rectangle for each item, and the positions of the grid lines. It draws nothing, and uses no ports.
+gridtracks is a Stet package that works out where the parts of a screen go, so that a header, a sidebar and any number of cards line up across and down. You describe the columns and rows, which are called *tracks*, and list your items. It finds cells for the items, adds rows as they're needed, and returns a rectangle for each item. It draws nothing and uses no ports, so it suits a page, a window or a terminal.
 
-Add it to your project, where DIR is this folder:
+## Lay out a screen
+Add the package to your project, where DIR is this folder. That can take a minute, since Stet proves on your machine that the package can't panic.
 
     stet add DIR layout/gridtracks
 
-That proves on your machine that the package can't panic, which can take a minute.
+Then put this in src/main.stet, and run it with `stet run src/main.stet`. It lays out a header, a sidebar and three cards in a width of 800.
 
 ```stet
 import layout/gridtracks { Grid, Item, Span }
@@ -43,39 +44,41 @@ fn main() {
 lines: [0, 190, 500, 800] and [0, 70, 200, 280]
 ```
 
-demo/main.stet draws a dashboard in the terminal: `stet build demo/main.stet -o tmp/demo && tmp/demo`.
+Lengths are whole numbers in a unit of your choice, such as pixels. Rows and columns count from 0. For a larger example, demo/main.stet draws a dashboard in the terminal.
 
-## Using it
-Lengths are whole numbers in a unit of your choice, such as pixels or 64ths of one. Rows and columns count from 0.
-
-| An item's `place` | Where it goes |
+### Describe the tracks
+| Track | How it's sized |
 |-|-|
-| `:auto(Span { rows: 2, columns: 3 })` | The first free cells after the previous automatic item, or if the grid `is_dense`, anywhere. The default is one cell. |
-| `:auto(Span { column: 1 })` | The same, but starting in that column. It may span `rows` and `columns` too. |
-| `:at(Area { row: 1, column: 0, columns: 2 })` | Those cells. It may overlap other items that aren't automatic. |
-| `:named("header")` | The cells with that name in the grid's `areas`, which has a line for each row and a word for each column. A dot names nothing. |
-| `:at_to_end(…)`, `:named_to_end(…)` | The same, and on down to the last row, however many are added. |
+| `:fixed(60)` | It has exactly that size. Clipping larger content is up to you. |
+| `:fit` | It's as large as its content needs. Added rows are like this, unless you set `added_rows`. |
+| `:fraction(2)` | It takes a share, by this weight, of what remains of the `width` or `height` that you pass, but no less than its content needs. If you pass none, the fractions hold their content and keep their proportions. |
 
-| A track | Its size |
+If an item that spans several tracks needs more room, its fractions grow, or its fitted tracks if it has no fraction. The fractions stay as even as the content allows. So in a width of 1200, if the first two of four equal columns need 400 and the middle two need 1000, they get 100, 500, 500 and 100.
+
+The grid's `areas` is a picture of its first rows, with a line for each row and a word for each column. The cells with the same word make a named rectangle, and a dot names nothing.
+
+### Place the items
+| `place` | Where the item goes |
 |-|-|
-| `:fixed(60)` | Exactly that. Clipping larger content is up to you. |
-| `:fit` | What its content needs. Added rows are like this, unless you set `added_rows`. |
-| `:fraction(2)` | A share, by weight, of what remains of the `width` or `height` that you pass, but no less than its content needs. If you pass none, the fractions hold their content and keep their proportions. |
+| `:auto(Span { rows: 2, columns: 3 })` | It's *automatic*, and takes the first free cells after the previous automatic item. If you give no place, an item is automatic and takes one cell. |
+| `:auto(Span { column: 1 })` | It's automatic, and starts in that column. It may span `rows` and `columns` too. |
+| `:at(Area { row: 1, column: 0, columns: 2 })` | It takes those cells. It may overlap other items that aren't automatic. |
+| `:named("header")` | It takes the cells that have that name in `areas`, and may overlap in the same way. |
+| `:at_to_end(…)`, `:named_to_end(…)` | It takes those cells, and runs on down to the last row, however many are added. |
 
-If a spanning item needs more room, its fractions grow, or its fitted tracks if it has no fraction. Content can make the grid larger than the space that you pass, so read its size from `layout.columns.length()` and `layout.rows.length()`. `layout.areas` has each item's cells. Column i starts at `layout.columns.lines[i]` and is `layout.columns.sizes[i]` wide, and the last line is the far edge.
+Automatic items keep their reading order, which can leave holes. Set the grid's `is_dense` to let later items go back and fill those.
 
-Given a space, the fractions get the most even sizes that hold the content and use it up. The one that's largest for its weight is as small as it can be, then the next largest, and so on, to within rounding. So in a width of 1200, if the first two of four equal columns need 400 and the middle two need 1000, they get 100, 500, 500 and 100. Where the most even sizes would pass the edge, staying inside the space comes first.
+### Read the result
+`layout.rects` has each item's rectangle, and `layout.areas` has its cells, in the order that you gave the items. Column i starts at `layout.columns.lines[i]` and is `layout.columns.sizes[i]` wide, and the last line is the far edge. `layout.rows` works the same way.
+
+Content can make the grid larger than the space that you pass, so read its size from `layout.columns.length()` and `layout.rows.length()`.
 
 Heights never affect the columns. So for text that wraps, lay out once, measure each item's height at its rectangle's width, and lay out again.
 
-`lay_out` fails with a `Problem` if `areas` is malformed, a name is unknown, an item doesn't fit in the columns or in `max_rows`, or the grid's size doesn't fit in an Int.
+`lay_out` fails with a `Problem` if the grid can't be laid out, as when a name is unknown or an item doesn't fit in the columns. Printing the problem says what's wrong.
 
-Memory grows with the grid's items and its cells, even empty ones. A million cards take under a second, and [some grids take longer](#how-long-it-takes).
-
-An item at an absurd row would exhaust memory, which ends your program. So if positions or spans come from someone you don't trust, set `max_rows`, and limit the number of items too. A gallery's columns take memory as well, so don't let them choose its `max_columns`.
-
-## Choosing a column
-Give an automatic item a `column`, and it takes the highest row where its cells are free, starting in that column. In this form, that keeps a checkbox with no label among the fields.
+## Keep an item in its column
+In this form, a checkbox with no label is given a column, so that it stays among the fields. It takes the highest free row that keeps its reading order, and later items go on from it.
 
 ```stet
 import layout/gridtracks { Grid, Item, Span }
@@ -98,14 +101,8 @@ fn main() {
 310 x 20 at 90, 60
 ```
 
-It's still an automatic item. It flows around those placed by name or position, and later ones go on from it. It also keeps its reading order, so it only goes back to a hole before the previous automatic item if the grid `is_dense`.
-
-Without a gallery, it's refused as `outside_columns` if its column and span reach past the last column, and as `no_room` if items that run to the end shut it out. `max_rows` applies as usual.
-
-A pattern that takes a `Span` apart has to allow for its column, as in `Span { rows, columns, .. } = span`.
-
-## A gallery
-A gallery holds any number of cards, in as many columns as fit, and pushes down what's below it. It's a name that covers one cell of `areas`, in a fractional column. Every automatic item is then a card, and goes only there.
+## Let cards follow the width
+A *gallery* is a cell that holds any number of cards, in as many equal columns as fit, and pushes down what's below it. A grid can have one. Name a single cell of `areas`, in a fractional column, and give the least width for the gallery's columns. Every automatic item is then a card, and goes only there.
 
 ```stet
 import layout/gridtracks { Gallery, Grid, Item }
@@ -140,14 +137,57 @@ in 809: columns [180, 304, 305], foot at 400
 in 300: columns [180, 200], foot at 620
 ```
 
-- **Across,** your columns are sized first, and the gallery's needs `least_width` or its widest card. It's then divided into the most equal columns that are each at least `least_width` and hold every card, up to `max_columns`, which is 1,000 unless you set it. A card that spans more columns than that is narrowed to all of them.
-- **A card's `column`** counts from the gallery's first. If the card would reach past the last, it moves left just far enough to fit, and isn't refused. Its column has no effect on how many the gallery has.
-- **Down,** the gallery's row is repeated as often as the cards need, as the same kind of track.
-- **Other items** are still placed in the grid as you declared it, where the gallery is one column and one row. One in that column or row covers all that it becomes. The cells, sizes and lines that come back count the finished grid's tracks.
+- Your own columns are sized first, and the gallery's needs `least_width` or the width of its widest card. It's then divided into as many columns as will hold every card, up to `max_columns`, which is 1,000 unless you set it.
+- The gallery's row is repeated as often as the cards need, as the same kind of track.
+- A card's `column` counts from the gallery's first. A card that wouldn't fit there moves left, and one that spans too many columns is narrowed.
+- You place other items as if the gallery were still one cell. An item in its column or row covers all that those become. The cells, sizes and lines that come back count the finished grid's tracks.
 
-`lay_out` also fails if the gallery's name is unknown, covers more than one cell or isn't in a fractional column, or if another item would cover its cell. `max_rows` applies to other items as you declared them. A card is refused if it reaches past that, or if the rows that it adds would take the whole grid past it.
+## What's proved
+Stet proves these for every input, taking its own standard library as given. The exact wording is in the claims at the top of `lay_out`, in gridtracks.stet.
 
-Rounding may cost a gallery a column when the width grows by a unit. Between two fractions of 2, with no gaps, a gallery in a fraction of 1 with a `least_width` of 200 has two columns at a width of 1997, one at 1998 and two at 1999.
+**Items go where they should.**
+- An item that you place by name or position gets the cells that you asked for. One that runs to the end reaches the last row.
+- An automatic item gets its span and any column that you gave it, stays inside the columns, and shares no cell with another item.
+- Automatic items keep their reading order unless the grid is dense, and each takes the first free cells that it could.
+- Your rows are all kept. Rows are only added as far as an item needs, and never past `max_rows`.
+
+**Things are the right size.**
+- Each rectangle starts on its grid lines, and its size is exactly its tracks plus the gaps between them. The lines and `length()` add up in the same way.
+- A fixed track has the size that you declared.
+- An item is at least as wide and as tall as its content, unless all its tracks that way are fixed.
+- Fractions use up the space that you pass. They only take the grid past its edge if no other sizes for them would hold the content, and then by as little as they can.
+- If sharing out what remains by weight would hold all the content, each fraction is within one unit of that share.
+- If you pass no space, each fraction is within one unit of the smallest size that holds the content and keeps the proportions.
+- No track is larger than its share, rounded up, of the space or of what some item across it needs. The exception is a fraction under two spans that partly overlap, which may take more so that one of them fits exactly.
+
+**A gallery keeps its cards.** The rules above hold with a gallery too, except that a card may be narrowed or moved left. The rules on sizes apply to your columns before the gallery's is divided, with its least width counted as content.
+- Every card is inside the gallery, and above every item that you declared below it.
+- A card is only narrowed or moved as far as it takes to fit, and it still holds its content.
+- The gallery has as many columns as fit, up to `max_columns`. They're equal but for rounding, none is under the least width, and with their gaps they fill the gallery exactly.
+- Each of the gallery's rows is the kind of track that you declared, and the other rows keep their kinds.
+- Neither a new width nor a card's column can get a gallery refused, except by passing `max_rows` or making the grid too large for an Int.
+
+**A valid grid is accepted, and a refusal has a reason.**
+- A grid is accepted if its picture and any gallery are well formed, its names are known, and its items fit in columns that are open to them. An item that runs to the end closes its columns to automatic items.
+- That's proved for lengths up to 10 million, weights up to 1,000, and up to 100 million tracks each way. It assumes that `max_rows` and that count would let each automatic item have rows to itself.
+- A refusal for a bad picture, name, gallery, position or column is true of the row, name or item that it gives.
+
+**`lay_out` never panics, and never loops forever.** It can still [run out of memory](#numbers-from-outside) or [take a long time](#how-long-it-takes).
+
+## What's only tested
+- Fractions get the most even sizes that hold the content, where those fit the space. Tests compare them with exact sizes, and allow a unit for rounding. They allow a unit more for each span if no spans partly overlap, or if it's only rounding that lets plain shares hold the content.
+- Where the most even sizes don't fit, only worked examples check which fractions give way.
+- Spans that are nested or apart get the smallest grid that holds them.
+- Heights don't affect the columns, and once items have their cells, their order doesn't affect the sizes.
+- Grids that the proof of acceptance leaves out are accepted or refused correctly, such as those with a tight `max_rows` or huge lengths. Tests also check which problem is reported if there are several, and its wording.
+- In reading order, automatic items of any height are given cells or refused at once.
+- The examples on this page print what's shown.
+- Grids of a million items, the pictures, bookings and rota in the table below, and 24 large drawn grids each take under a minute. The times below were measured by hand.
+
+## Numbers from outside
+A negative length, row or column, or a span or weight of 0, panics in your own code as you build the value. So check numbers that come from outside.
+
+Memory grows with the grid's items and its cells, even empty ones. An item at an absurd row would exhaust it, which ends your program. So if positions or spans come from someone you don't trust, set `max_rows`, and limit the number of items too. A gallery's columns take memory as well, so don't let them choose its `max_columns`.
 
 ## How long it takes
 Items with columns take about as long as items without, and cards take about as long in a gallery as without one.
@@ -164,67 +204,6 @@ Three kinds of grid are slow, since they go over the same cells or tracks again 
 - **Many large items that overlap.** Each pays for all its cells, so 100,000 positioned items of 1,000 rows by 1,000 columns, on top of each other, take about 4 seconds.
 - **Many items that each span thousands of tracks.** Sizing goes over every track of each, so 20,000 items that each span 10,000 columns take about 1.5 seconds.
 
-## What's proved
-The claims are at the top of `lay_out`, in gridtracks.stet. Those about a gallery are spelled out in with_gallery.stet.
-
-**Where items go,** in every layout that `lay_out` returns for a grid with no gallery:
-- An automatic item has the span that it asked for, stays inside the columns, and shares no cell with any other item. If you give it a column, it starts there.
-- Automatic items start in reading order, unless the grid is dense.
-- An automatic item has the first free cells. Anywhere earlier that its order and its column allow, it would overlap an earlier item or one that isn't automatic.
-- Every other item has the cells that it asked for. For a name, those are just the cells that have it in `areas`. One that runs to the end also has those below, down to the last row.
-- The declared rows are kept, and the last row that's added is one that an item needs. None is added past `max_rows`.
-
-**How large things are,** across and down:
-- Each rectangle starts on its grid lines, and its size is exactly its tracks plus the gaps between them. Each line's position is the sum of the tracks and gaps before it, and `length()` is the sum of them all.
-- Fixed tracks have their declared sizes.
-- An item is at least as wide and as tall as its content, unless all its tracks that way are fixed.
-- A fitted track is no larger than an even share, rounded up, of what some item across it needs beyond gaps and fixed tracks. Items that cross a fraction don't count.
-- If there's a fraction, the grid is at least as large as the space that you pass.
-- The grid passes the edge of the space only if it has to, and only as far. With the fixed and fitted tracks as they are, no other sizes for the fractions would hold the content in less.
-- If there's room for the gaps and the other tracks, and the fractions' exact shares of what remains would hold all the content, the grid ends exactly at the edge of the space. Each fraction is then within one unit of its share.
-- Otherwise, with a space, only an upper limit is proved. A fraction is no larger than its share, rounded up, of what some item across it needs, or of the remaining space if the grid ends exactly at the edge. Under two spans that partly overlap, it may pass that limit if the first fits exactly.
-- With no space, each fraction is within one unit of its share, at the lowest rate that holds all the content.
-
-These limits are on each track. For fitted tracks, and for fractions with no space, they don't say that the whole grid is the smallest that holds its spans. And once content takes a fraction past its share of the space, they don't say that the sizes are the most even. That's only tested.
-
-With a gallery, the rules for tracks apply to the finished rows, and to the columns as you declared them. There the cards and the least width count as content in the gallery's column.
-
-**With a gallery:**
-- Every card is inside the gallery, with the span that it asked for or narrowed to all the gallery's columns. It shares no cell with any other item, and has the gallery's first free cells, in its column if it has one, and in reading order unless the grid is dense.
-- A card that you give a column starts there if it fits, and otherwise ends in the gallery's last column.
-- Whatever its column, no refusal names a card but `too_many_rows`. The grid as a whole can still be `too_large`.
-- No card's rectangle reaches down past the top of an item that you declared below the gallery.
-- Every other item has just the tracks that come from those it asked for. One that runs to the end reaches the very last row.
-- The gallery has one row, or else a card needs its last. Each is the same kind of track as the declared one, and the other rows keep their kinds. None is added past `max_rows`.
-- The gallery has as many columns as fit, up to `max_columns`. They're equal but for rounding, none is under the least width, and with their gaps they fill the declared column exactly. Each card still holds its content after the rounding.
-- If a gallery is accepted at one width, any other width can only be refused as `too_many_rows` or `too_large`.
-
-**What's refused:**
-- A valid grid is accepted. The proof covers every grid where:
-  - `areas` has a word for each column and draws rectangles, names are known, and positions are inside the columns.
-  - Without a gallery, each automatic item has enough adjacent columns, from its own if it's given one, that are clear of items that run to the end.
-  - With a gallery, its name is on one cell of a fractional column, which no other item would cover. Any card will do.
-  - Lengths are at most 10 million, weights at most 1,000, and declared columns at most 100 million.
-  - The rows would stay within `max_rows` and 100 million, even if each automatic item had new rows to itself. A tighter `max_rows` is only tested.
-- A refusal for a malformed picture, an unknown name, a gallery's cell, an item that would cover it, a position or a given column that reaches outside the columns, or a position past `max_rows` is true of the row, name or item that it gives.
-
-**How a call ends.** `lay_out` never panics, and never loops forever. That leaves out:
-- Time and memory. A call can run out of memory, or [take a long time](#how-long-it-takes).
-- Building its arguments. A negative length, row or column, or a span or weight of 0, panics in your own code before the call. So check numbers that come from outside.
-
-The proofs take Stet's standard library as given, including how it splits a line into words.
-
-## What's only tested
-- Just when an automatic item is refused, in a grid that the proof above doesn't cover. Tests compare that with a plain search, along with which card the row limit refuses, and which problem is reported if there are several.
-- That grids beyond those lengths and weights are accepted, up to what an Int holds.
-- That spans which are nested or apart get the smallest grid that holds them, fitted tracks included.
-- That fractions get the most even sizes, where those fit the space. Tests compare them with exact sizes, however the spans overlap. Under spans that partly overlap, each is within a unit. Rounding can cost up to a unit more for each span where spans are nested or apart, or where it's only rounding that lets the plain shares hold the content.
-- Which fractions give up length, and which take it, to keep spans that partly overlap inside the space. That has only worked examples.
-- That heights don't affect the columns, and that once items have their cells, their order doesn't affect the sizes.
-- The wording of each `Problem`, the examples above, and that a million items are laid out, with a gallery and without, and with columns and without.
-- That the pictures, the bookings and the rota in the table above, and 24 large drawn grids, each take under a minute. The times themselves were measured, and no test compares them.
-- That in reading order, automatic items of any height are given cells or refused at once.
-
 ## Working on the package
 gridtracks.stet has all that callers use, and its `lay_out` is the place to start reading. with_gallery.stet lays out a grid that has a gallery, and core/ has a module for each step. Files whose names end in `_rules`, and those in a proofs/ folder, are only for the prover and never run.
 
@@ -235,3 +214,5 @@ gridtracks.stet has all that callers use, and its `lay_out` is the place to star
 | test/ | What needs a built program. These scripts time large grids, and install the package to run this page's examples. Stet requires this name for the folder. | `stet test --scripts` |
 
 `stet prove` checks the proofs.
+
+NOTES.md lists the rules that must always hold, and the finer ones that this page leaves out.
