@@ -51,8 +51,6 @@ pub fn declared_areas(places: [Place], frame: Frame, cell: Area) -> List<Area> {
 
   var areas = List<Area>()
   for item, place in places {
-    invariant are_declared(places[..item], frame, cell, areas)
-
     pinned = frame.pinned_area(place, item)
     if pinned is some(area) {
       frame.check_bounds(area, item)

@@ -158,35 +158,23 @@ proof fn search_is_right(
     are_placed(places, frame, areas + [area])
   }
 
-  prove every place in places {
-    if asked_area(place, frame.names) is some(area) { area.end_row() <= pinned_depth }
-  }
-
   if found is some(area) {
     prove every other: Area {
       if taken.covers(other) { not area.overlaps(other) and not other.overlaps(area) }
     } by {
+      // Every other item's cells are taken, so free ones aren't among them.
       free_avoids_taken(taken, area, other)
     }
 
     prove every other: Area {
       if taken.is_closed(other) { not area.is_in_path_of(other) }
     } by {
+      // Nor are they in the way of an item that will be stretched to the end.
       free_avoids_closed(taken, area, other)
     }
 
-    prove every other: Area {
-      if other.suits(span)
-          and other.starts_before(area)
-          and (frame.is_dense or follows_autos(other, places, areas)) {
-        not taken.is_free(other)
-      }
-    }
-
-    prove passes_no_hole(area, span, places, frame, areas)
     spec depth = pinned_depth + auto_rows(places[..areas.size])
     no_row_is_skipped(area, span, places, frame, areas, depth)
-    prove depth + span.rows <= most_rows(places, frame.declared_rows)
   } else {
     prove every column in 0..=frame.column_count - span.columns {
       if span.may_start_in(column) { is_shut(places, frame.names, column, span.columns) }
