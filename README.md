@@ -158,7 +158,8 @@ Stet proves these for every input, taking its own standard library as given. The
 - Fractions use up the space that you pass. They only take the grid past its edge if no other sizes for them would hold the content, and then by as little as they can.
 - If sharing out what remains by weight would hold all the content, each fraction is within one unit of that share.
 - If you pass no space, each fraction is within one unit of the smallest size that holds the content and keeps the proportions.
-- No track is larger than its share, rounded up, of the space or of what some item across it needs. The exception is a fraction under two spans that partly overlap, which may take more so that one of them fits exactly.
+- A fitted track is no larger than its share, rounded up, of what some item across it needs.
+- If you pass a space, a fraction is no larger than its share, rounded up, of the space or of what some item across it needs. Under two spans that partly overlap, it may take more so that the first fits exactly.
 
 **A gallery keeps its cards.** The rules above hold with a gallery too, except that a card may be narrowed or moved left. The rules on sizes apply to your columns before the gallery's is divided, with its least width counted as content.
 - Every card is inside the gallery, and above every item that you declared below it.
@@ -168,7 +169,7 @@ Stet proves these for every input, taking its own standard library as given. The
 - Neither a new width nor a card's column can get a gallery refused, except by passing `max_rows` or making the grid too large for an Int.
 
 **A valid grid is accepted, and a refusal has a reason.**
-- A grid is accepted if its picture and any gallery are well formed, its names are known, and its items fit in columns that are open to them. An item that runs to the end closes its columns to automatic items.
+- A grid is accepted if its picture draws rectangles with a word for each column, its names are known, and its items fit in the columns. Without a gallery, each automatic item has to fit beside those that run to the end. A gallery has to be one cell of a fractional column, which no other item covers.
 - That's proved for lengths up to 10 million, weights up to 1,000, and up to 100 million tracks each way. It assumes that `max_rows` and that count would let each automatic item have rows to itself.
 - A refusal for a bad picture, name, gallery, position or column is true of the row, name or item that it gives.
 
